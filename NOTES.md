@@ -1,0 +1,14 @@
+# Notes
+
+## Open questions about the spec
+- How few are "a few classes"? We take from 1 to 256, and the number is fixed when the caller is built, so that nothing needs the heap.
+- How few are "few moves"? We take it to mean rule 6.
+- What is scratch space? We take it to be a slice of the same type as the items.
+
+## Rules that must always hold
+1. No item is lost or duplicated, even if my test fails partway.
+2. Items of one class keep their order, and the boundaries that I get back enclose exactly that class.
+3. I get the same result whatever scratch I offer, including none, and nothing is allocated behind my back.
+4. My test runs exactly once for each item.
+5. If my array is already grouped, nothing is written to it.
+6. Gathering writes only between the position and the farthest selected item on each side, and moves the items there only a few times each.

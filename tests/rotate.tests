@@ -1,0 +1,47 @@
+import grouping { rotate, rotate_with }
+
+fn numbers(size: Size) -> List<Int> { List.filled_by(size, i => i) }
+
+fn rotated_numbers(size: Size, middle: Size) -> List<Int> {
+  List.filled_by(size, i => (i + middle) % size)
+}
+
+test "rotate exchanges two stretches of items that own memory" {
+  var words: List<Text> = ["a", "b", "c", "d", "e", "f"]
+  expect rotate(edit words[1..], 2) == 3
+  expect words.join("") == "adefbc"
+}
+
+test "rotate is right for every split of every size up to 150" {
+  for size in 0..=150 {
+    for middle in 0..=size {
+      var items = numbers(size)
+      expect rotate(edit items, middle) == size - middle
+      expect items == rotated_numbers(size, middle)
+    }
+  }
+}
+
+test "rotate_with gives the same result for every scratch size" {
+  size = each(0, 1, 2, 9, 40, 150)
+  for middle in 0..=size {
+    for scratch_size in 0..=min(middle, size - middle) + 1 {
+      var items = numbers(size), scratch = List.filled(scratch_size, -1)
+      expect rotate_with(edit items, middle, edit scratch) == size - middle
+      expect items == rotated_numbers(size, middle)
+    }
+  }
+}
+
+test "long stretches rotate" (left_size: u16, right_size: u16) {
+  size = Int(left_size) + right_size
+  var items = numbers(size)
+  rotate(edit items, left_size)
+  expect items == rotated_numbers(size, left_size)
+}
+
+test "rotate_with uses the scratch for a short side" {
+  var items = numbers(100), scratch = [-1, -1]
+  rotate_with(edit items, each(2, 98), edit scratch)
+  expect not scratch.has(-1)
+}

@@ -2,7 +2,24 @@
 
 pub module
 
+import ./classes as by_class
 import ./rotation
+
+// Puts the items of class 0 first, then those of class 1, and so on, and keeps each class in order.
+// Class `c` is then `items[result[c]..result[c + 1]]`.
+//
+//     bounds = group<Task, 3>(edit tasks, task => Int(task.priority))
+//
+// There can be from 1 to 256 classes. It panics if `class_of` returns a number outside
+// `0..classes`.
+pub fn group<T: Any, classes, E>(
+  edit items: [T],
+  class_of: fn(T) -> Int fails E,
+) -> ignorable [Size; classes + 1] fails E {
+  require 1 <= classes <= by_class.max_classes
+
+  by_class.group<T, classes, E>(edit items, class_of)
+}
 
 // Exchanges `items[..middle]` with `items[middle..]`, and returns where the first of those starts
 // now. If either is empty, nothing is written.

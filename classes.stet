@@ -1,0 +1,74 @@
+// Groups a slice into any number of classes, a block at a time.
+
+import arrays
+import ./joining { Bounds, bounds_of }
+import ./permuting { block_capacity }
+
+// A class is kept in a byte.
+pub const max_classes = 256
+
+pub fn group<T: Any, classes, E>(edit items: [T], class_of: fn(T) -> Int fails E) -> Bounds<classes>
+    fails E {
+  (prefix, next_class) = grouped_prefix<T, classes, E>(items, class_of)
+
+  // The test has already seen the item that ended the prefix, and mustn't see it again.
+  var known_class = copy next_class
+  joining.group_rest<T, classes, E>(edit items, prefix, (edit all, start) => {
+    first_class = known_class.take() else checked_class<classes>(class_of(all[start]))
+    counts = group_small_block<T, classes, E>(edit all[start..], first_class, class_of)
+    bounds_of(start, counts)
+  })
+}
+
+// An answer that isn't one of the classes is the caller's mistake, and panics here.
+inline fn checked_class<classes>(answer: Int) -> u8 {
+  claim result < classes
+
+  if not (0 <= answer < classes) { panic("the test returned a class that's out of range") }
+  u8(answer)
+}
+
+// Finds the longest prefix that's grouped already, and the class of the item after it.
+fn grouped_prefix<T: Any, classes, E>(
+  items: [T],
+  class_of: fn(T) -> Int fails E,
+) -> (Bounds<classes>, u8?) fails E {
+  var bounds: Bounds<classes> = [0; classes + 1], current: u8 = 0
+  for at, item in items {
+    class = checked_class<classes>(class_of(item))
+    if class == current { continue }
+    bounds[Int(current) + 1..].fill(at)
+    if class < current { return (bounds, class) }
+    current = class
+  }
+
+  bounds[Int(current) + 1..].fill(items.size)
+  (bounds, none)
+}
+
+// Groups a block at the start of `items` by a counting sort, and returns the size of each class in
+// it. Nothing moves until the test has seen the whole block.
+fn group_small_block<T: Any, classes, E>(
+  edit items: [T],
+  first_class: u8,
+  class_of: fn(T) -> Int fails E,
+) -> [Size; classes] fails E {
+  size = min(items.size, block_capacity)
+  var labels = [first_class; block_capacity], destinations = [u16(0); block_capacity]
+  var counts = [u16(0); classes]
+  counts[first_class] = 1
+  for at in 1..size {
+    class = checked_class<classes>(class_of(items[at]))
+    labels[at] = class
+    destinations[at] = counts[class]
+    counts[class] += 1
+  }
+
+  // So far, each destination is counted from the start of its own class.
+  var starts = [u16(0); classes]
+  for class in 1..classes { starts[class] = starts[class - 1] + counts[class - 1] }
+  for at in 0..size { destinations[at] += starts[labels[at]] }
+
+  permuting.permute(edit items[..size], edit destinations[..size])
+  arrays.map(counts, count => Size(count))
+}

@@ -1,0 +1,92 @@
+// Joins neighboring blocks that are each grouped, by rotation.
+
+import ./rotation
+
+// Where each class of a grouped block starts, and then where the block ends. These are positions in
+// the whole slice, so class `c` is `items[bounds[c]..bounds[c + 1]]`.
+pub type Bounds<classes> = [Size; classes + 1]
+
+// The bounds of a block that starts at `start`, and has `counts[c]` items of class `c`.
+pub fn bounds_of<classes>(start: Size, counts: [Size; classes]) -> Bounds<classes> {
+  var bounds: Bounds<classes> = [start; classes + 1]
+  for class in 0..classes { bounds[class + 1] = bounds[class] + counts[class] }
+  bounds
+}
+
+// Groups all of `items`, given the bounds of a prefix that's grouped already. `group_block` groups
+// one or more items from the position that it's given, and is called from left to right.
+pub fn group_rest<T: Any, classes, E>(
+  edit items: [T],
+  prefix: Bounds<classes>,
+  group_block: fn(edit [T], Size) -> Bounds<classes> fails E,
+) -> Bounds<classes> fails E {
+  if prefix[classes] == items.size { return prefix }
+
+  // The prefix may be most of the slice, so it's kept out of the tree and joined only once.
+  rest = group_tree<T, classes, E>(edit items, prefix[classes], unlimited_height, group_block)
+  join<T, classes>(edit items, prefix, rest)
+}
+
+// No slice has 2^64 blocks.
+const unlimited_height = 64
+
+// Groups the next 2^height blocks, or as many as there are. Only runs of equally many blocks are
+// joined, apart from the last, so an item takes part in one join for each doubling. Each join comes
+// as early as it can, while its items are still in the cache.
+fn group_tree<T: Any, classes, E>(
+  edit items: [T],
+  start: Size,
+  height: Size,
+  group_block: fn(edit [T], Size) -> Bounds<classes> fails E,
+) -> Bounds<classes> fails E {
+  decreases height
+
+  var left = group_block(edit items, start)
+  for level in 0..height {
+    if left[classes] == items.size { break }
+
+    // allow(deep-input): It goes one level deeper for each doubling of the number of blocks.
+    right = group_tree<T, classes, E>(edit items, left[classes], level, group_block)
+    left = join<T, classes>(edit items, left, right)
+  }
+
+  left
+}
+
+// Makes one grouped block of two neighbors. In each class, the left block's items come first.
+fn join<T: Any, classes>(
+  edit items: [T],
+  left: Bounds<classes>,
+  right: Bounds<classes>,
+) -> Bounds<classes> {
+  require left[classes] == right[0]
+
+  var joined = left
+  for class in 0..=classes { joined[class] += right[class] - right[0] }
+  interleave(edit items[joined[0]..joined[classes]], left, right)
+  joined
+}
+
+// `items` holds some classes of the left block, and then the same classes of the right one. Only
+// the differences between bounds matter here. One rotation brings the lower half of those classes
+// together, and so the upper half too, so an item is in at most log2(classes) rotations, rounded
+// up.
+fn interleave<T: Any>(edit items: [T], left: [Size], right: [Size]) {
+  require left.size == right.size, left.size >= 1
+  decreases left.size
+
+  classes = left.size - 1
+  if classes < 2 { return }
+
+  half = classes / 2
+  left_lower = left[half] - left[0]
+  left_upper = left[classes] - left[half]
+  right_lower = right[half] - right[0]
+  rotation.rotate(edit items[left_lower..][..left_upper + right_lower], left_upper)
+
+  lower = left_lower + right_lower
+
+  // allow(deep-input): Each level halves the number of classes.
+  interleave(edit items[..lower], left[..=half], right[..=half])
+  interleave(edit items[lower..], left[half..], right[half..])
+}

@@ -1,0 +1,11 @@
+// This file is only here for its claims, and the package's users can't import it.
+//
+// A caller's test may allocate, so the functions that take one can't claim that they never do.
+// These give them a test that doesn't.
+import ./grouping
+
+pub fn group_by_length(edit words: [Text]) {
+  claim never allocates
+
+  grouping.group<Text, 3>(edit words, word => min(word.size, 2))
+}

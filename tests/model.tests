@@ -1,0 +1,54 @@
+// The plain version that the package is compared with, and inputs to compare them on.
+
+import random
+
+// The id is the item's first position, so no two items are equal.
+pub data Item { id: Int, class: Int }
+
+pub fn items_of(classes: [Int]) -> List<Item> {
+  List.filled_by(classes.size, id => Item { id, class: classes[id] })
+}
+
+pub fn ids(size: Size) -> List<Int> { List.filled_by(size, id => id) }
+
+pub fn grouped(items: [Item], classes: Size) -> List<Item> {
+  ids(classes).flat_map(class => items.filter(item => item.class == class))
+}
+
+pub fn boundaries(items: [Item], classes: Size) -> List<Int> {
+  ids(classes + 1).map(class => items.count(item => item.class < class))
+}
+
+// The list of `size` items whose classes are the digits of `number`, for trying every small list.
+pub fn nth_list(number: Int, size: Size, classes: Size) -> List<Item> {
+  items_of(List.filled_by(size, digit => number / classes.pow(digit) % classes))
+}
+
+pub type Shape = mixed | mostly_first | mostly_last | runs | descending | nearly_grouped | grouped
+
+pub fn sample(shape: Shape, size: Size, classes: Size, seed: u32 = 1) -> List<Item> {
+  var rng = random.new(seed), run_class = 0
+  items_of(List.filled_by(size, at => {
+    drawn: Int = rng.below(classes)
+    is_rare = rng.below(150) == 0
+    if is_rare { run_class = drawn }
+    ascending = at * classes / size
+    match shape {
+      :mixed => drawn
+      :mostly_first => if is_rare { drawn } else { 0 }
+      :mostly_last => if is_rare { drawn } else { classes - 1 }
+      :runs => run_class
+      :descending => classes - 1 - ascending
+      :nearly_grouped => if is_rare and at > size / 2 { drawn } else { ascending }
+      :grouped => ascending
+    }
+  }))
+}
+
+// A failure for a test to give up with.
+pub data GaveUp { id: Int }
+
+// Whether `after` has the items of `before`, with each class in the same order.
+pub fn keeps_each_class(before: [Item], after: [Item], classes: Size) -> Bool {
+  after.size == before.size and grouped(after, classes) == grouped(before, classes)
+}

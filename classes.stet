@@ -2,22 +2,31 @@
 
 import arrays
 import ./joining { Bounds, bounds_of }
-import ./permuting { block_capacity }
+import ./permuting { block_capacity, smallest_buffered_block }
 
 // A class is kept in a byte.
 pub const max_classes = 256
 
-pub fn group<T: Any, classes, E>(edit items: [T], class_of: fn(T) -> Int fails E) -> Bounds<classes>
-    fails E {
+pub fn group<T: Any, classes, E>(
+  edit items: [T],
+  edit scratch: [T],
+  class_of: fn(T) -> Int fails E,
+) -> Bounds<classes> fails E {
   (prefix, next_class) = grouped_prefix<T, classes, E>(items, class_of)
 
   // The test has already seen the item that ended the prefix, and mustn't see it again.
   var known_class = copy next_class
-  joining.group_rest<T, classes, E>(edit items, prefix, (edit all, start) => {
-    first_class = known_class.take() else checked_class<classes>(class_of(all[start]))
-    counts = group_small_block<T, classes, E>(edit all[start..], first_class, class_of)
-    bounds_of(start, counts)
-  })
+  joining.group_rest<T, classes, E>(
+    edit items,
+    edit scratch,
+    prefix,
+    (edit all, edit spare, start) => {
+      first_class = known_class.take() else checked_class<classes>(class_of(all[start]))
+      counts =
+        group_small_block<T, classes, E>(edit all[start..], edit spare, first_class, class_of)
+      bounds_of(start, counts)
+    },
+  )
 }
 
 // An answer that isn't one of the classes is the caller's mistake, and panics here.
@@ -50,10 +59,13 @@ fn grouped_prefix<T: Any, classes, E>(
 // it. Nothing moves until the test has seen the whole block.
 fn group_small_block<T: Any, classes, E>(
   edit items: [T],
+  edit scratch: [T],
   first_class: u8,
   class_of: fn(T) -> Int fails E,
 ) -> [Size; classes] fails E {
-  size = min(items.size, block_capacity)
+  var size = min(items.size, block_capacity)
+  if scratch.size >= smallest_buffered_block { size = min(size, scratch.size) }
+
   var labels = [first_class; block_capacity], destinations = [u16(0); block_capacity]
   var counts = [u16(0); classes]
   counts[first_class] = 1
@@ -69,6 +81,6 @@ fn group_small_block<T: Any, classes, E>(
   for class in 1..classes { starts[class] = starts[class - 1] + counts[class - 1] }
   for at in 0..size { destinations[at] += starts[labels[at]] }
 
-  permuting.permute(edit items[..size], edit destinations[..size])
+  permuting.permute(edit items[..size], edit destinations[..size], edit scratch)
   arrays.map(counts, count => Size(count))
 }

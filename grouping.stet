@@ -18,7 +18,19 @@ pub fn group<T: Any, classes, E>(
 ) -> ignorable [Size; classes + 1] fails E {
   require 1 <= classes <= by_class.max_classes
 
-  by_class.group<T, classes, E>(edit items, class_of)
+  group_with<T, classes, E>(edit items[0..], edit items[..0], class_of)
+}
+
+// Like `group`, but faster the more scratch it has, up to the size of `items`. The scratch keeps
+// its values, though not their order.
+pub fn group_with<T: Any, classes, E>(
+  edit items: [T],
+  edit scratch: [T],
+  class_of: fn(T) -> Int fails E,
+) -> ignorable [Size; classes + 1] fails E {
+  require 1 <= classes <= by_class.max_classes
+
+  by_class.group<T, classes, E>(edit items, edit scratch, class_of)
 }
 
 // Exchanges `items[..middle]` with `items[middle..]`, and returns where the first of those starts

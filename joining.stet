@@ -14,16 +14,24 @@ pub fn bounds_of<classes>(start: Size, counts: [Size; classes]) -> Bounds<classe
 }
 
 // Groups all of `items`, given the bounds of a prefix that's grouped already. `group_block` groups
-// one or more items from the position that it's given, and is called from left to right.
+// one or more items from the position that it's given, and is called from left to right. The
+// scratch is only handed on to it.
 pub fn group_rest<T: Any, classes, E>(
   edit items: [T],
+  edit scratch: [T],
   prefix: Bounds<classes>,
-  group_block: fn(edit [T], Size) -> Bounds<classes> fails E,
+  group_block: fn(edit [T], edit [T], Size) -> Bounds<classes> fails E,
 ) -> Bounds<classes> fails E {
   if prefix[classes] == items.size { return prefix }
 
   // The prefix may be most of the slice, so it's kept out of the tree and joined only once.
-  rest = group_tree<T, classes, E>(edit items, prefix[classes], unlimited_height, group_block)
+  rest = group_tree<T, classes, E>(
+    edit items,
+    edit scratch,
+    prefix[classes],
+    unlimited_height,
+    group_block,
+  )
   join<T, classes>(edit items, prefix, rest)
 }
 
@@ -35,18 +43,19 @@ const unlimited_height = 64
 // as early as it can, while its items are still in the cache.
 fn group_tree<T: Any, classes, E>(
   edit items: [T],
+  edit scratch: [T],
   start: Size,
   height: Size,
-  group_block: fn(edit [T], Size) -> Bounds<classes> fails E,
+  group_block: fn(edit [T], edit [T], Size) -> Bounds<classes> fails E,
 ) -> Bounds<classes> fails E {
   decreases height
 
-  var left = group_block(edit items, start)
+  var left = group_block(edit items, edit scratch, start)
   for level in 0..height {
     if left[classes] == items.size { break }
 
     // allow(deep-input): It goes one level deeper for each doubling of the number of blocks.
-    right = group_tree<T, classes, E>(edit items, left[classes], level, group_block)
+    right = group_tree<T, classes, E>(edit items, edit scratch, left[classes], level, group_block)
     left = join<T, classes>(edit items, left, right)
   }
 

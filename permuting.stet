@@ -1,12 +1,28 @@
 // Rearranges a small block whose destinations are known.
 
+import ./rotation
+
 // The most items that are rearranged at once. Their destinations are kept on the stack, and the
 // block should fit in the first-level cache.
 pub const block_capacity = 1024
 
-// Moves `items[i]` to `items[destinations[i]]`, and spoils the destinations. It takes less than one
-// swap for each item, and doesn't write to an item that's in place.
-pub fn permute<T: Any>(edit items: [T], edit destinations: [u16]) {
+// With less scratch than this, the extra joins between such small blocks cost more than it saves.
+pub const smallest_buffered_block = 128
+
+// Moves `items[i]` to `items[destinations[i]]`, and may spoil the destinations.
+pub fn permute<T: Any>(edit items: [T], edit destinations: [u16], edit scratch: [T]) {
+  require destinations.size == items.size
+
+  if items.size <= scratch.size {
+    for at in 0..items.size { swap(edit items[at], edit scratch[destinations[at]]) }
+    rotation.exchange(edit items, edit scratch[..items.size])
+  } else {
+    follow_cycles(edit items, edit destinations)
+  }
+}
+
+// This takes fewer swaps than going through scratch, but is slower, since each waits for the last.
+fn follow_cycles<T: Any>(edit items: [T], edit destinations: [u16]) {
   require destinations.size == items.size
 
   for at in 0..items.size {

@@ -45,6 +45,18 @@ pub fn sample(shape: Shape, size: Size, classes: Size, seed: u32 = 1) -> List<It
   }))
 }
 
+// Scratch items differ from each other and from every real item.
+pub fn scratch_of(size: Size) -> List<Item> {
+  List.filled_by(size, at => Item { id: -1 - at, class: -1 })
+}
+
+// Whether the scratch has the values that `scratch_of` gave it, in any order.
+pub fn is_intact(scratch: [Item]) -> Bool {
+  var sorted = copy scratch
+  sorted.sort_by_int(item => -item.id)
+  sorted == scratch_of(scratch.size)
+}
+
 // A failure for a test to give up with.
 pub data GaveUp { id: Int }
 

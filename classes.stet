@@ -2,10 +2,15 @@
 
 import arrays
 import ./joining { Bounds, bounds_of }
-import ./permuting { block_capacity, smallest_buffered_block }
+import ./pages
+import ./permuting { block_capacity }
 
 // A class is kept in a byte.
 pub const max_classes = 256
+
+// Blocks are only shrunk to fit the scratch if it's this large. Below that, the extra joins cost
+// more than the scratch saves.
+const least_scratch_per_class = 64
 
 pub fn group<T: Any, classes, E>(
   edit items: [T],
@@ -16,17 +21,30 @@ pub fn group<T: Any, classes, E>(
 
   // The test has already seen the item that ended the prefix, and mustn't see it again.
   var known_class = copy next_class
-  joining.group_rest<T, classes, E>(
-    edit items,
-    edit scratch,
-    prefix,
-    (edit all, edit spare, start) => {
-      first_class = known_class.take() else checked_class<classes>(class_of(all[start]))
-      counts =
-        group_small_block<T, classes, E>(edit all[start..], edit spare, first_class, class_of)
-      bounds_of(start, counts)
-    },
-  )
+  joining.group_rest(edit items, edit scratch, prefix, (edit all, edit spare, start) => {
+    first_class = known_class.take() else checked_class<classes>(class_of(all[start]))
+    counts = group_block<T, classes, E>(edit all[start..], edit spare, first_class, class_of)
+    bounds_of(start, counts)
+  })
+}
+
+// Groups a block at the start of `items`, in the fastest way that the scratch allows, and returns
+// the size of each class in it.
+fn group_block<T: Any, classes, E>(
+  edit items: [T],
+  edit scratch: [T],
+  first_class: u8,
+  class_of: fn(T) -> Int fails E,
+) -> [Size; classes] fails E {
+  if min(items.size, scratch.size) >= pages.smallest_block(classes) {
+    return pages.group_block<T, classes, E>(edit items, edit scratch, first_class, item => {
+      checked_class<classes>(class_of(item))
+    })
+  }
+
+  var size = min(items.size, block_capacity)
+  if scratch.size >= classes * least_scratch_per_class { size = min(size, scratch.size) }
+  sort_small_block<T, classes, E>(edit items[..size], edit scratch, first_class, class_of)
 }
 
 // An answer that isn't one of the classes is the caller's mistake, and panics here.
@@ -55,17 +73,16 @@ fn grouped_prefix<T: Any, classes, E>(
   (bounds, none)
 }
 
-// Groups a block at the start of `items` by a counting sort, and returns the size of each class in
-// it. Nothing moves until the test has seen the whole block.
-fn group_small_block<T: Any, classes, E>(
+// Groups all of `items` by a counting sort. Nothing moves until the test has seen them all.
+fn sort_small_block<T: Any, classes, E>(
   edit items: [T],
   edit scratch: [T],
   first_class: u8,
   class_of: fn(T) -> Int fails E,
 ) -> [Size; classes] fails E {
-  var size = min(items.size, block_capacity)
-  if scratch.size >= smallest_buffered_block { size = min(size, scratch.size) }
+  require 1 <= items.size <= block_capacity
 
+  size = items.size
   var labels = [first_class; block_capacity], destinations = [u16(0); block_capacity]
   var counts = [u16(0); classes]
   counts[first_class] = 1
@@ -81,6 +98,6 @@ fn group_small_block<T: Any, classes, E>(
   for class in 1..classes { starts[class] = starts[class - 1] + counts[class - 1] }
   for at in 0..size { destinations[at] += starts[labels[at]] }
 
-  permuting.permute(edit items[..size], edit destinations[..size], edit scratch)
+  permuting.permute(edit items, edit destinations[..size], edit scratch)
   arrays.map(counts, count => Size(count))
 }

@@ -6,9 +6,6 @@ import ./rotation
 // block should fit in the first-level cache.
 pub const block_capacity = 1024
 
-// With less scratch than this, the extra joins between such small blocks cost more than it saves.
-pub const smallest_buffered_block = 128
-
 // Moves `items[i]` to `items[destinations[i]]`, and may spoil the destinations.
 pub fn permute<T: Any>(edit items: [T], edit destinations: [u16], edit scratch: [T]) {
   require destinations.size == items.size

@@ -34,7 +34,17 @@ test "group agrees with the model on every list of up to 7 items in 3 classes" {
 
 test "group agrees with the model around the ends of blocks" {
   size = each(1023, 1024, 1025, 1030, 2049, 5000)
-  check_group<3>(model.sample(each(Shape.all), size, 3), [0, 1, 127, 128, 1023, 1024, size])
+  check_group<3>(model.sample(each(Shape.all), size, 3), [
+    0,
+    1,
+    127,
+    128,
+    191,
+    192,
+    1023,
+    1024,
+    size,
+  ])
 }
 
 test "group agrees with the model for other numbers of classes" {
@@ -43,6 +53,21 @@ test "group agrees with the model for other numbers of classes" {
   check_group<2>(model.sample(shape, 3500, 2), [0, 200, 3500])
   check_group<7>(model.sample(shape, 3500, 7), [0, 200, 3500])
   check_group<256>(model.sample(shape, 3500, 256), [0, 200, 3500])
+}
+
+// From 1024 items of scratch for each class, long blocks are dealt out to pages.
+test "group agrees with the model when the scratch is large" {
+  shape = each(Shape.all)
+  check_group<2>(model.sample(shape, 9000, 2), [2047, 2048, 2111, 9000, 20_000])
+  check_group<5>(model.sample(shape, 17_000, 5), [5119, 5120, 17_000, 18_000])
+}
+
+test "the last of 256 classes can own pages" {
+  before = model.items_of(List.filled_by(270_000, at => at * 7 % 256))
+  var items = copy before, scratch = model.scratch_of(262_144), expected = copy before
+  group_with<Item, 256>(edit items, edit scratch, item => item.class)
+  expected.sort_by_int(item => item.class)
+  expect items == expected
 }
 
 type SampleSize = Int where 0 <= it <= 9000
@@ -57,8 +82,8 @@ test "group agrees with the model on generated lists" (
 }
 
 test "a test that fails leaves every item there, and each class in order" {
-  before = model.sample(each(Shape.all), 3000, 3)
-  last_id = each(0, 1, 700, 1500, 2999)
+  before = model.sample(each(Shape.all), 4000, 3)
+  last_id = each(0, 1, 700, 1500, 3999)
   var items = copy before, scratch = model.scratch_of(each(0, 200, 4000))
   expect group_with<Item, 3>(edit items, edit scratch, item => {
     if item.id == last_id { fail GaveUp { id: item.id } }

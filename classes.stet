@@ -10,7 +10,10 @@ pub const max_classes = 256
 
 // Blocks are only shrunk to fit the scratch if it's this large. Below that, the extra joins cost
 // more than the scratch saves.
-const least_scratch_per_class = 64
+const least_scratch_per_class = 256
+
+// Setting up a whole block's tables would take longer than grouping a short slice does.
+const short_capacity = 256
 
 pub fn group<T: Any, classes, E>(
   edit items: [T],
@@ -42,9 +45,18 @@ fn group_block<T: Any, classes, E>(
     })
   }
 
+  if items.size <= short_capacity {
+    return sort_block<T, classes, short_capacity, E>(
+      edit items,
+      edit scratch,
+      first_class,
+      class_of,
+    )
+  }
+
   var size = min(items.size, block_capacity)
   if scratch.size >= classes * least_scratch_per_class { size = min(size, scratch.size) }
-  sort_small_block<T, classes, E>(edit items[..size], edit scratch, first_class, class_of)
+  sort_block<T, classes, block_capacity, E>(edit items[..size], edit scratch, first_class, class_of)
 }
 
 // An answer that isn't one of the classes is the caller's mistake, and panics here.
@@ -74,16 +86,16 @@ fn grouped_prefix<T: Any, classes, E>(
 }
 
 // Groups all of `items` by a counting sort. Nothing moves until the test has seen them all.
-fn sort_small_block<T: Any, classes, E>(
+fn sort_block<T: Any, classes, capacity, E>(
   edit items: [T],
   edit scratch: [T],
   first_class: u8,
   class_of: fn(T) -> Int fails E,
 ) -> [Size; classes] fails E {
-  require 1 <= items.size <= block_capacity
+  require 1 <= items.size <= capacity
 
   size = items.size
-  var labels = [first_class; block_capacity], destinations = [u16(0); block_capacity]
+  var labels = [first_class; capacity], destinations = [u16(0); capacity]
   var counts = [u16(0); classes]
   counts[first_class] = 1
   for at in 1..size {

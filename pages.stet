@@ -20,8 +20,8 @@ type Pages<classes> {
   owners: [u8; classes * pages_per_class],
 
   // The free part of each class's latest page, as positions in the scratch.
-  next: [Size; classes],
-  end: [Size; classes],
+  next: [Int; classes],
+  end: [Int; classes],
 }
 
 // Groups as many items as fit in the scratch from the start of `items`, and returns the size of
@@ -57,16 +57,17 @@ pub fn group_block<T: Any, classes, E>(
 }
 
 // Returns the position in the scratch for the next item of a class.
-inline fn Pages.take_slot(edit self, class: u8) -> Size {
-  if @next[class] == @end[class] {
+inline fn Pages.take_slot(edit self, class: u8) -> Int {
+  var slot = @next[class]
+  if slot == @end[class] {
+    slot = @used * @page_size
+    @end[class] = slot + @page_size
     @owners[@used] = class
-    @next[class] = @used * @page_size
-    @end[class] = @next[class] + @page_size
     @used += 1
   }
 
-  @next[class] += 1
-  @next[class] - 1
+  @next[class] = slot + 1
+  slot
 }
 
 // The part of the scratch that holds items, in one of the pages that are in use.

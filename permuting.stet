@@ -2,9 +2,9 @@
 
 import ./rotation
 
-// The most items that are rearranged at once. Their destinations are kept on the stack, and the
-// block should fit in the first-level cache.
-pub const block_capacity = 1024
+// The most items that are rearranged at once. Their destinations are kept on the stack, and a
+// block of numbers this long still fits in the first-level cache.
+pub const block_capacity = 4096
 
 // Moves `items[i]` to `items[destinations[i]]`, and may spoil the destinations.
 pub fn permute<T: Any>(edit items: [T], edit destinations: [u16], edit scratch: [T]) {

@@ -44,9 +44,9 @@ fn print_group<classes>(input: [Int], size: Size) {
     "group, {classes} classes",
     input,
     size,
-    (edit items) => plain_group(edit items, classes, n => n % classes),
+    (edit items) => plain_group(edit items, classes, n => n & (classes - 1)),
     (edit items, edit scratch) => {
-      grouping.group_with<Int, classes>(edit items, edit scratch, n => n % classes)
+      grouping.group_with<Int, classes>(edit items, edit scratch, n => n & (classes - 1))
     },
   )
 }

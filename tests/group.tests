@@ -33,26 +33,16 @@ test "group agrees with the model on every list of up to 7 items in 3 classes" {
 }
 
 test "group agrees with the model around the ends of blocks" {
-  size = each(1023, 1024, 1025, 1030, 2049, 5000)
-  check_group<3>(model.sample(each(Shape.all), size, 3), [
-    0,
-    1,
-    127,
-    128,
-    191,
-    192,
-    1023,
-    1024,
-    size,
-  ])
+  size = each(256, 257, 1024, 4095, 4096, 4097, 4102, 8193, 21_000)
+  check_group<3>(model.sample(each(Shape.all), size, 3), [0, 1, 767, 768, 1024, size])
 }
 
 test "group agrees with the model for other numbers of classes" {
   shape = each(Shape.all)
-  check_group<1>(model.sample(shape, 3500, 1), [0, 200, 3500])
-  check_group<2>(model.sample(shape, 3500, 2), [0, 200, 3500])
-  check_group<7>(model.sample(shape, 3500, 7), [0, 200, 3500])
-  check_group<256>(model.sample(shape, 3500, 256), [0, 200, 3500])
+  check_group<1>(model.sample(shape, 9000, 1), [0, 600, 9000])
+  check_group<2>(model.sample(shape, 9000, 2), [0, 600, 9000])
+  check_group<7>(model.sample(shape, 9000, 7), [0, 600, 9000])
+  check_group<256>(model.sample(shape, 9000, 256), [0, 600, 9000])
 }
 
 // From 1024 items of scratch for each class, long blocks are dealt out to pages.
@@ -70,7 +60,7 @@ test "the last of 256 classes can own pages" {
   expect items == expected
 }
 
-type SampleSize = Int where 0 <= it <= 9000
+type SampleSize = Int where 0 <= it <= 20_000
 
 test "group agrees with the model on generated lists" (
   shape: Shape,
@@ -82,9 +72,9 @@ test "group agrees with the model on generated lists" (
 }
 
 test "a test that fails leaves every item there, and each class in order" {
-  before = model.sample(each(Shape.all), 4000, 3)
-  last_id = each(0, 1, 700, 1500, 3999)
-  var items = copy before, scratch = model.scratch_of(each(0, 200, 4000))
+  before = model.sample(each(Shape.all), 9000, 3)
+  last_id = each(0, 1, 700, 5000, 8999)
+  var items = copy before, scratch = model.scratch_of(each(0, 800, 9000))
   expect group_with<Item, 3>(edit items, edit scratch, item => {
     if item.id == last_id { fail GaveUp { id: item.id } }
     item.class

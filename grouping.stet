@@ -4,6 +4,7 @@ pub module
 
 import ./classes as by_class
 import ./rotation
+import ./sweeping
 
 // Puts the items of class 0 first, then those of class 1, and so on, and keeps each class in order.
 // Class `c` is then `items[result[c]..result[c + 1]]`.
@@ -31,6 +32,22 @@ pub fn group_with<T: Any, classes, E>(
   require 1 <= classes <= by_class.max_classes
 
   by_class.group<T, classes, E>(edit items, edit scratch, class_of)
+}
+
+// Moves the items that pass the test to the front, and returns how many there are. Both they and
+// the others stay in order. It's faster than `group` with two classes.
+pub fn partition<T: Any, E>(edit items: [T], is_front: fn(T) -> Bool fails E) -> ignorable Size
+    fails E {
+  partition_with(edit items[0..], edit items[..0], is_front)
+}
+
+// Like `partition`, with scratch as for `group_with`.
+pub fn partition_with<T: Any, E>(
+  edit items: [T],
+  edit scratch: [T],
+  is_front: fn(T) -> Bool fails E,
+) -> ignorable Size fails E {
+  sweeping.separate(edit items, edit scratch, :fewer, is_front)
 }
 
 // Exchanges `items[..middle]` with `items[middle..]`, and returns where the first of those starts

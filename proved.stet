@@ -9,3 +9,9 @@ pub fn group_by_length(edit words: [Text]) {
 
   grouping.group<Text, 3>(edit words, word => min(word.size, 2))
 }
+
+pub fn put_empty_first(edit words: [Text]) {
+  claim never allocates
+
+  grouping.partition(edit words, word => word.is_empty())
+}

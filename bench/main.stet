@@ -51,6 +51,19 @@ fn print_group<classes>(input: [Int], size: Size) {
   )
 }
 
+// About `per_1024` of every 1024 items are selected.
+fn print_partition(name: Str, input: [Int], size: Size, per_1024: Int) {
+  print_row(
+    name,
+    input,
+    size,
+    (edit items) => plain_group(edit items, 2, n => Int(n & 1023 >= per_1024)),
+    (edit items, edit scratch) => {
+      grouping.partition_with(edit items, edit scratch, n => n & 1023 < per_1024)
+    },
+  )
+}
+
 fn print_rotate(name: Str, input: [Int], size: Size, middle: Size) {
   print_row(
     name,
@@ -72,6 +85,9 @@ fn main() -> u8 {
   print_group<2>(input, size)
   print_group<4>(input, size)
   print_group<16>(input, size)
+  print_partition("partition, half", input, size, 512)
+  print_partition("partition, 3%", input, size, 32)
+  print_partition("partition, 0.1%", input, size, 1)
   print_rotate("rotate by 1", input, size, 1)
   print_rotate("rotate by n/10", input, size, size / 10)
   print_rotate("rotate by 38%", input, size, size * 38 / 100)

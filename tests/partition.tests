@@ -1,0 +1,61 @@
+import grouping { partition, partition_with }
+import ./model { GaveUp, Item, Shape }
+
+// Partitions a copy with each size of scratch, and checks the items, the boundary and the calls of
+// the test against the model.
+fn check_partition(before: [Item], scratch_sizes: [Size]) {
+  expected = model.grouped(before, 2)
+  for scratch_size in scratch_sizes {
+    var items = copy before, scratch = model.scratch_of(scratch_size), seen = List<Int>()
+    split = partition_with(edit items, edit scratch, item => {
+      seen.push(item.id)
+      item.class == 0
+    })
+
+    expect items == expected
+    expect split == before.count(item => item.class == 0)
+    expect seen == model.ids(before.size)
+    expect model.is_intact(scratch)
+  }
+}
+
+test "the words that pass come first" {
+  var words: List<Text> = ["pear", "Fig", "plum", "Date"]
+  expect partition(edit words, word => word == word.lower_ascii()) == 2
+  expect words.join(" ") == "pear plum Fig Date"
+}
+
+test "partition agrees with the model on every list of up to 11 items" {
+  for size in 0..=11 {
+    for number in 0..1 << size { check_partition(model.nth_list(number, size, 2), [0, 3, 11]) }
+  }
+}
+
+test "partition agrees with the model around the ends of rows and blocks" {
+  size = each(63, 64, 65, 128, 192, 193, 4032, 4033, 4097, 8200, 40_000)
+  check_partition(model.sample(each(Shape.all), size, 2), [0, 1, 64, 255, 256, 5000, size])
+}
+
+// Long runs fill the queue exactly, and make gaps that are shorter and longer than it.
+type RunSize = Int where 0 <= it <= 4200
+type Runs = List<RunSize> where it.size <= 12
+type ScratchSize = Int where 0 <= it <= 5000
+
+test "partition agrees with the model on generated runs" (runs: Runs, scratch_size: ScratchSize) {
+  var classes = List<Int>()
+  for number, run_size in runs { classes.grow_by(run_size, number % 2) }
+  check_partition(model.items_of(classes), [0, scratch_size])
+}
+
+test "a test that fails leaves every item there, and each side in order" {
+  before = model.sample(each(Shape.all), 12_000, 2)
+  last_id = each(0, 63, 64, 700, 9000, 11_999)
+  var items = copy before, scratch = model.scratch_of(each(0, 300, 12_000))
+  expect partition_with(edit items, edit scratch, item => {
+    if item.id == last_id { fail GaveUp { id: item.id } }
+    item.class == 0
+  }) fails GaveUp { id } and id == last_id
+
+  expect model.keeps_each_class(before, items, 2)
+  expect model.is_intact(scratch)
+}

@@ -20,6 +20,9 @@ pub type Carry = front | back | fewer
 // Setting up a whole block's ring would take longer than separating a short slice does.
 const short_capacity = 256
 
+// With less scratch than this, the extra joins between such small blocks cost more than it saves.
+const least_parking = 256
+
 // Moves the items that pass the test to the front, and returns how many there are.
 pub fn separate<T: Any, E>(
   edit items: [T],
@@ -98,14 +101,18 @@ simd fn sweep_block<T: Any, E>(
   }
 
   start = row.start
-  capacity = ranks.size - row_size
-  var queue = Queue { start, size: 0 }
+  is_parked = scratch.size >= min(items.size - start, least_parking)
+  capacity = if is_parked { scratch.size } else { ranks.size - row_size }
+  var queue = Queue { start, size: 0, is_parked }
   while not row.is_empty() {
     decreases items.size - row.start
 
     carried = if carries_front { row.front } else { row.back }
     if queue.size + carried.count_ones() > capacity { break }
-    if carried != 0 { queue.sweep_row(edit items, edit ranks, row.start, carried) }
+    if carried != 0 {
+      queue.sweep_row(edit items, edit scratch, edit ranks, row.start, carried)
+    }
+
     row = read_row(items, row.end, is_front) catch failure {
       queue.restore_order(edit items, edit scratch, edit ranks)
       fail failure
@@ -123,12 +130,17 @@ simd fn sweep_block<T: Any, E>(
   }
 }
 
-// An item passes the queue by swapping with its first item, which shuffles the queue. So a ring of
-// ranks records where each item in the queue belongs in it. The ring is a row longer than the queue
-// can be, since a row's carried items get their ranks before its other items have passed.
+// An item passes the queue by swapping with its first item, which shuffles the queue. There are two
+// ways to get its order back.
+// - With enough scratch, each carried item is parked there, and the scratch's own values stand in
+//   for them in the queue.
+// - Otherwise a ring of ranks records where each item in the queue belongs in it. The ring is a row
+//   longer than the queue can be, since a row's carried items get their ranks before its other
+//   items have passed.
 type Queue {
   start: Int,
   size: Int,
+  is_parked: Bool,
 
   // How far the queue has moved by rotation, which leaves its ranks where they are in the ring.
   rotated: Int = 0,
@@ -145,6 +157,7 @@ inline fn Queue.slot(self, ranks: [u16], position: Int) -> Int {
 inline fn Queue.sweep_row<T: Any>(
   edit self,
   edit items: [T],
+  edit scratch: [T],
   edit ranks: [u16],
   row_start: Size,
   carried: u64,
@@ -152,17 +165,29 @@ inline fn Queue.sweep_row<T: Any>(
   first = carried.trailing_zeros()
   @advance_to(edit items, edit ranks, row_start + first)
 
-  each_bit(carried, bit => {
-    ranks[@slot(ranks, row_start + bit)] = u16(@size)
-    @size += 1
-  })
-
   passing = ~carried & ~bits_below(first) & bits_below(carried.bit_width() - 1)
-  each_bit(passing, bit => {
-    items.swap(@start, row_start + bit)
-    ranks[@slot(ranks, row_start + bit)] = ranks[@slot(ranks, @start)]
-    @start += 1
-  })
+  if @is_parked {
+    each_bit(carried, bit => {
+      swap(edit items[row_start + bit], edit scratch[@size])
+      @size += 1
+    })
+
+    each_bit(passing, bit => {
+      items.swap(@start, row_start + bit)
+      @start += 1
+    })
+  } else {
+    each_bit(carried, bit => {
+      ranks[@slot(ranks, row_start + bit)] = u16(@size)
+      @size += 1
+    })
+
+    each_bit(passing, bit => {
+      items.swap(@start, row_start + bit)
+      ranks[@slot(ranks, row_start + bit)] = ranks[@slot(ranks, @start)]
+      @start += 1
+    })
+  }
 }
 
 // Lets the whole gap pass, so that the queue ends at `end`.
@@ -172,9 +197,12 @@ inline fn Queue.advance_to<T: Any>(edit self, edit items: [T], edit ranks: [u16]
     rotation.rotate(edit items[@start..end], @size)
     @rotated += gap
   } else {
-    for at in @start..@start + gap {
-      items.swap(at, at + @size)
-      ranks[@slot(ranks, at + @size)] = ranks[@slot(ranks, at)]
+    gap_start = @end()
+    rotation.exchange(edit items[..gap_start][@start..@start + gap], edit items[gap_start..end])
+    if not @is_parked {
+      for k in 0..gap {
+        ranks[@slot(ranks, gap_start + k)] = ranks[@slot(ranks, @start + k)]
+      }
     }
   }
 
@@ -183,6 +211,11 @@ inline fn Queue.advance_to<T: Any>(edit self, edit items: [T], edit ranks: [u16]
 
 // Puts the queue's items back in the order that they joined it.
 fn Queue.restore_order<T: Any>(self, edit items: [T], edit scratch: [T], edit ranks: [u16]) {
+  if @is_parked {
+    rotation.exchange(edit items[@start..@end()], edit scratch[..@size])
+    return
+  }
+
   var first = @slot(ranks, @start)
   if first + @size > ranks.size {
     rotation.rotate(edit ranks, first)

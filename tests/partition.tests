@@ -47,6 +47,14 @@ test "partition agrees with the model on generated runs" (runs: Runs, scratch_si
   check_partition(model.items_of(classes), [0, scratch_size])
 }
 
+test "partition parks items in a large scratch" {
+  var items = model.sample(:mixed, 1000, 2), scratch = model.scratch_of(300)
+  partition_with(edit items, edit scratch, item => item.class == 0)
+
+  // Only going through the scratch could have shuffled it.
+  expect scratch != model.scratch_of(300)
+}
+
 test "a test that fails leaves every item there, and each side in order" {
   before = model.sample(each(Shape.all), 12_000, 2)
   last_id = each(0, 63, 64, 700, 9000, 11_999)

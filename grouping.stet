@@ -50,6 +50,40 @@ pub fn partition_with<T: Any, E>(
   sweeping.separate(edit items, edit scratch, :fewer, is_front)
 }
 
+// The stretch `items[start..end]`.
+pub data Span { start: Size, end: Size }
+
+// Brings the selected items together at `position`, which is the gap before `items[position]`, and
+// returns where they are now. Both they and the others stay in order.
+//
+// Items beyond the farthest selected one on either side aren't written to. The rest take a few
+// swaps each, and one more each time that the number of selected items doubles beyond about 4,000.
+pub fn gather<T: Any, E>(
+  edit items: [T],
+  position: Int,
+  is_selected: fn(T) -> Bool fails E,
+) -> ignorable Span fails E {
+  require 0 <= position <= items.size
+
+  gather_with(edit items[0..], position, edit items[..0], is_selected)
+}
+
+// Like `gather`, with scratch as for `group_with`. With room for all the selected items, it takes
+// only a few swaps for each item, however many are selected.
+pub fn gather_with<T: Any, E>(
+  edit items: [T],
+  position: Int,
+  edit scratch: [T],
+  is_selected: fn(T) -> Bool fails E,
+) -> ignorable Span fails E {
+  require 0 <= position <= items.size
+
+  start =
+    sweeping.separate(edit items[..position], edit scratch, :back, item => not is_selected(item))
+  from_right = sweeping.separate(edit items[position..], edit scratch, :front, is_selected)
+  Span { start, end: position + from_right }
+}
+
 // Exchanges `items[..middle]` with `items[middle..]`, and returns where the first of those starts
 // now. If either is empty, nothing is written.
 pub fn rotate<T: Any>(edit items: [T], middle: Int) -> ignorable Size {

@@ -15,3 +15,9 @@ pub fn put_empty_first(edit words: [Text]) {
 
   grouping.partition(edit words, word => word.is_empty())
 }
+
+pub fn gather_empty_words(edit words: [Text]) {
+  claim never allocates
+
+  grouping.gather(edit words, words.size / 2, word => word.is_empty())
+}

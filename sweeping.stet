@@ -20,9 +20,6 @@ pub type Carry = front | back | fewer
 // Setting up a whole block's ring would take longer than separating a short slice does.
 const short_capacity = 256
 
-// With less scratch than this, the extra joins between such small blocks cost more than it saves.
-const least_parking = 256
-
 // Moves the items that pass the test to the front, and returns how many there are.
 pub fn separate<T: Any, E>(
   edit items: [T],
@@ -101,7 +98,7 @@ simd fn sweep_block<T: Any, E>(
   }
 
   start = row.start
-  is_parked = scratch.size >= min(items.size - start, least_parking)
+  is_parked = scratch.size >= min(items.size - start, least_parking(carry))
   capacity = if is_parked { scratch.size } else { ranks.size - row_size }
   var queue = Queue { start, size: 0, is_parked }
   while not row.is_empty() {
@@ -128,6 +125,13 @@ simd fn sweep_block<T: Any, E>(
     queue.restore_order(edit items, edit scratch, edit ranks)
     [start, queue.start, row.start]
   }
+}
+
+// A scratch that's smaller than the ring makes for shorter blocks, and so more joins. Down to 256
+// items that's still faster. But a caller who chooses what to carry wants the fewest moves.
+table least_parking(carry: Carry) -> Size {
+  :fewer          => 256
+  :front or :back => block_capacity - row_size
 }
 
 // An item passes the queue by swapping with its first item, which shuffles the queue. There are two

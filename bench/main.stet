@@ -64,6 +64,21 @@ fn print_partition(name: Str, input: [Int], size: Size, per_1024: Int) {
   )
 }
 
+fn print_gather(name: Str, input: [Int], size: Size, per_1024: Int) {
+  print_row(
+    name,
+    input,
+    size,
+    (edit items) => {
+      plain_group(edit items[..size / 2], 2, n => Int(n & 1023 < per_1024))
+      plain_group(edit items[size / 2..], 2, n => Int(n & 1023 >= per_1024))
+    },
+    (edit items, edit scratch) => {
+      grouping.gather_with(edit items, size / 2, edit scratch, n => n & 1023 < per_1024)
+    },
+  )
+}
+
 fn print_rotate(name: Str, input: [Int], size: Size, middle: Size) {
   print_row(
     name,
@@ -88,6 +103,8 @@ fn main() -> u8 {
   print_partition("partition, half", input, size, 512)
   print_partition("partition, 3%", input, size, 32)
   print_partition("partition, 0.1%", input, size, 1)
+  print_gather("gather, half", input, size, 512)
+  print_gather("gather, 0.1%", input, size, 1)
   print_rotate("rotate by 1", input, size, 1)
   print_rotate("rotate by n/10", input, size, size / 10)
   print_rotate("rotate by 38%", input, size, size * 38 / 100)

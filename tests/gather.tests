@@ -1,0 +1,70 @@
+import grouping { Span, gather, gather_with }
+import ./model { GaveUp, Item, Shape }
+
+fn is_selected(item: Item) -> Bool { item.class == 1 }
+
+// Gathers a copy with each size of scratch, and checks the items, the span and the calls of the
+// test against a plain version.
+fn check_gather(before: [Item], position: Size, scratch_sizes: [Size]) {
+  left = before[..position].filter(item => not is_selected(item))
+  selected = before.filter(is_selected)
+  expected = left + selected + before[position..].filter(item => not is_selected(item))
+  for scratch_size in scratch_sizes {
+    var items = copy before, scratch = model.scratch_of(scratch_size), seen = List<Int>()
+    span = gather_with(edit items, position, edit scratch, item => {
+      seen.push(item.id)
+      is_selected(item)
+    })
+
+    expect items == expected
+    expect span == Span { start: left.size, end: left.size + selected.size }
+    expect seen == model.ids(before.size)
+    expect model.is_intact(scratch)
+  }
+}
+
+test "selected letters come together at the position" {
+  var letters = copy "aBcdEfGh".bytes
+  expect gather(edit letters, 4, letter => letter < 'a') == Span { start: 3, end: 6 }
+  expect letters.utf8() == "acdBEGfh"
+}
+
+test "gather agrees with the model on every list of up to 9 items, at every position" {
+  for size in 0..=9 {
+    for number in 0..1 << size {
+      for position in 0..=size {
+        check_gather(model.nth_list(number, size, 2), position, [0, 2, 9])
+      }
+    }
+  }
+}
+
+test "gather agrees with the model on long lists" {
+  before = model.sample(each(Shape.all), 30_000, 2)
+  check_gather(before, each(0, 1, 64, 12_345, 29_999, 30_000), [0, 300, 4031, 4032, 30_000])
+}
+
+type SampleSize = Int where 0 <= it <= 10_000
+
+test "gather agrees with the model on generated lists" (
+  shape: Shape,
+  left_size: SampleSize,
+  right_size: SampleSize,
+  scratch_size: SampleSize,
+  seed: u32,
+) {
+  check_gather(model.sample(shape, left_size + right_size, 2, seed), left_size, [0, scratch_size])
+}
+
+test "a test that fails leaves every item there, selected and unselected ones in order" {
+  before = model.sample(each(Shape.all), 12_000, 2)
+  last_id = each(0, 700, 5999, 6000, 11_999)
+  var items = copy before, scratch = model.scratch_of(each(0, 12_000))
+  expect gather_with(edit items, 6000, edit scratch, item => {
+    if item.id == last_id { fail GaveUp { id: item.id } }
+    is_selected(item)
+  }) fails GaveUp { id } and id == last_id
+
+  expect model.keeps_each_class(before, items, 2)
+  expect model.is_intact(scratch)
+}

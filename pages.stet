@@ -3,7 +3,7 @@
 // Nobody knows how large each class is until the test has seen the whole block, so a class takes
 // one page at a time as it needs them. That's what saves having to remember each item's class.
 
-import ./rotation
+import ./moves
 
 // Each class may leave a page nearly empty, so this keeps the waste to about 3% of the scratch.
 const pages_per_class = 32
@@ -42,7 +42,7 @@ pub fn group_block<T: Any, classes, E>(
     end: [0; classes],
   }
 
-  swap(edit items[0], edit scratch[pages.take_slot(first_class)])
+  moves.swap_pair(edit items[0], edit scratch[pages.take_slot(first_class)])
   for edit item in items[1..] {
     if pages.used == page_count { break }
     class = class_of(item) catch failure {
@@ -50,7 +50,7 @@ pub fn group_block<T: Any, classes, E>(
       fail failure
     }
 
-    swap(edit item, edit scratch[pages.take_slot(class)])
+    moves.swap_pair(edit item, edit scratch[pages.take_slot(class)])
   }
 
   pages.empty_into(edit items, edit scratch)
@@ -84,7 +84,7 @@ fn Pages.empty_into<classes, T: Any>(self, edit items: [T], edit scratch: [T]) -
   for page in 0..@used {
     size = @filled_size(page)
     edit start = starts[@owners[page]]
-    rotation.exchange(edit items[start..][..size], edit scratch[page * @page_size..][..size])
+    moves.exchange(edit items[start..][..size], edit scratch[page * @page_size..][..size])
     start += size
   }
 

@@ -1,6 +1,6 @@
 // Rearranges a small block whose destinations are known.
 
-import ./rotation
+import ./moves
 
 // The most items that are rearranged at once. Their destinations are kept on the stack, and a
 // block of numbers this long still fits in the first-level cache.
@@ -11,8 +11,11 @@ pub fn permute<T: Any>(edit items: [T], edit destinations: [u16], edit scratch: 
   require destinations.size == items.size
 
   if items.size <= scratch.size {
-    for at in 0..items.size { swap(edit items[at], edit scratch[destinations[at]]) }
-    rotation.exchange(edit items, edit scratch[..items.size])
+    for at in 0..items.size {
+      moves.swap_pair(edit items[at], edit scratch[destinations[at]])
+    }
+
+    moves.exchange(edit items, edit scratch[..items.size])
   } else {
     follow_cycles(edit items, edit destinations)
   }
@@ -26,7 +29,7 @@ fn follow_cycles<T: Any>(edit items: [T], edit destinations: [u16]) {
     // Each swap sends the item at `at` home, and brings in the next one of its cycle.
     var to = destinations[at]
     while to != at {
-      items.swap(at, to)
+      moves.swap_at(edit items, at, to)
       to = replace(edit destinations[to], to)
     }
   }

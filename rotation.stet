@@ -1,5 +1,7 @@
 // Exchanges two adjacent stretches of a slice.
 
+import ./moves
+
 // Exchanging stretches that are shorter than this is slower than reversing, since each exchange has
 // to wait for the stores of the one before.
 const shortest_exchange = 32
@@ -17,17 +19,19 @@ pub fn rotate<T: Any>(edit items: [T], middle: Size) {
     left_size = split - start
     right_size = end - split
     if left_size <= right_size {
-      exchange(edit items[start..split], edit items[split..split + left_size])
+      moves.exchange(edit items[start..split], edit items[split..split + left_size])
       start = split
       split += left_size
     } else {
-      exchange(edit items[split - right_size..split], edit items[split..end])
+      moves.exchange(edit items[split - right_size..split], edit items[split..end])
       end = split
       split -= right_size
     }
   }
 
-  if start < split < end { items[start..end].rotate_left(split - start) }
+  if start < split < end {
+    moves.rotate_by_reversing(edit items[start..end], split - start)
+  }
 }
 
 // Like `rotate`, but copies the shorter side out to the scratch if it fits there.
@@ -50,11 +54,4 @@ pub fn rotate_by_copying<T: Plain>(edit items: [T], middle: Size, edit scratch: 
     items.copy_items(0, right_size, middle)
     items[..right_size].copy_from(scratch[..right_size])
   }
-}
-
-// Swaps each item of one stretch with the item at the same place in the other.
-pub simd fn exchange<T: Any>(edit left: [T], edit right: [T]) {
-  require left.size == right.size
-
-  for i in 0..left.size { swap(edit left[i], edit right[i]) }
 }

@@ -10,6 +10,7 @@
 // turns up behind them, since if none does, they may already be where they belong.
 
 import ./joining { Bounds }
+import ./moves
 import ./permuting { block_capacity }
 import ./rotation
 import ./rows { Row, bits_below, each_bit, read_row, row_size }
@@ -172,12 +173,12 @@ inline fn Queue.sweep_row<T: Any>(
   passing = ~carried & ~bits_below(first) & bits_below(carried.bit_width() - 1)
   if @is_parked {
     each_bit(carried, bit => {
-      swap(edit items[row_start + bit], edit scratch[@size])
+      moves.swap_pair(edit items[row_start + bit], edit scratch[@size])
       @size += 1
     })
 
     each_bit(passing, bit => {
-      items.swap(@start, row_start + bit)
+      moves.swap_at(edit items, @start, row_start + bit)
       @start += 1
     })
   } else {
@@ -187,7 +188,7 @@ inline fn Queue.sweep_row<T: Any>(
     })
 
     each_bit(passing, bit => {
-      items.swap(@start, row_start + bit)
+      moves.swap_at(edit items, @start, row_start + bit)
       ranks[@slot(ranks, row_start + bit)] = ranks[@slot(ranks, @start)]
       @start += 1
     })
@@ -202,7 +203,7 @@ inline fn Queue.advance_to<T: Any>(edit self, edit items: [T], edit ranks: [u16]
     @rotated += gap
   } else {
     gap_start = @end()
-    rotation.exchange(edit items[..gap_start][@start..@start + gap], edit items[gap_start..end])
+    moves.exchange(edit items[..gap_start][@start..@start + gap], edit items[gap_start..end])
     if not @is_parked {
       for k in 0..gap {
         ranks[@slot(ranks, gap_start + k)] = ranks[@slot(ranks, @start + k)]
@@ -216,7 +217,7 @@ inline fn Queue.advance_to<T: Any>(edit self, edit items: [T], edit ranks: [u16]
 // Puts the queue's items back in the order that they joined it.
 fn Queue.restore_order<T: Any>(self, edit items: [T], edit scratch: [T], edit ranks: [u16]) {
   if @is_parked {
-    rotation.exchange(edit items[@start..@end()], edit scratch[..@size])
+    moves.exchange(edit items[@start..@end()], edit scratch[..@size])
     return
   }
 

@@ -1,0 +1,126 @@
+// Counts the swaps that each call makes. Only a claim can ask about the calls of a function, so
+// each limit is a tested claim on a helper.
+
+import ./grouping
+import ./tests/model { Item, Shape }
+
+spec fn swaps() -> Int { swap_pair.calls.size }
+
+// The lower limit shows that the swaps really are being counted, since each moves only two items.
+spec fn took_at_most(limit: Int, items: [Item]) -> Bool {
+  range_list(0, items.size).count(at => items[at].id != at) <= 2 * swaps() <= 2 * limit
+}
+
+fn group_within(limit: Size, edit items: [Item], edit scratch: [Item]) {
+  tested claim took_at_most(limit, items)
+
+  grouping.group_with<Item, 4>(edit items, edit scratch, item => item.class)
+}
+
+fn partition_within(limit: Size, edit items: [Item], edit scratch: [Item]) {
+  tested claim took_at_most(limit, items)
+
+  grouping.partition_with(edit items, edit scratch, item => item.class == 0)
+}
+
+fn gather_within(limit: Size, edit items: [Item], position: Size, edit scratch: [Item]) {
+  tested claim took_at_most(limit, items)
+
+  grouping.gather_with(edit items, position, edit scratch, item => item.class == 1)
+}
+
+fn rotate_within(limit: Size, edit items: [Item], middle: Size) {
+  tested claim took_at_most(limit, items)
+
+  grouping.rotate(edit items, middle)
+}
+
+// A list of runs of the given sizes, whose classes count up from 0 and start again at `classes`.
+fn runs(sizes: [Size], classes: Size) -> List<Item> {
+  var all = List<Int>()
+  for number, size in sizes { all.grow_by(size, number % classes) }
+  model.items_of(all)
+}
+
+type RunSize = Int where 0 <= it <= 5000
+
+test "what's grouped already takes no swaps" (a: RunSize, b: RunSize, c: RunSize, d: RunSize) {
+  for scratch_size in [0, 300, 20_000] {
+    var scratch = model.scratch_of(scratch_size)
+    var four = runs([a, b, c, d], 4), two = runs([a, b], 2), gathered = runs([a, b + c, d], 2)
+    group_within(0, edit four, edit scratch)
+    partition_within(0, edit two, edit scratch)
+    gather_within(0, edit gathered, a + b, edit scratch)
+    expect scratch == model.scratch_of(scratch_size)
+  }
+}
+
+test "a rotation takes at most one swap for each item, and none if a side is empty" (
+  left: RunSize,
+  right: RunSize,
+) {
+  var items = runs([left, right], 2)
+  rotate_within(if min(left, right) == 0 { 0 } else { left + right }, edit items, left)
+}
+
+test "group takes two swaps for each item, and two more for each level of joins" {
+  var items = model.sample(each(Shape.all), 16_384, 4), scratch = model.scratch_of(each(0, 4096))
+
+  // Four or five blocks take at most three levels, and the grouped prefix takes another.
+  group_within((2 + 2 * 4) * items.size, edit items, edit scratch)
+}
+
+// The stretch from the position to the farthest selected item on each side.
+fn reach(items: [Item], position: Size) -> (Int, Int) {
+  first = items.find_where(item => item.class == 1) else position
+  last = items.find_last_where(item => item.class == 1) else -1
+  (min(first, position), max(last + 1, position))
+}
+
+fn check_few_moves(before: [Item], position: Size, scratch_size: Size) {
+  (start, end) = reach(before, position)
+  var items = copy before, scratch = model.scratch_of(scratch_size)
+  gather_within(4 * (end - start), edit items, position, edit scratch)
+}
+
+type FewRuns = List<RunSize> where it.size <= 8
+
+test "with room for the selection, gather takes at most 4 swaps for each item in its reach" (
+  sizes: FewRuns,
+  place: u8,
+) {
+  before = runs(sizes.map(size => Size(size)), 2)
+  check_few_moves(before, before.size * place / 255, before.count(item => item.class == 1))
+}
+
+test "up to 4,000 selected items take as few swaps with any scratch" {
+  spacing = each(2, 3, 25)
+  before = model.items_of(List.filled_by(4000 * spacing, at => Int(at % spacing == 1)))
+  check_few_moves(before, each(0, before.size / 3, before.size), each(0, 300))
+}
+
+// An item's id is its first position, and the scratch's ids are negative.
+spec fn is_within(item: Item, start: Int, end: Int) -> Bool {
+  item.id < 0 or start <= item.id < end
+}
+
+fn gather_between(start: Int, end: Int, edit items: [Item], position: Size, edit scratch: [Item]) {
+  tested claim before swap_pair<Item>(left, right) {
+    is_within(left, start, end) and is_within(right, start, end)
+  }
+
+  grouping.gather_with(edit items, position, edit scratch, item => item.class == 1)
+}
+
+type ShortRun = Int where 0 <= it <= 100
+type ShortRuns = List<ShortRun> where it.size <= 12
+
+test "gather never swaps an item that's beyond its reach" (sizes: ShortRuns, place: u8) {
+  before = runs(sizes.map(size => Size(size)), 2)
+  position = before.size * place / 255
+  (start, end) = reach(before, position)
+  for scratch_size in [0, 10, before.size] {
+    var items = copy before, scratch = model.scratch_of(scratch_size)
+    gather_between(start, end, edit items, position, edit scratch)
+  }
+}

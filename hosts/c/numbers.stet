@@ -1,0 +1,18 @@
+// The package on Ints, for protected.c. A number's class is the number itself.
+import grouping
+
+export fn group(edit numbers: [Int], edit scratch: [Int]) {
+  grouping.group_with<Int, 3>(edit numbers, edit scratch, number => number)
+}
+
+export fn partition(edit numbers: [Int], edit scratch: [Int]) {
+  grouping.partition_with(edit numbers, edit scratch, number => number == 0)
+}
+
+export fn gather(edit numbers: [Int], position: Int, edit scratch: [Int]) {
+  grouping.gather_with(edit numbers, position, edit scratch, number => number == 1)
+}
+
+export fn rotate(edit numbers: [Int], middle: Int, edit scratch: [Int]) {
+  grouping.rotate_with(edit numbers, middle, edit scratch)
+}

@@ -1,6 +1,5 @@
 // Groups a slice into any number of classes, a block at a time.
 
-import arrays
 import ./joining { Bounds, bounds_of }
 import ./pages
 import ./permuting { block_capacity }
@@ -96,20 +95,20 @@ fn sort_block<T: Any, classes, capacity, E>(
 
   size = items.size
   var labels = [first_class; capacity], destinations = [u16(0); capacity]
-  var counts = [u16(0); classes]
+  var counts: [Size; classes] = [0; classes]
   counts[first_class] = 1
   for at in 1..size {
     class = checked_class<classes>(class_of(items[at]))
     labels[at] = class
-    destinations[at] = counts[class]
+    destinations[at] = u16(counts[class])
     counts[class] += 1
   }
 
   // So far, each destination is counted from the start of its own class.
   var starts = [u16(0); classes]
-  for class in 1..classes { starts[class] = starts[class - 1] + counts[class - 1] }
+  for class in 1..classes { starts[class] = starts[class - 1] + u16(counts[class - 1]) }
   for at in 0..size { destinations[at] += starts[labels[at]] }
 
   permuting.permute(edit items, edit destinations[..size], edit scratch)
-  arrays.map(counts, count => Size(count))
+  counts
 }

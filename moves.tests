@@ -99,6 +99,13 @@ test "up to 4,000 selected items take as few swaps with any scratch" {
   check_few_moves(before, each(0, before.size / 3, before.size), each(0, 300))
 }
 
+test "each doubling of the selection beyond that takes at most one more swap for each item" {
+  doublings = each(1, 2)
+  var items = model.items_of(List.filled_by(7800 << doublings, at => at % 2))
+  var scratch = model.scratch_of(0)
+  gather_within((4 + doublings) * items.size, edit items, each(0, items.size), edit scratch)
+}
+
 // An item's id is its first position, and the scratch's ids are negative.
 spec fn is_within(item: Item, start: Int, end: Int) -> Bool {
   item.id < 0 or start <= item.id < end

@@ -93,6 +93,10 @@ test "with room for the selection, gather takes at most 4 swaps for each item in
   check_few_moves(before, before.size * place / 255, before.count(item => item.class == 1))
 }
 
+test "a queue that wraps around its ring of ranks takes no more swaps" {
+  check_few_moves(runs([64, 2528, 1405, 100], 2), 0, 2628)
+}
+
 test "up to 4,000 selected items take as few swaps with any scratch" {
   spacing = each(2, 3, 25)
   before = model.items_of(List.filled_by(4000 * spacing, at => Int(at % spacing == 1)))

@@ -223,7 +223,7 @@ fn Queue.restore_order<T: Any>(self, edit items: [T], edit scratch: [T], edit ra
 
   var first = @slot(ranks, @start)
   if first + @size > ranks.size {
-    rotation.rotate(edit ranks, first)
+    ranks.rotate_left(first)
     first = 0
   }
 

@@ -1,4 +1,8 @@
 // Partitions, gathers and rotates stretches of an array in place, while preserving order.
+//
+// A caller's test runs exactly once for each item, from the first to the last. If it fails, the
+// call stops with that failure, and the items are all still there, with each class in order. A
+// slice that's already as it should be isn't written to, and nothing is allocated.
 
 pub module
 
@@ -19,11 +23,12 @@ pub fn group<T: Any, classes, E>(
 ) -> ignorable [Size; classes + 1] fails E {
   require 1 <= classes <= by_class.max_classes
 
+  // The scratch is the empty slice before the first item.
   group_with<T, classes, E>(edit items[0..], edit items[..0], class_of)
 }
 
-// Like `group`, but faster the more scratch it has, up to the size of `items`. The scratch keeps
-// its values, though not their order.
+// Like `group`, but faster with scratch, until that's a little larger than `items`. The scratch
+// keeps its values, though not their order.
 pub fn group_with<T: Any, classes, E>(
   edit items: [T],
   edit scratch: [T],

@@ -123,15 +123,22 @@ fn gather_between(start: Int, end: Int, edit items: [Item], position: Size, edit
   grouping.gather_with(edit items, position, edit scratch, item => item.class == 1)
 }
 
-type ShortRun = Int where 0 <= it <= 100
-type ShortRuns = List<ShortRun> where it.size <= 12
-
-test "gather never swaps an item that's beyond its reach" (sizes: ShortRuns, place: u8) {
-  before = runs(sizes.map(size => Size(size)), 2)
-  position = before.size * place / 255
+fn check_reach(before: [Item], position: Size) {
   (start, end) = reach(before, position)
   for scratch_size in [0, 10, before.size] {
     var items = copy before, scratch = model.scratch_of(scratch_size)
     gather_between(start, end, edit items, position, edit scratch)
   }
+}
+
+type ShortRun = Int where 0 <= it <= 100
+type ShortRuns = List<ShortRun> where it.size <= 12
+
+test "gather never swaps an item that's beyond its reach" (sizes: ShortRuns, place: u8) {
+  before = runs(sizes.map(size => Size(size)), 2)
+  check_reach(before, before.size * place / 255)
+}
+
+test "the ends are left alone even when nearly everything is selected" {
+  check_reach(runs([3, 40, 1, 60, 1, 40, 3], 2), each(0..=148))
 }

@@ -42,8 +42,8 @@ pub fn rotate_by_copying<T: Plain>(edit items: [T], middle: Size, edit scratch: 
   shorter = min(middle, right_size)
   if shorter == 0 { return }
 
-  // The shorter side is copied twice, so once it's a large part of the whole, swapping is faster.
-  if shorter > scratch.size or shorter > items.size / 4 {
+  // The shorter side is copied twice, so once it's much of the whole, swapping is faster.
+  if shorter > scratch.size or shorter > items.size / 16 {
     rotate(edit items, middle)
   } else if middle <= right_size {
     scratch[..middle].copy_from(items[..middle])

@@ -12,3 +12,8 @@
 4. My test runs exactly once for each item.
 5. If my array is already grouped, nothing is written to it.
 6. Gathering writes only between the position and the farthest selected item on each side, and moves the items there only a few times each.
+
+## Other rules
+- Scratch that's too small to help is left unused, since shorter blocks would be slower than none. A block that fits in the scratch always goes through it. Blocks are only cut down to fit from 256 items of scratch for `partition`, and 256 for each class for `group`. `gather` never cuts them down, since that would add moves.
+- `rotate_with` uses its scratch only if the shorter side fits there, and is at most a sixteenth of the slice.
+- A class with no items has two equal boundaries. If nothing is selected, `gather` returns an empty span at the position.

@@ -1,2 +1,66 @@
 # grouping
-A Stet package that partitions, gathers and rotates stretches of an array while preserving order. SPEC.md says what it's for.
+A Stet package that groups, partitions, gathers and rotates the items of a slice in place, and keeps them in order. It uses scratch space if you offer some, and works with none.
+
+Add it with `stet add PATH_TO_THIS_FOLDER local/grouping`.
+
+```stet
+import local/grouping
+
+fn main() {
+  var numbers = [7, 2, 9, 4, 3, 8, 6]
+
+  // Three classes, by remainder. Class c is numbers[bounds[c]..bounds[c + 1]].
+  bounds = grouping.group<Int, 3>(edit numbers, n => n % 3)
+  Console.print("{numbers} {bounds}")  // [9, 3, 6, 7, 4, 2, 8] [0, 3, 5, 7]
+
+  // The odd numbers come together at the gap before numbers[5].
+  span = grouping.gather(edit numbers, 5, n => n % 2 == 1)
+  Console.print("{numbers} {span.start} {span.end}")  // [6, 4, 9, 3, 7, 2, 8] 2 5
+
+  // Scratch is any other slice of the same type, of any size.
+  var scratch = [0; 256]
+  small = grouping.partition_with(edit numbers, edit scratch, n => n < 5)
+  Console.print("{numbers} {small}")  // [4, 3, 2, 6, 9, 7, 8] 3
+}
+```
+
+demo/main.stet is a longer example, with a task queue and a playlist. Build it with `stet build demo/main.stet -o tmp/demo`.
+
+| Call | What it does | Returns |
+|-|-|-|
+| `group<T, classes>(edit items, class_of)` | Puts class 0 first, then class 1, and so on, for 1 to 256 classes | The `classes + 1` boundaries |
+| `partition(edit items, is_front)` | Moves the items that pass to the front | How many passed |
+| `gather(edit items, position, is_selected)` | Brings the selected items together at the gap before `items[position]` | The `Span` that they now fill |
+| `rotate(edit items, middle)` | Exchanges `items[..middle]` with `items[middle..]` | Where the first stretch starts now |
+
+To work on part of a list, pass that part, as in `edit rows[10..20]`. Positions then count from its start. Items can be of any type, including ones that own memory or can't be copied.
+
+Each call has a form that takes scratch: `group_with`, `partition_with`, `gather_with` and `rotate_with`. The scratch comes just before the test, or last if there's no test. The first three only swap with it, so it keeps its values, in some order. `rotate_with` overwrites it, and is only for plain items such as numbers, since a rotation by swaps gains nothing from scratch.
+
+## What you can rely on
+1. Items of one class keep their order, and the result is the same for every size of scratch.
+2. Your test runs exactly once for each item, from the first to the last, so it may count or keep state.
+3. If the slice is already as it should be, nothing is written to it or to the scratch.
+4. `gather` writes only between the position and the farthest selected item on each side. It takes at most 4 swaps for each item there, as long as 4,000 items or fewer are selected, or the scratch has room for them all. Otherwise each doubling of the selection adds about one more.
+5. If your test fails, the call stops with that failure. All the items are still there and each class is in order, but the work is only partly done.
+6. Nothing is allocated. The tables that a call needs are on the stack, and take about 12 KB for a few classes.
+
+## Speed
+Blocks of up to 4,096 items are grouped by a counting sort, through the scratch if it's large enough, and neighboring blocks are joined by rotation. So with no scratch, `group` takes O(n log n) swaps. More scratch makes for longer blocks, and with about as much as there are items it takes O(n). `partition` and `gather` only count the items of one side toward a block, so they take O(n) with no scratch when that side is small.
+
+These are nanoseconds for each item, on ten million shuffled Ints, on one core of a Xeon server. The plain version builds new lists. To time your own machine, run `stet build bench/main.stet -o tmp/bench` and then `tmp/bench 10000000`.
+
+| | Plain | No scratch | Scratch of n/8 | Scratch of n |
+|-|-:|-:|-:|-:|
+| `group`, 4 classes | 6.6 | 9.7 | 5.7 | 4.2 |
+| `group`, 16 classes | 7.0 | 14.4 | 7.5 | 4.6 |
+| `partition`, half pass | 6.0 | 5.6 | 2.6 | 2.2 |
+| `gather`, 0.1% selected | 6.6 | 1.7 | 1.1 | 1.1 |
+| `rotate` by 1 | 2.5 | 0.7 | 0.4 | 0.4 |
+
+## What's proved and what's tested
+- **Proved:** the position that `rotate` and `rotate_with` return. The compiler also checks that neither allocates, and that `group`, `partition` and `gather` don't when they're given Texts and a test that doesn't allocate (proved.stet).
+- **Only tested:** where the items end up, and rules 1 to 5.
+  - Results, boundaries and calls of the test are compared with plain versions, on every short list, on long and generated ones, and with many sizes of scratch (tests/). A script checks the results for ten million items.
+  - Swaps are counted for rules 3 and 4 (moves.tests). A C program also runs the optimized code on read-only memory, where any write would kill it (test/hosts.sh).
+- **Checked at run time:** a class outside `0..classes`, or a position outside the slice, panics. The package's own indexes keep their guards wherever they aren't proved. A panic, including one in your test, may leave some of the items in the scratch.

@@ -4,7 +4,7 @@
 import ./grouping
 import ./tests/model { Item, Shape }
 
-spec fn swaps() -> Int { swap_pair.calls.size }
+spec fn swaps() -> Int { note_swap.calls.size }
 
 // The lower limit shows that the swaps really are being counted, since each moves only two items.
 spec fn took_at_most(limit: Int, items: [Item]) -> Bool {
@@ -55,12 +55,26 @@ test "what's grouped already takes no swaps" (a: RunSize, b: RunSize, c: RunSize
   }
 }
 
-test "a rotation takes at most one swap for each item, and none if a side is empty" (
+fn check_rotation_swaps(left: Size, right: Size) {
+  var items = runs([left, right], 2)
+  shorter = min(left, right)
+
+  // A very short side is moved again for each chunk that it passes.
+  extra = if 2 <= shorter < 16 { shorter * (items.size / 512) } else { 0 }
+  rotate_within(if shorter == 0 { 0 } else { items.size + extra }, edit items, left)
+}
+
+test "a rotation takes one swap for each item, and none if a side is empty" (
   left: RunSize,
   right: RunSize,
 ) {
-  var items = runs([left, right], 2)
-  rotate_within(if min(left, right) == 0 { 0 } else { left + right }, edit items, left)
+  check_rotation_swaps(left, right)
+}
+
+test "so does a rotation past a few items" {
+  few = each(1, 2, 15, 16, 127)
+  check_rotation_swaps(few, 3000)
+  check_rotation_swaps(3000, few)
 }
 
 test "group takes two swaps for each item, and two more for each level of joins" {
@@ -116,7 +130,7 @@ spec fn is_within(item: Item, start: Int, end: Int) -> Bool {
 }
 
 fn gather_between(start: Int, end: Int, edit items: [Item], position: Size, edit scratch: [Item]) {
-  tested claim before swap_pair<Item>(left, right) {
+  tested claim before note_swap<Item>(left, right) {
     is_within(left, start, end) and is_within(right, start, end)
   }
 

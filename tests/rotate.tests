@@ -33,11 +33,24 @@ test "rotate_with gives the same result for every scratch size" {
   }
 }
 
-test "long stretches rotate" (left_size: u16, right_size: u16) {
-  size = Int(left_size) + right_size
+fn check_rotate(left_size: Size, right_size: Size) {
+  size = left_size + right_size
   var items = numbers(size)
   rotate(edit items, left_size)
   expect items == rotated_numbers(size, left_size)
+}
+
+test "long stretches rotate" (left_size: u16, right_size: u16) {
+  check_rotate(left_size, right_size)
+}
+
+// These are the limits between the ways of rotating, and sides that are nearly multiples.
+test "stretches rotate around the sizes where the method changes" {
+  one = each(1, 2, 15, 16, 17, 127, 128, 129, 512, 1023, 1536, 3071)
+  for other in [897, 1023, 1024, 1025, 1536, 1537, 1551, 1552, 1664, 3072, 3073, 4971] {
+    check_rotate(one, other)
+    check_rotate(other, one)
+  }
 }
 
 test "rotate_with uses the scratch for a short side" {

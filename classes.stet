@@ -1,5 +1,6 @@
 // Groups a slice into any number of classes, a block at a time.
 
+import ./fetching { step_size }
 import ./joining { Bounds, bounds_of }
 import ./pages
 import ./permuting { block_capacity }
@@ -67,21 +68,51 @@ inline fn checked_class<classes>(answer: Int) -> u8 {
 }
 
 // Finds the longest prefix that's grouped already, and the class of the item after it.
-fn grouped_prefix<T: Any, classes, E>(
+simd fn grouped_prefix<T: Any, classes, E>(
   items: [T],
   class_of: fn(T) -> Int fails E,
 ) -> (Bounds<classes>, u8?) fails E {
-  var bounds: Bounds<classes> = [0; classes + 1], current: u8 = 0
-  for at, item in items {
-    class = checked_class<classes>(class_of(item))
-    if class == current { continue }
+  var bounds: Bounds<classes> = [0; classes + 1], current: u8 = 0, from: Size = 0
+  while find_other_class(items, from, current, class_of) is some((at, answer)) {
+    decreases items.size - from
+
+    class = checked_class<classes>(answer)
     bounds[Int(current) + 1..].fill(at)
     if class < current { return (bounds, class) }
     current = class
+    from = at + 1
   }
 
   bounds[Int(current) + 1..].fill(items.size)
   (bounds, none)
+}
+
+// Finds the next item that isn't of this class, and returns its position and the test's answer.
+inline fn find_other_class<T: Any, E>(
+  items: [T],
+  from: Size,
+  class: Int,
+  class_of: fn(T) -> Int fails E,
+) -> (Size, Int)? fails E {
+  claim if succeeds and result is some((at, _)) { from <= at < items.size }
+
+  var start = from
+  while start + fetching.shortest_fetched <= items.size {
+    fetching.fetch_after(items, start)
+    for k, item in items[start..start + step_size] {
+      answer = class_of(item)
+      if answer != class { return (start + k, answer) }
+    }
+
+    start += step_size
+  }
+
+  for at in start..items.size {
+    answer = class_of(items[at])
+    if answer != class { return (at, answer) }
+  }
+
+  none
 }
 
 // Groups all of `items` by a counting sort. Nothing moves until the test has seen them all.

@@ -9,6 +9,10 @@ pub const chunk_size = 512
 // How many items are worked on between fetches.
 pub const step_size = 16
 
+// A loop that only reads leaves this many items at the end unfetched, and so fetches nothing from
+// a slice that's likely to be in the cache.
+pub const shortest_fetched = 16_384
+
 // A position that may be a little outside its slice.
 pub type Place = Int where -(1 << 58) <= it <= 1 << 58
 

@@ -76,17 +76,21 @@ fn join<T: Any, classes>(
   joined
 }
 
-// `items` holds some classes of the left block, and then the same classes of the right one. Only
-// the differences between bounds matter here. One rotation brings the lower half of those classes
-// together, and so the upper half too, so an item is in at most log2(classes) rotations, rounded
-// up.
-fn interleave<T: Any>(edit items: [T], left: [Size], right: [Size]) {
+// `items` holds some classes of the left block, and then the same classes of the right one. This
+// puts each class of the right block after that of the left. Only the differences between bounds
+// matter here.
+pub fn interleave<T: Any>(edit items: [T], left: [Size], right: [Size]) {
   require left.size == right.size, left.size >= 1
   decreases left.size
 
   classes = left.size - 1
   if classes < 2 { return }
+  if right[classes] - right[0] <= (left[classes] - left[0]) / classes {
+    return carry_right_block(edit items, left, right)
+  }
 
+  // One rotation brings the lower half of the classes together, and so the upper half too. An item
+  // is then in at most log2(classes) rotations, rounded up.
   half = classes / 2
   left_lower = left[half] - left[0]
   left_upper = left[classes] - left[half]
@@ -98,4 +102,20 @@ fn interleave<T: Any>(edit items: [T], left: [Size], right: [Size]) {
   // allow(deep-input): Each level halves the number of classes.
   interleave(edit items[..lower], left[..=half], right[..=half])
   interleave(edit items[lower..], left[half..], right[half..])
+}
+
+// Interleaves a right block that's much the shorter. It's carried toward the start, and drops off
+// each class on the way, so the items of the left block move only once.
+fn carry_right_block<T: Any>(edit items: [T], left: [Size], right: [Size]) {
+  require left.size == right.size, left.size >= 1
+
+  var carried_start = left[left.size - 1] - left[0]
+  for class in reverse 1..left.size {
+    if right[class] == right[class - 1] { continue }
+
+    stop = left[class] - left[0]
+    carried_end = carried_start + right[class] - right[0]
+    rotation.rotate(edit items[stop..carried_end], carried_start - stop)
+    carried_start = stop
+  }
 }

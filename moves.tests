@@ -84,6 +84,11 @@ test "group takes two swaps for each item, and two more for each level of joins"
   group_within((2 + 2 * 4) * items.size, edit items, edit scratch)
 }
 
+test "a grouped list with a few items added takes under one swap for each item" {
+  var items = model.sample(:appended, 20_000, 4), scratch = model.scratch_of(0)
+  group_within(items.size * 9 / 10, edit items, edit scratch)
+}
+
 // The stretch from the position to the farthest selected item on each side.
 fn reach(items: [Item], position: Size) -> (Int, Int) {
   first = items.find_where(item => item.class == 1) else position

@@ -24,7 +24,15 @@ pub fn nth_list(number: Int, size: Size, classes: Size) -> List<Item> {
   items_of(List.filled_by(size, digit => number / classes.pow(digit) % classes))
 }
 
-pub type Shape = mixed | mostly_first | mostly_last | runs | descending | nearly_grouped | grouped
+pub type Shape =
+  | mixed
+  | mostly_first
+  | mostly_last
+  | runs
+  | descending
+  | nearly_grouped
+  | appended
+  | grouped
 
 pub fn sample(shape: Shape, size: Size, classes: Size, seed: u32 = 1) -> List<Item> {
   var rng = random.new(seed), run_class = 0
@@ -40,6 +48,7 @@ pub fn sample(shape: Shape, size: Size, classes: Size, seed: u32 = 1) -> List<It
       :runs => run_class
       :descending => classes - 1 - ascending
       :nearly_grouped => if is_rare and at > size / 2 { drawn } else { ascending }
+      :appended => if at >= size - size / 50 { drawn } else { ascending }
       :grouped => ascending
     }
   }))

@@ -4,7 +4,7 @@ import grouping
 import random
 
 const sizes = [100, 10_000, 1_000_000]
-const items_per_round = 1_000_000
+const items_per_round = 2_000_000
 const rounds = 3
 
 // Short lists are timed in batches of this many items, since reading the clock takes time too.
@@ -32,7 +32,8 @@ fn key_at(order: Order, at: Int, size: Size, shift: Int, edit rng: random.Rng) -
   }
 }
 
-// Returns the time for each item in the fastest round. `operation` is also given a drawn place.
+// Returns the time for each item. Every round has the same lists, and each batch counts with its
+// best time, since a shared machine is noisy. `operation` is also given a drawn place.
 fn time<T>(
   order: Order,
   size: Size,
@@ -42,12 +43,12 @@ fn time<T>(
   key: pure fn(T) -> Int,
   operation: fn(edit [T], edit [T], Size),
 ) -> F64 {
-  var rng = random.new(1), best = F64.infinity()
   var scratch = List.filled_by(scratch_size, _ => make(0))
   batch = max(size, least_batch)
+  var best_times = List.filled(items_per_round / batch, F64.infinity())
   for _ in 0..rounds {
-    var seconds = 0.0
-    for _ in 0..items_per_round / batch {
+    var rng = random.new(1)
+    for edit best in best_times {
       places = List.filled_by(batch / size, _ => rng.below(size + 1))
       var lists = List.filled_by(batch / size, _ => {
         shift = rng.below(size)
@@ -56,16 +57,14 @@ fn time<T>(
 
       start = Clock.monotonic()
       for number, place in places { operation(edit lists[number], edit scratch, place) }
-      seconds += (Clock.monotonic() - start).float_seconds()
+      best = min(best, (Clock.monotonic() - start).float_seconds())
 
       // Reading the lists here also keeps them from being freed while the clock runs.
       for list in lists { checksum = checksum *% 31 +% key(list[places[0] % size]) }
     }
-
-    best = min(best, seconds)
   }
 
-  best * 1e9 / F64(items_per_round)
+  best_times.sum(seconds => seconds) * 1e9 / F64(items_per_round)
 }
 
 type Report { only: Text, total: F64 = 0.0, checksum: Int = 0 }

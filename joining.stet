@@ -6,11 +6,11 @@ import ./rotation
 // the whole slice, so class `c` is `items[bounds[c]..bounds[c + 1]]`.
 pub type Bounds<classes> = [Size; classes + 1]
 
-// The bounds of a block that starts at `start`, and has `counts[c]` items of class `c`.
-pub fn bounds_of<classes>(start: Size, counts: [Size; classes]) -> Bounds<classes> {
-  var bounds: Bounds<classes> = [start; classes + 1]
-  for class in 0..classes { bounds[class + 1] = bounds[class] + counts[class] }
-  bounds
+// The bounds of a block that starts at `start`, given its bounds within itself.
+pub inline fn shifted<classes>(bounds: Bounds<classes>, start: Size) -> Bounds<classes> {
+  var moved = bounds
+  for edit bound in moved { bound += start }
+  moved
 }
 
 // Groups all of `items`, given the bounds of a prefix that's grouped already. `group_block` groups
@@ -32,7 +32,7 @@ pub fn group_rest<T: Any, classes, E>(
     unlimited_height,
     group_block,
   )
-  join<T, classes>(edit items, prefix, rest)
+  if prefix[classes] == 0 { rest } else { join<T, classes>(edit items, prefix, rest) }
 }
 
 // No slice has 2^64 blocks.

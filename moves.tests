@@ -77,11 +77,18 @@ test "so does a rotation past a few items" {
   check_rotation_swaps(3000, few)
 }
 
-test "group takes two swaps for each item, and two more for each level of joins" {
+test "a block takes one swap for each item, and two more to join a grouped prefix" {
   var items = model.sample(each(Shape.all), 16_384, 4), scratch = model.scratch_of(each(0, 4096))
+  group_within((1 + 2) * items.size, edit items, edit scratch)
+}
 
-  // Four or five blocks take at most three levels, and the grouped prefix takes another.
-  group_within((2 + 2 * 4) * items.size, edit items, edit scratch)
+test "a shuffled list takes one swap for each item, or three if it's dealt to pages" {
+  var short = model.sample(:mixed, 16_384, 4), long = model.sample(:mixed, 20_000, 4)
+  var scratch = model.scratch_of(each(0, 256))
+  group_within(short.size, edit short, edit scratch)
+
+  // The head's items take a few more.
+  group_within(3 * long.size + 2000, edit long, edit scratch)
 }
 
 test "a grouped list with a few items added takes under one swap for each item" {

@@ -2,15 +2,17 @@
 
 import ./moves
 
-// The most items that are rearranged at once. Their destinations are kept on the stack, and a
-// block of numbers this long still fits in the first-level cache.
+// The most items that a sweep carries at once without scratch. Their ranks are on the stack.
 pub const block_capacity = 4096
+
+// Beyond this, two swaps through the scratch cost more than one that waits for the table.
+const longest_through_scratch = 1024
 
 // Moves `items[i]` to `items[destinations[i]]`, and may spoil the destinations.
 pub fn permute<T: Any>(edit items: [T], edit destinations: [u16], edit scratch: [T]) {
   require destinations.size == items.size
 
-  if items.size <= scratch.size {
+  if items.size <= min(scratch.size, longest_through_scratch) {
     for at in 0..items.size {
       moves.swap_pair(edit items[at], edit scratch[destinations[at]])
     }

@@ -33,8 +33,17 @@ test "group agrees with the model on every list of up to 7 items in 3 classes" {
 }
 
 test "group agrees with the model around the ends of blocks" {
-  size = each(256, 257, 1024, 4095, 4096, 4097, 4102, 8193, 21_000)
-  check_group<3>(model.sample(each(Shape.all), size, 3), [0, 1, 767, 768, 1024, size])
+  size = each(63, 64, 65, 128, 129, 256, 257, 1024, 1025, 2048, 2049, 4097, 16_384, 16_385, 21_000)
+  check_group<3>(model.sample(each(Shape.all), size, 3), [0, 1, 191, 192, 1024, size])
+}
+
+test "a grouped prefix may end anywhere in a batch, and skip classes" {
+  prefix = each(0..=130)
+  rests: List<List<Int>> = [[0], [2], [4, 0, 3], List.filled_by(70, at => at * 3 % 5)]
+  for rest in rests {
+    ascending = List.filled_by(prefix, at => 1 + at * 2 / prefix * 2)
+    check_group<5>(model.items_of(ascending + rest), [0, 200])
+  }
 }
 
 test "group agrees with the model for other numbers of classes" {
@@ -45,11 +54,22 @@ test "group agrees with the model for other numbers of classes" {
   check_group<256>(model.sample(shape, 9000, 256), [0, 600, 9000])
 }
 
-// From 1024 items of scratch for each class, long blocks are dealt out to pages.
-test "group agrees with the model when the scratch is large" {
+// Beyond 16,384 items, blocks are dealt out to pages, and the head waits in the scratch if it fits.
+test "group agrees with the model when it deals to pages" {
   shape = each(Shape.all)
-  check_group<2>(model.sample(shape, 9000, 2), [2047, 2048, 2111, 9000, 20_000])
-  check_group<5>(model.sample(shape, 17_000, 5), [5119, 5120, 17_000, 18_000])
+  check_group<2>(model.sample(shape, 17_000, 2), [0, 127, 128, 20_000])
+  check_group<5>(model.sample(shape, 17_000, 5), [0, 319, 320, 18_000])
+  check_group<17>(model.sample(shape, 20_001, 17), [0, 1087, 1088])
+}
+
+test "group agrees with the model when it deals many classes to shorter pages" {
+  shape = each(Shape.all)
+  check_group<100>(model.sample(shape, 18_000, 100), [0, 3200])
+  check_group<256>(model.sample(shape, 18_000, 256), [0, 4096])
+}
+
+test "blocks of pages are joined, and scratch makes them longer" {
+  check_group<3>(model.sample(:mixed, each(262_144, 262_145, 290_000), 3), [0, 192, 384])
 }
 
 test "the last of 256 classes can own pages" {
@@ -60,7 +80,7 @@ test "the last of 256 classes can own pages" {
   expect items == expected
 }
 
-type SampleSize = Int where 0 <= it <= 20_000
+type SampleSize = Int where 0 <= it <= 30_000
 
 test "group agrees with the model on generated lists" (
   shape: Shape,
@@ -72,8 +92,9 @@ test "group agrees with the model on generated lists" (
 }
 
 test "a test that fails leaves every item there, and each class in order" {
-  before = model.sample(each(Shape.all), 9000, 3)
-  last_id = each(0, 1, 700, 5000, 8999)
+  size = each(9000, 18_000)
+  before = model.sample(each(Shape.all), size, 3)
+  last_id = each(0, 1, 200, 700, 5000, size - 1)
   var items = copy before, scratch = model.scratch_of(each(0, 800, 9000))
   expect group_with<Item, 3>(edit items, edit scratch, item => {
     if item.id == last_id { fail GaveUp { id: item.id } }

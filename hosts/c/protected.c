@@ -60,7 +60,7 @@ static void gather_stays_within_reach(size_t spacing, size_t scratch_size) {
 
 // The bad class comes in the grouped prefix, in a small block or in a paged one.
 static void bad_class_panics(int64_t class, size_t at, size_t scratch_size) {
-  Slice numbers = zeros(10000), scratch = zeros(scratch_size);
+  Slice numbers = zeros(20000), scratch = zeros(scratch_size);
   numbers.data[5] = 2;
   numbers.data[at] = class;
   assert(numbers_TRY(NULL, numbers_group(numbers, scratch)) != numbers_RETURNED);
@@ -76,6 +76,7 @@ int main(void) {
     bad_class_panics(3, 0, scratch_sizes[s]);
     bad_class_panics(-1, 100, scratch_sizes[s]);
     bad_class_panics(256, 9999, scratch_sizes[s]);
+    bad_class_panics(3, 19999, scratch_sizes[s]);
   }
 
   Slice four = zeros(4), none = zeros(0);

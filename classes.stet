@@ -3,6 +3,7 @@
 import ./joining { Bounds }
 import ./labels { batch_size, checked_class }
 import ./pages { max_pages }
+import ./permuting
 import ./sorting
 
 // A class is kept in a byte.
@@ -33,7 +34,7 @@ fn group_block<T: Any, classes, E>(
   known: [u8],
   class_of: fn(T) -> Int fails E,
 ) -> Bounds<classes> fails E {
-  if items.size <= sorting.capacity {
+  if items.size <= permuting.capacity {
     return sorting.sort_block<T, classes, E>(edit items, edit scratch, known, class_of)
   }
 
@@ -56,7 +57,7 @@ fn sort_blocks<T: Any, classes, E>(
     edit scratch,
     [0; classes + 1],
     (edit all, edit spare, start) => {
-      edit block = all[start..].first_items(sorting.capacity)
+      edit block = all[start..].first_items(permuting.capacity)
       first = known[..if start == 0 { known.size } else { 0 }]
       joining.shifted(
         sorting.sort_block<T, classes, E>(edit block, edit spare, first, class_of),

@@ -62,7 +62,7 @@ pub data Span { start: Size, end: Size }
 // returns where they are now. Both they and the others stay in order.
 //
 // Items beyond the farthest selected one on either side aren't written to. The rest take a few
-// swaps each, and one more each time that the number of selected items doubles beyond about 4,000.
+// swaps each, and one more each time that the number of selected items doubles beyond about 16,000.
 pub fn gather<T: Any, E>(
   edit items: [T],
   position: Int,

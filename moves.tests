@@ -129,9 +129,20 @@ test "up to 4,000 selected items take as few swaps with any scratch" {
   check_few_moves(before, each(0, before.size / 3, before.size), each(0, 300))
 }
 
+test "so do up to 16,000, and more if the scratch has room for them" {
+  selected = each(16_000, 18_000)
+  before = model.items_of(List.filled_by(2 * selected, at => at % 2))
+  check_few_moves(before, each(0, before.size), if selected > 16_000 { selected } else { 0 })
+}
+
+test "a few long runs take about one swap for each item in reach, however long they are" {
+  var items = runs([10, 9000, 9000, 9000, 18_000, 10], 2), scratch = model.scratch_of(0)
+  gather_within(items.size * 5 / 4, edit items, items.size, edit scratch)
+}
+
 test "each doubling of the selection beyond that takes at most one more swap for each item" {
   doublings = each(1, 2)
-  var items = model.items_of(List.filled_by(7800 << doublings, at => at % 2))
+  var items = model.items_of(List.filled_by(32_000 << doublings, at => at % 2))
   var scratch = model.scratch_of(0)
   gather_within((4 + doublings) * items.size, edit items, each(0, items.size), edit scratch)
 }

@@ -211,7 +211,8 @@ fn Pages.restore_head<classes, ring_size, T: Any>(
     @ranks.copy_items(ring_size, head_size, leftover_size)
   }
 
-  for class in 0..classes {
+  // The first class's items are where they belong already.
+  for class in 1..classes {
     distance = class * @page_size - leftovers[class]
     if distance == 0 { continue }
 

@@ -1,9 +1,34 @@
 // Rearranges a small block whose destinations are known.
 
+import hint
 import ./moves
 
-// The most items that a sweep carries at once without scratch. Their ranks are on the stack.
-pub const block_capacity = 4096
+// The most items that are rearranged at once. Their destinations are kept on the stack.
+pub const capacity = 16_384
+
+// Lends a table of zeros with room for at least `size`. Its own size is a power of two, and at
+// least
+// 256. Clearing the largest one would take longer than rearranging a short block does.
+pub inline fn with_table<R, E>(size: Size, work: fn(edit [u16]) -> R fails E) -> R fails E {
+  require size <= capacity
+
+  if size <= 256 {
+    var table = [u16(0); 256]
+    work(edit table)
+  } else if size <= 2048 {
+    with_long_table<R, 2048, E>(work)
+  } else {
+    with_long_table<R, capacity, E>(work)
+  }
+}
+
+fn with_long_table<R, size, E>(work: fn(edit [u16]) -> R fails E) -> R fails E {
+  // Otherwise a short block would take as much stack as a long one.
+  hint.no_inline()
+
+  var table = [u16(0); size]
+  work(edit table)
+}
 
 // Beyond this, two swaps through the scratch cost more than one that waits for the table.
 const longest_through_scratch = 1024

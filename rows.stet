@@ -3,26 +3,29 @@
 
 pub const row_size = 64
 
-// The answers for `items[start..end]`. Bit k of `front` is set if `items[start + k]` belongs in
-// front, and bit k of `back` if it doesn't. The row after the last item is empty.
-pub data Row { start: Size, end: Size, front: u64, back: u64 }
-
-pub fn Row.is_empty(self) -> Bool { @start == @end }
-
-pub inline fn read_row<T: Any, E>(items: [T], start: Size, is_front: fn(T) -> Bool fails E) -> Row
+// Bit k is set if `items[start + k]` passes the test. The row may be cut short by the slice's end.
+pub inline fn read_row<T: Any, E>(items: [T], start: Size, passes: fn(T) -> Bool fails E) -> u64
     fails E {
-  var front: u64 = 0
+  require start <= items.size
+
+  var mask: u64 = 0
   if start + row_size <= items.size {
     row = items[start..start + row_size]
     for k in 0..row_size {
-      front |= if is_front(row[k]) { u64(1) << k } else { 0 }
+      mask |= if passes(row[k]) { u64(1) << k } else { 0 }
     }
-
-    return Row { start, end: start + row_size, front, back: ~front }
+  } else {
+    for k, item in items[start..] { mask |= u64(Int(passes(item))) << k }
   }
 
-  for k, item in items[start..] { front |= u64(Int(is_front(item))) << k }
-  Row { start, end: items.size, front, back: bits_below(items.size - start) & ~front }
+  mask
+}
+
+// The bits that stand for items, in the row that begins at `start` in a slice of this size.
+pub inline fn bits_in_row(start: Size, size: Size) -> u64 {
+  require start <= size
+
+  if start + row_size <= size { u64.max_value() } else { bits_below(size - start) }
 }
 
 pub inline fn bits_below(bit: Int) -> u64 {

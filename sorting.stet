@@ -1,13 +1,9 @@
 // Groups a small block by a counting sort, in one swap for each item.
 
-import hint
 import masks
 import ./joining { Bounds }
 import ./labels { checked_class }
-import ./permuting
-
-// The most items in a block. There's a table of their destinations on the stack.
-pub const capacity = 16_384
+import ./permuting { capacity }
 
 // Groups all of `items`, given the classes of the first few. Nothing moves until the test has seen
 // the rest.
@@ -19,29 +15,21 @@ pub inline fn sort_block<T: Any, classes, E>(
 ) -> Bounds<classes> fails E {
   require known.size <= items.size <= capacity
 
-  // Clearing the whole table would take longer than sorting a short block does.
-  if items.size <= 128 {
-    sort_up_to<T, classes, 128, E>(edit items, edit scratch, known, class_of)
-  } else if items.size <= 2048 {
-    sort_up_to<T, classes, 2048, E>(edit items, edit scratch, known, class_of)
-  } else {
-    sort_up_to<T, classes, capacity, E>(edit items, edit scratch, known, class_of)
-  }
+  permuting.with_table(items.size, (edit places) => {
+    sort_by_table<T, classes, E>(edit items, edit scratch, edit places, known, class_of)
+  })
 }
 
-simd fn sort_up_to<T: Any, classes, room, E>(
+simd fn sort_by_table<T: Any, classes, E>(
   edit items: [T],
   edit scratch: [T],
+  edit places: [u16],
   known: [u8],
   class_of: fn(T) -> Int fails E,
 ) -> Bounds<classes> fails E {
-  require known.size <= items.size <= room
-
-  // Otherwise a short block would take as much stack as a long one.
-  hint.no_inline()
+  require known.size <= items.size <= places.size <= capacity, places.size % 64 == 0
 
   // The table has each item's class at first, and then its destination.
-  var places = [u16(0); room]
   for at, class in known { places[at] = class }
   for at in known.size..items.size { places[at] = checked_class<classes>(class_of(items[at])) }
 
@@ -50,9 +38,10 @@ simd fn sort_up_to<T: Any, classes, room, E>(
   if classes <= 16 {
     // Comparing vectors with each class is faster than counting one item at a time. The rest of the
     // table is zeros, which don't count.
-    for row in 0..items.size.ceil_div(64) {
+    for start in 0..items.size by 64 {
+      row = places[start..start + 64]
       for class in 1..classes {
-        next[class] -= u16(masks.bitmask_x64(k => places[64 * row + k] >= u16(class)).count_ones())
+        next[class] -= u16(masks.bitmask_x64(k => row[k] >= u16(class)).count_ones())
       }
     }
   } else {

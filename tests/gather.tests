@@ -41,7 +41,7 @@ test "gather agrees with the model on every list of up to 9 items, at every posi
 
 test "gather agrees with the model on long lists" {
   before = model.sample(each(Shape.all), 30_000, 2)
-  check_gather(before, each(0, 1, 64, 12_345, 29_999, 30_000), [0, 300, 4031, 4032, 30_000])
+  check_gather(before, each(0, 1, 64, 12_345, 29_999, 30_000), [0, 300, 4032, 16_320, 30_000])
 }
 
 type SampleSize = Int where 0 <= it <= 10_000

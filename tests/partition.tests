@@ -32,8 +32,23 @@ test "partition agrees with the model on every list of up to 11 items" {
 }
 
 test "partition agrees with the model around the ends of rows and blocks" {
-  size = each(63, 64, 65, 128, 192, 193, 4032, 4033, 4097, 8200, 40_000)
+  size = each(63, 64, 65, 128, 192, 193, 256, 257, 4032, 4097, 8200, 16_320, 16_321, 40_000)
   check_partition(model.sample(each(Shape.all), size, 2), [0, 1, 64, 255, 256, 5000, size])
+}
+
+test "partition agrees with the model when the ring or the scratch fills up" {
+  check_partition(model.sample(each(:mixed, :runs), 100_000, 2), [0, 16_319, 16_320, 20_000])
+}
+
+// A queue that's still in order may outgrow the ring, until a gap is too short for it.
+test "partition agrees with the model on runs that are longer than the ring" {
+  first = each(0, 1)
+  var classes = List<Int>()
+  for number, run_size in [17_000, each(1, 16_999, 17_000), 70, 18_000, 3, 2, 5, 30] {
+    classes.grow_by(run_size, (first + number) % 2)
+  }
+
+  check_partition(model.items_of(classes), [0, 17_010])
 }
 
 // Long runs fill the queue exactly, and make gaps that are shorter and longer than it.
@@ -47,18 +62,20 @@ test "partition agrees with the model on generated runs" (runs: Runs, scratch_si
   check_partition(model.items_of(classes), [0, scratch_size])
 }
 
-test "partition parks items in a large scratch" {
-  var items = model.sample(:mixed, 1000, 2), scratch = model.scratch_of(300)
+test "partition parks items in a scratch that has room for them" {
+  size = each(1000, 40_000)
+  var items = model.sample(:mixed, size, 2), scratch = model.scratch_of(size / 2)
   partition_with(edit items, edit scratch, item => item.class == 0)
 
   // Only going through the scratch could have shuffled it.
-  expect scratch != model.scratch_of(300)
+  expect scratch != model.scratch_of(size / 2)
 }
 
 test "a test that fails leaves every item there, and each side in order" {
-  before = model.sample(each(Shape.all), 12_000, 2)
-  last_id = each(0, 63, 64, 700, 9000, 11_999)
-  var items = copy before, scratch = model.scratch_of(each(0, 300, 12_000))
+  size = each(12_000, 36_000)
+  before = model.sample(each(Shape.all), size, 2)
+  last_id = each(0, 63, 64, 700, 9000, size - 1)
+  var items = copy before, scratch = model.scratch_of(each(0, 300, size))
   expect partition_with(edit items, edit scratch, item => {
     if item.id == last_id { fail GaveUp { id: item.id } }
     item.class == 0

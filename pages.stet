@@ -9,7 +9,6 @@
 // scratch, the head waits there and the scratch's values are the fillers. Otherwise the head's own
 // items are, and their ranks are tracked so that they can be put back in order.
 
-import hint
 import ./fetching { Place, step_size }
 import ./joining { Bounds }
 import ./labels { batch_size }
@@ -79,9 +78,6 @@ fn deal_and_collect<T: Any, classes, ring_size, E>(
   head: Bounds<classes>,
   class_of: fn(T) -> Int fails E,
 ) -> Bounds<classes> fails E {
-  // Otherwise the tables would take up the stack while the head is sorted, too.
-  hint.no_inline()
-
   head_size = head[classes]
   var pages = Pages<classes, ring_size> {
     page_size: head_size / classes,
@@ -128,7 +124,6 @@ simd fn Pages.deal<classes, ring_size, T: Any, E>(
       slots[k] = @shifts[class] + cursor
       if ring_size > 0 { @ranks[ring_start + k] = @ranks[cursor] }
       if (cursor + 1) & (page_size - 1) == 0 {
-        hint.cold_path()
         @turn_page(class, slots[k], free)
         free += page_size
       }

@@ -1,14 +1,12 @@
 // Rearranges a small block whose destinations are known.
 
-import hint
 import ./moves
 
 // The most items that are rearranged at once. Their destinations are kept on the stack.
 pub const capacity = 16_384
 
-// Lends a table of zeros with room for at least `size`. Its own size is a power of two, and at
-// least
-// 256. Clearing the largest one would take longer than rearranging a short block does.
+// Lends a table of zeros with room for `size`. Its own size is a power of two, from 256 up.
+// Clearing the largest one would take longer than rearranging a short block does.
 pub inline fn with_table<R, E>(size: Size, work: fn(edit [u16]) -> R fails E) -> R fails E {
   require size <= capacity
 
@@ -22,10 +20,8 @@ pub inline fn with_table<R, E>(size: Size, work: fn(edit [u16]) -> R fails E) ->
   }
 }
 
+// This isn't inline, or a short block would take as much stack as a long one.
 fn with_long_table<R, size, E>(work: fn(edit [u16]) -> R fails E) -> R fails E {
-  // Otherwise a short block would take as much stack as a long one.
-  hint.no_inline()
-
   var table = [u16(0); size]
   work(edit table)
 }

@@ -179,3 +179,12 @@ test "gather never swaps an item that's beyond its reach" (sizes: ShortRuns, pla
 test "the ends are left alone even when nearly everything is selected" {
   check_reach(runs([3, 40, 1, 60, 1, 40, 3], 2), each(0..=148))
 }
+
+test "a short list of short runs takes one swap for each item between its settled ends" {
+  head = each(0, 1, 13)
+  before = model.items_of(List.filled(head, 0) + [1, 1, 0].repeat(15) + List.filled(5, 1))
+  var items = copy before, scratch = model.scratch_of(0)
+  partition_within(45, edit items, edit scratch)
+  expect items == model.grouped(before, 2)
+  check_reach(before, each(0, before.size))
+}

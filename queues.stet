@@ -10,7 +10,7 @@
 import ./moves
 import ./permuting
 import ./rotation { shortest_slide }
-import ./rows { bits_below, each_bit, row_size }
+import ./rows { bits_below, each_bit, row_size, run_starts }
 
 pub const forward = 0
 pub const backward = 1
@@ -49,8 +49,6 @@ pub inline fn Queue.has_room(self, row_start: Int, carried: u64, capacity: Size)
   gap = row_start + carried.trailing_zeros() - @end()
   @order is :kept and run_starts(carried).count_ones() == 1 and (gap == 0 or gap >= @size)
 }
-
-inline fn run_starts(mask: u64) -> u64 { mask & ~(mask <<% 1) }
 
 // Takes in the carried items of a row, and lets the items before the last of them pass.
 pub inline fn Queue.take_row<direction, T: Any>(

@@ -34,6 +34,9 @@ pub inline fn bits_below(bit: Int) -> u64 {
   (u64(1) << bit) - 1
 }
 
+// The first bit of each run of set bits.
+pub inline fn run_starts(mask: u64) -> u64 { mask & ~(mask <<% 1) }
+
 // Calls `visit` with the position of each set bit, from the lowest.
 pub inline fn each_bit(mask: u64, visit: fn(Int)) {
   var rest = mask

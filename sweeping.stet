@@ -6,7 +6,7 @@ import ./joining { Bounds }
 import ./permuting
 import ./queues { Queue, backward, forward }
 import ./rotation
-import ./rows { bits_in_row, read_row, row_size }
+import ./rows { bits_in_row, read_row, row_size, run_starts }
 
 // Which items to carry. It makes no difference to the result. `fewer` chooses for each block.
 pub type Carry = front | back | fewer
@@ -16,6 +16,10 @@ const ring_capacity = permuting.capacity - row_size
 
 // Making room for more answers than this would take longer than separating a short slice does.
 const few_rows = 4
+
+// A queue pays for each run, and a sort for each item. So a slice that's shorter than a row is
+// sorted, if it has a run of fronts for every this many items.
+const items_per_run = 8
 
 // Moves the items that pass the test to the front, and returns how many there are.
 pub inline fn separate<T: Any, E>(
@@ -53,13 +57,31 @@ simd fn separate_block<T: Any, most_rows, E>(
   backs = items.size - fronts
   if fronts == 0 or backs == 0 { return fronts }
 
-  if carry is :front or (carry is :fewer and fronts <= backs) {
+  if items.size < row_size and items.size <= run_starts(masks[0]).count_ones() * items_per_run {
+    sort_row(edit items, edit scratch, masks[0])
+  } else if carry is :front or (carry is :fewer and fronts <= backs) {
     sweep_answers<T, backward>(edit items, edit scratch, masks, fronts)
   } else {
     sweep_answers<T, forward>(edit items, edit scratch, masks, backs)
   }
 
   fronts
+}
+
+// Sends each item straight to its place, given which belong in front. The fronts at the start and
+// the backs at the end aren't touched.
+simd fn sort_row<T: Any>(edit items: [T], edit scratch: [T], fronts: u64) {
+  (start, end) = ((~fronts).trailing_zeros(), fronts.bit_width())
+  var destinations = [u16(0); row_size], fronts_before = start
+  for at in start..end {
+    // This chooses without a branch.
+    is_front = Int((fronts >> at) & 1)
+    as_back = fronts.count_ones() + at - fronts_before
+    destinations[at] = u16(as_back + is_front * (fronts_before - as_back) - start)
+    fronts_before += is_front
+  }
+
+  permuting.permute(edit items[start..end], edit destinations[start..end], edit scratch)
 }
 
 // Carries `count` items to the end that the direction leads to, given which belong in front.

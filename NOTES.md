@@ -1,6 +1,7 @@
 # Notes
 
 ## Open questions about the spec
+- How small is a "small block"? We take up to 262,144 items with no scratch, dealt out through a buffer of at most 4,096. Longer blocks would save joins on a million items, but would leave little of the spec's joining by rotation.
 - How few are "a few classes"? We take from 1 to 256, and the number is fixed when the caller is built, so that nothing needs the heap.
 - How few are "few moves"? We take it to mean rule 6.
 - What is scratch space? We take it to be a slice of the same type as the items.
@@ -14,6 +15,6 @@
 6. Gathering writes only between the position and the farthest selected item on each side, and moves the items there only a few times each.
 
 ## Other rules
-- Scratch that's too small to help is left unused, since shorter blocks would be slower than none. A block that fits in the scratch always goes through it. Blocks are only cut down to fit from 256 items of scratch for `partition`, and 256 for each class for `group`. `gather` never cuts them down, since that would add moves.
+- Scratch may be left unused, and a block is never cut down to fit it. `group` uses it for a block of up to 1,024 items that fits there, or for a longer block's buffer. `partition` and `gather` park the items that they carry there if it has room for them all, but on a slice of over 16,320 items it has to be at least that long.
 - `rotate_with` uses its scratch only if the shorter side fits there, and is at most a sixteenth of the slice.
 - A class with no items has two equal boundaries. If nothing is selected, `gather` returns an empty span at the position.

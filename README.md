@@ -41,22 +41,24 @@ Each call has a form that takes scratch: `group_with`, `partition_with`, `gather
 1. Items of one class keep their order, and the result is the same for every size of scratch.
 2. Your test runs exactly once for each item, from the first to the last, so it may count or keep state.
 3. If the slice is already as it should be, nothing is written to it or to the scratch.
-4. `gather` writes only between the position and the farthest selected item on each side. It takes at most 4 swaps for each item there, as long as 4,000 items or fewer are selected, or the scratch has room for them all. Otherwise each doubling of the selection adds about one more.
+4. `gather` writes only between the position and the farthest selected item on each side. It takes at most 4 swaps for each item there, as long as 16,000 items or fewer are selected, or the scratch has room for them all. Otherwise each doubling of the selection adds about one more.
 5. If your test fails, the call stops with that failure. All the items are still there and each class is in order, but the work is only partly done.
-6. Nothing is allocated. The tables that a call needs are on the stack, and take about 12 KB for a few classes.
+6. Nothing is allocated. The tables that a call needs are on the stack, and for a few classes they take up to about 36 KB, or under 16 KB for up to 1,000 items.
 
 ## Speed
-Blocks of up to 4,096 items are grouped by a counting sort, through the scratch if it's large enough, and neighboring blocks are joined by rotation. So with no scratch, `group` takes O(n log n) swaps. More scratch makes for longer blocks, and with about as much as there are items it takes O(n). `partition` and `gather` only count the items of one side toward a block, so they take O(n) with no scratch when that side is small.
+`group` skips a prefix that's grouped already, groups the rest a block at a time, and joins neighboring blocks by rotation. Up to 16,384 items take a counting sort. A longer block is dealt out through a buffer of one page for each class, and with no scratch it holds up to 262,144 items. So `group` then takes O(n log n) swaps. More scratch makes for longer blocks, and with n/1,024 items for each class it takes O(n). `partition` and `gather` only count the items of one side toward a block, so they take O(n) with no scratch when that side is small.
 
-These are nanoseconds for each item, on ten million shuffled Ints, on one core of a Xeon server. The plain version builds new lists. To time your own machine, run `stet build bench/main.stet -o tmp/bench` and then `tmp/bench 10000000`.
+These are nanoseconds for each item, on ten million shuffled Ints, on one core of a shared Xeon server, where times vary by a fifth or more. The plain version builds new lists. To time your own machine, run `stet build bench/main.stet -o tmp/bench` and then `tmp/bench 10000000`.
 
 | | Plain | No scratch | Scratch of n/8 | Scratch of n |
 |-|-:|-:|-:|-:|
-| `group`, 4 classes | 6.6 | 9.7 | 5.7 | 4.2 |
-| `group`, 16 classes | 7.0 | 14.4 | 7.5 | 4.6 |
-| `partition`, half pass | 6.0 | 5.6 | 2.6 | 2.2 |
-| `gather`, 0.1% selected | 6.6 | 1.7 | 1.1 | 1.1 |
-| `rotate` by 1 | 2.5 | 0.7 | 0.4 | 0.4 |
+| `group`, 4 classes | 9.2 | 6.8 | 4.5 | 3.8 |
+| `group`, 16 classes | 8.6 | 9.6 | 4.0 | 3.1 |
+| `partition`, half pass | 7.5 | 6.3 | 3.7 | 2.6 |
+| `gather`, 0.1% selected | 8.9 | 1.2 | 1.6 | 1.2 |
+| `rotate` by 1 | 3.6 | 0.6 | 0.7 | 0.6 |
+
+bench/load/main.stet times a busy caller's task queues and editor lists, of 100 to a million numbers or records.
 
 ## What's proved and what's tested
 - **Proved:** the position that `rotate` and `rotate_with` return. The compiler also checks that neither allocates, and that `group`, `partition` and `gather` don't when they're given Texts and a test that doesn't allocate (proved.stet).

@@ -27,8 +27,8 @@ pub fn group<T: Any, classes, E>(
   group_with<T, classes, E>(edit items[0..], edit items[..0], class_of)
 }
 
-// Like `group`, but faster with scratch, until that's a little larger than `items`. The scratch
-// keeps its values, though not their order.
+// Like `group`, but often faster with scratch. It never needs more than there are items. The
+// scratch keeps its values, though not their order.
 pub fn group_with<T: Any, classes, E>(
   edit items: [T],
   edit scratch: [T],
@@ -40,7 +40,7 @@ pub fn group_with<T: Any, classes, E>(
 }
 
 // Moves the items that pass the test to the front, and returns how many there are. Both they and
-// the others stay in order. It's faster than `group` with two classes.
+// the others stay in order. It's usually faster than `group` with two classes.
 pub fn partition<T: Any, E>(edit items: [T], is_front: fn(T) -> Bool fails E) -> ignorable Size
     fails E {
   partition_with(edit items[0..], edit items[..0], is_front)

@@ -56,15 +56,30 @@ test "gather agrees with the model on generated lists" (
   check_gather(model.sample(shape, left_size + right_size, 2, seed), left_size, [0, scratch_size])
 }
 
-test "a test that fails leaves every item there, selected and unselected ones in order" {
-  before = model.sample(each(Shape.all), 12_000, 2)
-  last_id = each(0, 700, 5999, 6000, 11_999)
-  var items = copy before, scratch = model.scratch_of(each(0, 12_000))
-  expect gather_with(edit items, 6000, edit scratch, item => {
+// Gathers a copy with a test that fails on the item at `last_id`, and has to be its last call.
+fn check_failure(before: [Item], position: Size, scratch_size: Size, last_id: Size) {
+  var items = copy before, scratch = model.scratch_of(scratch_size), seen = List<Int>()
+  expect gather_with(edit items, position, edit scratch, item => {
+    seen.push(item.id)
     if item.id == last_id { fail GaveUp { id: item.id } }
     is_selected(item)
   }) fails GaveUp { id } and id == last_id
 
+  expect seen == model.ids(last_id + 1)
   expect model.keeps_each_class(before, items, 2)
   expect model.is_intact(scratch)
+}
+
+test "a test that fails leaves every item there, selected and unselected ones in order" {
+  before = model.sample(each(Shape.all), 12_000, 2)
+  check_failure(before, 6000, each(0, 12_000), each(0, 700, 5999, 6000, 11_999))
+}
+
+// A side of over 16,320 items is swept as the test sees it, so the failure finds a queue that's in
+// order, ranked or parked. If half of the items are selected, each side is two blocks.
+test "so does one that fails while a long side is being swept" {
+  set_time_limit(120s)
+  before = model.sample(each(:mixed, :mostly_first, :mostly_last, :runs), 72_000, 2)
+  last_id = each(0, 36_000) + each(0, 64, 9000, 35_999)
+  check_failure(before, 36_000, each(0, 16_320), last_id)
 }

@@ -91,16 +91,53 @@ test "group agrees with the model on generated lists" (
   check_group<5>(model.sample(shape, size, 5, seed), [0, scratch_size])
 }
 
-test "a test that fails leaves every item there, and each class in order" {
-  size = each(9000, 18_000)
-  before = model.sample(each(Shape.all), size, 3)
-  last_id = each(0, 1, 200, 700, 5000, size - 1)
-  var items = copy before, scratch = model.scratch_of(each(0, 800, 9000))
-  expect group_with<Item, 3>(edit items, edit scratch, item => {
+// Groups a copy with a test that fails on the item at `last_id`, and has to be its last call.
+fn check_failure<classes>(before: [Item], scratch_size: Size, last_id: Size) {
+  var items = copy before, scratch = model.scratch_of(scratch_size), seen = List<Int>()
+  expect group_with<Item, classes>(edit items, edit scratch, item => {
+    seen.push(item.id)
     if item.id == last_id { fail GaveUp { id: item.id } }
     item.class
   }) fails GaveUp { id } and id == last_id
 
-  expect model.keeps_each_class(before, items, 3)
+  expect seen == model.ids(last_id + 1)
+  expect model.keeps_each_class(before, items, classes)
   expect model.is_intact(scratch)
+}
+
+test "a test that fails leaves every item there, and each class in order" {
+  size = each(9000, 18_000)
+  before = model.sample(each(Shape.all), size, 3)
+  check_failure<3>(before, each(0, 800, 9000), each(0, 1, 200, 700, 5000, size - 1))
+}
+
+// The second block starts at 262,144, and its head is 192 items long.
+test "so does one that fails in a later block, whether that's sorted or dealt to pages" {
+  set_time_limit(120s)
+  (size, last_id) = each(
+    (270_000, 269_999),
+    (290_000, 262_144),
+    (290_000, 262_335),
+    (290_000, 262_336),
+    (290_000, 280_001),
+  )
+  check_failure<3>(model.sample(:mixed, size, 3), each(0, 192), last_id)
+}
+
+// With 256 classes and no scratch, a block has 65,536 items.
+test "so does one that fails when some blocks have been joined and others are waiting" {
+  set_time_limit(120s)
+  check_failure<256>(model.sample(:mixed, 220_000, 256), 0, each(140_000, 210_000))
+}
+
+type PagedSize = Int where 16_385 <= it <= 24_000
+
+test "so does one that fails anywhere in a block of pages" (
+  shape: Shape,
+  size: PagedSize,
+  place: u16,
+  seed: u32,
+) {
+  before = model.sample(shape, size, 5, seed)
+  for scratch_size in [0, 320] { check_failure<5>(before, scratch_size, place % size) }
 }

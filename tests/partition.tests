@@ -75,12 +75,14 @@ test "a test that fails leaves every item there, and each side in order" {
   size = each(12_000, 36_000)
   before = model.sample(each(Shape.all), size, 2)
   last_id = each(0, 63, 64, 700, 9000, size - 1)
-  var items = copy before, scratch = model.scratch_of(each(0, 300, size))
+  var items = copy before, scratch = model.scratch_of(each(0, 300, size)), seen = List<Int>()
   expect partition_with(edit items, edit scratch, item => {
+    seen.push(item.id)
     if item.id == last_id { fail GaveUp { id: item.id } }
     item.class == 0
   }) fails GaveUp { id } and id == last_id
 
+  expect seen == model.ids(last_id + 1)
   expect model.keeps_each_class(before, items, 2)
   expect model.is_intact(scratch)
 }

@@ -1,4 +1,4 @@
-// The package on Ints, for protected.c. A number's class is the number itself.
+// The package on Ints, for the C programs here. A number's class is the number itself.
 import grouping
 
 export fn group(edit numbers: [Int], edit scratch: [Int]) {

@@ -1,0 +1,23 @@
+// The same calls as in numbers.stet, on records that own memory.
+import grouping
+
+pub data Task { class: Int, id: Int, title: Text }
+
+// The library would copy a Text that C had made itself, and that would be a write.
+export fn new_task(class: Int) -> Task { Task { class, id: 0, title: "task of class {class}" } }
+
+export fn group(edit tasks: [Task], edit scratch: [Task]) {
+  grouping.group_with<Task, 3>(edit tasks, edit scratch, task => task.class)
+}
+
+export fn partition(edit tasks: [Task], edit scratch: [Task]) {
+  grouping.partition_with(edit tasks, edit scratch, task => task.class == 0)
+}
+
+export fn gather(edit tasks: [Task], position: Int, edit scratch: [Task]) {
+  grouping.gather_with(edit tasks, position, edit scratch, task => task.class == 1)
+}
+
+export fn rotate(edit tasks: [Task], middle: Int, edit _scratch: [Task]) {
+  grouping.rotate(edit tasks, middle)
+}

@@ -1,7 +1,9 @@
 // Counts the swaps that each call makes. Only a claim can ask about the calls of a function, so
-// each limit is a tested claim on a helper.
+// each limit is a tested claim on a helper. A run can only record a million or so calls, so
+// test/writes.py has the longer lists.
 
 import ./grouping
+import ./joining
 import ./tests/model { Item, Shape }
 
 spec fn swaps() -> Int { note_swap.calls.size }
@@ -89,6 +91,27 @@ test "a shuffled list takes one swap for each item, or three if it's dealt to pa
 
   // The head's items take a few more.
   group_within(3 * long.size + 2000, edit long, edit scratch)
+}
+
+// Joins the blocks of a list in which every 4 items are already a grouped block.
+fn join_within(limit: Size, edit items: [Item]) {
+  tested claim took_at_most(limit, items)
+
+  _ = joining.group_rest<Item, 4>(
+    edit items[0..],
+    edit items[..0],
+    [0; 5],
+    (edit _, edit _, at) => { [at, at + 1, at + 2, at + 3, at + 4] },
+  )
+}
+
+test "a level of joins takes one swap for each item, with blocks of 4 even classes" {
+  levels = each(1..=12)
+  blocks = each(1 << levels, (1 << levels) * 3 / 4)
+  var items = model.items_of(List.filled_by(4 * blocks, at => at % 4))
+  expected = model.grouped(items, 4)
+  join_within(levels * (4 << levels), edit items)
+  expect items == expected
 }
 
 test "a grouped list with a few items added takes under one swap for each item" {

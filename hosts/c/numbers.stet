@@ -16,3 +16,7 @@ export fn gather(edit numbers: [Int], position: Int, edit scratch: [Int]) {
 export fn rotate(edit numbers: [Int], middle: Int, edit scratch: [Int]) {
   grouping.rotate_with(edit numbers, middle, edit scratch)
 }
+
+export fn group_many(edit numbers: [Int], edit scratch: [Int]) {
+  grouping.group_with<Int, 256>(edit numbers, edit scratch, number => number)
+}

@@ -1,0 +1,37 @@
+// Makes one call on a made-up list, for test/writes.py to watch. The items and the scratch are one
+// allocation, which this file writes exactly once.
+//
+//     one_call CALL SHAPE SIZE SCRATCH_SIZE POSITION
+#include "calls.h"
+#include <stdlib.h>
+#include <string.h>
+
+static int64_t class_at(const char *shape, size_t at, size_t size, int classes) {
+  if (!strcmp(shape, "mixed")) return random() % classes;
+  if (!strcmp(shape, "alternating")) return at % classes;
+  if (!strcmp(shape, "descending")) return classes - 1 - at * classes / size;
+  assert(!strcmp(shape, "grouped"));
+  return at * classes / size;
+}
+
+int main(int count, char **args) {
+  assert(count == 6);
+  const char *call = args[1], *shape = args[2];
+  size_t size = atol(args[3]), scratch_size = atol(args[4]), position = atol(args[5]);
+  int classes = !strcmp(call, "group_many") ? 256 : !strcmp(call, "group") ? 3 : 2;
+
+  Item *all = malloc(sizeof(Item) * (size + scratch_size));
+  for (size_t at = 0; at < size + scratch_size; at++) {
+    all[at] = item_of(at < size ? class_at(shape, at, size, classes) : 0);
+  }
+
+  Slice items = {all, size}, scratch = {all + size, scratch_size};
+  if (!strcmp(call, "group")) items_group(items, scratch);
+#ifndef TASKS
+  else if (!strcmp(call, "group_many")) items_group_many(items, scratch);
+#endif
+  else if (!strcmp(call, "partition")) items_partition(items, scratch);
+  else if (!strcmp(call, "gather")) items_gather(items, position, scratch);
+  else if (!strcmp(call, "rotate")) items_rotate(items, position, scratch);
+  else abort();
+}

@@ -6,7 +6,11 @@ set -e
 for kind in numbers tasks; do
   out=dist/$kind
   stet build --lib c hosts/c/$kind.stet --name items -o $out
-  flags="-O1 -I$out -pthread -D$(echo $kind | tr a-z A-Z)"
-  cc $flags hosts/c/protected.c $out/items_rt.c $out/libitems.a -o $out/protected
-  $out/protected
+
+  # Binding symbols at the start keeps the dynamic linker's frames off the stack that's measured.
+  flags="-O1 -I$out -pthread -Wl,-z,now -D$(echo $kind | tr a-z A-Z)"
+  for program in protected stack; do
+    cc $flags hosts/c/$program.c $out/items_rt.c $out/libitems.a -o $out/$program
+    $out/$program
+  done
 done

@@ -1,0 +1,79 @@
+// Measures the stack that each call takes, by running it on a stack that's filled with a pattern.
+// The limits here are the README's.
+#include "calls.h"
+#include <pthread.h>
+#include <stdio.h>
+#include <stdlib.h>
+#include <string.h>
+
+enum { stack_size = 1 << 20, pattern = 0xa5, kilobyte = 1024 };
+
+typedef struct {
+  void (*call)(Slice items, Slice scratch);
+  Slice items, scratch;
+  char *top;
+} Run;
+
+static void gather_to_start(Slice items, Slice scratch) { items_gather(items, 0, scratch); }
+static void gather_to_end(Slice items, Slice scratch) { items_gather(items, items.size, scratch); }
+static void rotate(Slice items, Slice scratch) { items_rotate(items, items.size / 3, scratch); }
+
+static void *start(void *argument) {
+  Run *run = argument;
+  run->top = __builtin_frame_address(0);
+  run->call(run->items, run->scratch);
+  return NULL;
+}
+
+static Slice shuffled(size_t size, int classes) {
+  Slice slice = {malloc(sizeof(Item) * size + 1), size};
+  for (size_t at = 0; at < size; at++) slice.data[at] = item_of(random() % classes);
+  return slice;
+}
+
+static size_t stack_taken(Run run) {
+  static _Alignas(4096) unsigned char stack[stack_size];
+  memset(stack, pattern, stack_size);
+
+  pthread_attr_t attributes;
+  pthread_t thread;
+  assert(pthread_attr_init(&attributes) == 0);
+  assert(pthread_attr_setstack(&attributes, stack, stack_size) == 0);
+  assert(pthread_create(&thread, &attributes, start, &run) == 0);
+  assert(pthread_join(thread, NULL) == 0);
+
+  unsigned char *deepest = stack;
+  while (*deepest == pattern) deepest++;
+  return run.top - (char *)deepest;
+}
+
+static void check(const char *name, void (*call)(Slice, Slice), int classes, size_t size, int kb) {
+  size_t scratch_sizes[] = {0, classes * 64, size / 8};
+  for (int s = 0; s < 3; s++) {
+    Run run = {call, shuffled(size, classes), shuffled(scratch_sizes[s], 1)};
+    size_t taken = stack_taken(run);
+    assert(taken > 0);
+    if (taken > kb * kilobyte) {
+      fprintf(stderr, "%s of %zu items took %zu bytes, over %d KB\n", name, size, taken, kb);
+      exit(1);
+    }
+
+    free(run.items.data);
+    free(run.scratch.data);
+  }
+}
+
+int main(void) {
+  size_t sizes[] = {100, 16384, 20000, 1000000, 10000000};
+  for (int s = 0; s < 5; s++) {
+    int kb = sizes[s] <= 100 ? 8 : 40;
+    check("group", items_group, 3, sizes[s], kb);
+    check("partition", items_partition, 2, sizes[s], kb);
+    check("gather to the start", gather_to_start, 2, sizes[s], kb);
+    check("gather to the end", gather_to_end, 2, sizes[s], kb);
+    check("rotate", rotate, 2, sizes[s], 1);
+#ifndef TASKS
+    check("group in 256 classes", items_group_many, 256, sizes[s], sizes[s] <= 100 ? 20 : 100);
+#endif
+  }
+}

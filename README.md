@@ -41,12 +41,12 @@ Each call has a form that takes scratch: `group_with`, `partition_with`, `gather
 1. Items of one class keep their order, and the result is the same for every size of scratch.
 2. Your test runs exactly once for each item, from the first to the last, so it may count or keep state.
 3. If the slice is already as it should be, nothing is written to it or to the scratch.
-4. `gather` writes only between the position and the farthest selected item on each side. It takes at most 4 swaps for each item there, as long as 16,000 items or fewer are selected, or the scratch has room for them all. Otherwise each doubling of the selection adds about one more.
+4. `gather` writes only between the position and the farthest selected item on each side. It takes at most 4 swaps for each item there, as long as 16,000 items or fewer are selected, or the scratch has room for them all. Otherwise each doubling of the selection beyond 16,000 may add one more.
 5. If your test fails, the call stops with that failure. All the items are still there and each class is in order, but the work is only partly done.
 6. Nothing is allocated. The tables that a call needs are on the stack. On up to ten million items, a call takes at most 40 KB of it with 3 classes, or to partition or gather, and 100 KB with 256 classes. On 100 items that's 8 KB and 20 KB. Each further doubling of the slice adds about 0.3 KB, or 3 KB with 256 classes.
 
 ## Speed
-`group` skips a prefix that's grouped already, groups the rest a block at a time, and joins neighboring blocks by rotation. Up to 16,384 items take a counting sort. A longer block is dealt out through a buffer of one page for each class, and with no scratch it holds up to 262,144 items. So `group` then takes O(n log n) swaps. More scratch makes for longer blocks, and with n/1,024 items for each class it takes O(n). `partition` and `gather` only count the items of one side toward a block, so they take O(n) with no scratch when that side is small.
+`group` skips a prefix that's grouped already, groups the rest a block at a time, and joins neighboring blocks by rotation. Up to 16,384 items take a counting sort. A longer block is dealt out through a buffer of one page for each class, and with no scratch it holds up to 262,144 items. So `group` then takes O(n log n) swaps. On a shuffled list, that's about 3 for each item with 3 classes, and under one more for each doubling beyond a block. With 256 classes a block holds 65,536 items, and it's about 6, and 4 more. More scratch makes for longer blocks, and with n/1,024 items for each class, a slice of up to 2^32 items is one block. With 3 classes that stays at 3 swaps for each item. But the items that start in the buffer are still joined from small blocks, so with 256 classes each doubling adds about a quarter of a swap. `partition` and `gather` only count the items of one side toward a block, so they take O(n) with no scratch when that side is small.
 
 These are nanoseconds for each item, on ten million shuffled Ints, on one core of a shared Xeon server, where times vary by a fifth or more. The plain version builds new lists. To time your own machine, run `stet build bench/main.stet -o tmp/bench` and then `tmp/bench 10000000`.
 

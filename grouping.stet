@@ -94,7 +94,7 @@ pub fn gather_with<T: Any, E>(
 pub fn rotate<T: Any>(edit items: [T], middle: Int) -> ignorable Size {
   require 0 <= middle <= items.size
   claim result == items.size - middle
-  tested claim identical(items, (old items)[middle..] + (old items)[..middle])
+  claim identical(items, (old items)[middle..] + (old items)[..middle])
   claim never allocates
 
   rotation.rotate(edit items, middle)
@@ -106,7 +106,7 @@ pub fn rotate<T: Any>(edit items: [T], middle: Int) -> ignorable Size {
 pub fn rotate_with<T: Plain>(edit items: [T], middle: Int, edit scratch: [T]) -> ignorable Size {
   require 0 <= middle <= items.size
   claim result == items.size - middle
-  tested claim identical(items, (old items)[middle..] + (old items)[..middle])
+  claim identical(items, (old items)[middle..] + (old items)[..middle])
   claim never allocates
 
   rotation.rotate_by_copying(edit items, middle, edit scratch)

@@ -1,6 +1,8 @@
 // Exchanges two adjacent stretches of a slice. Every way of doing it here takes about one swap for
 // each item. They differ in how well they use the cache and the processor's vectors.
 
+part proofs/towers
+
 import ./fetching { chunk_size }
 import ./moves
 
@@ -13,9 +15,22 @@ pub const shortest_slide = 16
 // Narrower strips are used up before the next one has come from memory.
 const narrowest_strip = 128
 
+// Whether the items before `middle` have gone to the end.
+pub spec fn is_rotated<T: Exact>(now: [T], was: [T], middle: Int) -> Bool {
+  now.size == was.size
+    and 0 <= middle <= was.size
+    and every at in 0..was.size { identical(now[at], was[further(at, middle, was.size)]) }
+}
+
+// The position that's `steps` after `at`, wrapping around at `size`.
+pub spec fn further(at: Int, steps: Int, size: Int) -> Int {
+  if at + steps < size { at + steps } else { at + steps - size }
+}
+
 // Moves the items before `middle` to the end. If either side is empty, it writes nothing.
 pub inline fn rotate<T: Any>(edit items: [T], middle: Size) {
   require middle <= items.size
+  claim is_rotated(items, old items, middle)
 
   if 0 < middle < items.size {
     if items.size <= longest_reversal {
@@ -28,6 +43,7 @@ pub inline fn rotate<T: Any>(edit items: [T], middle: Size) {
 
 simd fn rotate_by_reversing<T: Any>(edit items: [T], middle: Size) {
   require middle <= items.size
+  claim is_rotated(items, old items, middle)
 
   moves.reverse_items(edit items[..middle])
   moves.reverse_items(edit items[middle..])
@@ -36,6 +52,7 @@ simd fn rotate_by_reversing<T: Any>(edit items: [T], middle: Size) {
 
 fn rotate_long<T: Any>(edit items: [T], middle: Size) {
   require 0 < middle < items.size
+  claim is_rotated(items, old items, middle)
 
   if min(middle, items.size - middle) >= narrowest_strip {
     rotate_by_strips(edit items, middle)
@@ -47,6 +64,7 @@ fn rotate_long<T: Any>(edit items: [T], middle: Size) {
 // Takes the shorter side past the longer one, in one pass.
 fn rotate_past_few<T: Any>(edit items: [T], middle: Size) {
   require middle <= items.size
+  claim is_rotated(items, old items, middle)
 
   right_size = items.size - middle
   if min(middle, right_size) == 0 { return }
@@ -58,10 +76,12 @@ fn rotate_past_few<T: Any>(edit items: [T], middle: Size) {
     carry_few_down(edit items, right_size)
   } else if middle <= right_size {
     passed = right_size - right_size % middle
+    proof whole_turns(right_size, middle)
     moves.slide_down(edit items[..middle + passed], middle)
     if passed < right_size { rotate_by_reversing(edit items[passed..], middle) }
   } else {
     rest = middle % right_size
+    proof whole_turns(middle, right_size)
     moves.slide_up(edit items[rest..], right_size)
     if rest > 0 { rotate_by_reversing(edit items[..rest + right_size], rest) }
   }
@@ -70,9 +90,16 @@ fn rotate_past_few<T: Any>(edit items: [T], middle: Size) {
 // Moves the first few items to the end, by rotating them past a chunk at a time.
 simd fn carry_few_up<T: Any>(edit items: [T], few: Size) {
   require few <= items.size
+  claim is_rotated(items, old items, few)
 
   var start: Size = 0
   while start + few + chunk_size <= items.size {
+    invariant start + few <= items.size
+    invariant every at in 0..items.size {
+      from = if at < start + few { further(at, few, start + few) } else { at }
+      identical(items[at], (old items)[from])
+    }
+
     end = start + few + chunk_size
     moves.reverse_items(edit items[start..start + few])
     moves.reverse_fetching(edit items, start + few, end, end)
@@ -86,9 +113,16 @@ simd fn carry_few_up<T: Any>(edit items: [T], few: Size) {
 // The mirror image of `carry_few_up`.
 simd fn carry_few_down<T: Any>(edit items: [T], few: Size) {
   require few <= items.size
+  claim is_rotated(items, old items, items.size - few)
 
   var end: Size = items.size
   while end >= few + chunk_size {
+    invariant few <= end <= items.size
+    invariant every at in 0..items.size {
+      from = if at < end - few { at } else if at < end { at + items.size - end } else { at - few }
+      identical(items[at], (old items)[from])
+    }
+
     start = end - few - chunk_size
     moves.reverse_items(edit items[end - few..end])
     moves.reverse_fetching(edit items, start, end - few, start - chunk_size / 2)
@@ -108,19 +142,33 @@ simd fn carry_few_down<T: Any>(edit items: [T], few: Size) {
 // rotated first, and then its strips are swapped along the links.
 fn rotate_by_strips<T: Any>(edit items: [T], middle: Size) {
   require 0 < middle < items.size
+  claim is_rotated(items, old items, middle)
 
   var left_size: Size = middle, right_size: Size = items.size - middle
+  spec var towers = Towers.flat(middle, items.size)
   while min(left_size, right_size) >= narrowest_strip and left_size + right_size > 2 * chunk_size {
+    invariant towers.is_valid(middle, items.size)
+    invariant towers.left_size == left_size and towers.right_size == right_size
     decreases left_size + right_size
 
+    proof stacking_is_valid(towers, middle, items.size)
+    spec towers = towers.stacked()
     if left_size > right_size { left_size -= right_size } else { right_size -= left_size }
   }
 
   // Strips on either side of `right_size` take different paths.
   base_size = left_size + right_size
   rotate_past_few(edit items[..base_size], left_size)
-  follow_links(edit items, middle, base_size, 0, right_size)
-  follow_links(edit items, middle, base_size, right_size, base_size)
+  spec rotated = items
+  follow_links(edit items, middle, base_size, 0, right_size, proof_only(towers))
+  spec halfway = items
+  follow_links(edit items, middle, base_size, right_size, base_size, proof_only(towers))
+  proof lowerings_add_up(towers, rotated, halfway, items, middle, 0, right_size, base_size)
+  prove every at in 0..items.size {
+    identical(items[at], (old items)[further(at, middle, items.size)])
+  } by {
+    link_stays_in_tower(towers, middle, items.size, at)
+  }
 }
 
 // Swaps `items[start..end]` along its links, until they lead back to the base.
@@ -130,21 +178,65 @@ simd fn follow_links<T: Any>(
   base_size: Size,
   start: Size,
   end: Size,
+  towers: ProofOnly<Towers>,
 ) {
-  require middle <= items.size
+  require middle <= items.size, start <= end <= base_size <= items.size
+  proved require towers.is_valid(middle, items.size), base_size == towers.base_size()
+  proved require end <= towers.right_size or start >= towers.right_size
+  claim towers.are_lowered(items, old items, middle, start, end)
 
-  strips = (end - start).ceil_div(chunk_size)
-  for strip in 0..strips {
-    var at: Size = start + (end - start) * strip / strips
-    width: Size = start + (end - start) * (strip + 1) / strips - at
-    var source = source_of(at, middle, items.size)
-    while source >= base_size {
-      next = source_of(source, middle, items.size)
-      moves.exchange_at(edit items, at, source, width, next)
-      at = source
-      source = next
+  var from = start
+  for strips_left in reverse 1..(end - start).ceil_div(chunk_size) + 1 {
+    invariant start <= from <= end and (strips_left > 1 or from == end)
+    invariant towers.are_lowered(items, old items, middle, start, from)
+
+    width: Size = (end - from).ceil_div(strips_left)
+    spec before = items
+    if width > 0 {
+      follow_strip(edit items, middle, base_size, from, width, towers)
     }
+
+    proof if width > 0 {
+      lowerings_add_up(towers, old items, before, items, middle, start, from, from + width)
+    }
+
+    from += width
   }
+}
+
+inline fn follow_strip<T: Any>(
+  edit items: [T],
+  middle: Size,
+  base_size: Size,
+  start: Size,
+  width: Size,
+  towers: ProofOnly<Towers>,
+) {
+  proved require towers.is_valid(middle, items.size), base_size == towers.base_size()
+  proved require 0 < width and start + width <= base_size
+  proved require start + width <= towers.right_size or start >= towers.right_size
+  claim towers.are_lowered(items, old items, middle, start, start + width)
+
+  var at = start, source = source_of(at, middle, items.size)
+  spec floors = towers.floors_over(start)
+  spec var depth = 0
+  proof strip_has_floor(towers, middle, items.size, start, width, 0)
+  while source >= base_size {
+    invariant 0 <= depth < floors.size and at == start + floors[depth]
+    invariant source == further(at, middle, items.size)
+    invariant towers.are_lowered_to(items, old items, middle, start, start + width, depth)
+    decreases floors.size - depth
+
+    proof strip_has_floor(towers, middle, items.size, start, width, depth)
+    proof strip_has_floor(towers, middle, items.size, start, width, depth + 1)
+    next = source_of(source, middle, items.size)
+    moves.exchange_at(edit items, at, source, width, next)
+    at = source
+    source = next
+    spec depth += 1
+  }
+
+  proof strip_has_floor(towers, middle, items.size, start, width, depth)
 }
 
 inline fn source_of(at: Size, middle: Size, size: Size) -> Size {
@@ -154,6 +246,7 @@ inline fn source_of(at: Size, middle: Size, size: Size) -> Size {
 // Like `rotate`, but copies the shorter side out to the scratch if it fits there.
 pub fn rotate_by_copying<T: Plain>(edit items: [T], middle: Size, edit scratch: [T]) {
   require middle <= items.size
+  claim is_rotated(items, old items, middle)
 
   right_size = items.size - middle
   shorter = min(middle, right_size)

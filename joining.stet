@@ -1,79 +1,90 @@
 // Joins neighboring blocks that are each grouped, by rotation.
 
-import ./rotation
+part proofs/joins
 
-// Where each class of a grouped block starts, and then where the block ends. These are positions in
-// the whole slice, so class `c` is `items[bounds[c]..bounds[c + 1]]`.
+import ./rotation { is_rotated_within }
+import ./stability { are_bounds, is_ascending, is_grouping, of_class }
+
+// Where each class of a grouped block starts, and then where the block ends. These count from the
+// start of the block, so class `c` is `block[bounds[c]..bounds[c + 1]]`.
 pub type Bounds<classes> = [Size; classes + 1]
 
-// The bounds of a block that starts at `start`, given its bounds within itself.
-pub inline fn shifted<classes>(bounds: Bounds<classes>, start: Size) -> Bounds<classes> {
-  var moved = bounds
-  for edit bound in moved { bound += start }
-  moved
-}
+// The height of a tree of joins that takes in the whole slice, since none has 2^64 blocks.
+pub const unlimited_height = 64
 
-// Groups all of `items`, given the bounds of a prefix that's grouped already. `group_block` groups
-// one or more items from the position that it's given, and is called from left to right. The
-// scratch is only handed on to it.
-pub fn group_rest<T: Any, classes, E>(
-  edit items: [T],
-  edit scratch: [T],
-  prefix: Bounds<classes>,
-  group_block: fn(edit [T], edit [T], Size) -> Bounds<classes> fails E,
-) -> Bounds<classes> fails E {
-  if prefix[classes] == items.size { return prefix }
-
-  // The prefix may be most of the slice, so it's kept out of the tree and joined only once.
-  rest = group_tree<T, classes, E>(
-    edit items,
-    edit scratch,
-    prefix[classes],
-    unlimited_height,
-    group_block,
-  )
-  if prefix[classes] == 0 { rest } else { join<T, classes>(edit items, prefix, rest) }
-}
-
-// No slice has 2^64 blocks.
-const unlimited_height = 64
-
-// Groups the next 2^height blocks, or as many as there are. Only runs of equally many blocks are
-// joined, apart from the last, so an item takes part in one join for each doubling. Each join comes
-// as early as it can, while its items are still in the cache.
-fn group_tree<T: Any, classes, E>(
-  edit items: [T],
-  edit scratch: [T],
-  start: Size,
-  height: Size,
-  group_block: fn(edit [T], edit [T], Size) -> Bounds<classes> fails E,
-) -> Bounds<classes> fails E {
-  decreases height
-
-  var left = group_block(edit items, edit scratch, start)
-  for level in 0..height {
-    if left[classes] == items.size { break }
-
-    // allow(deep-input): It goes one level deeper for each doubling of the number of blocks.
-    right = group_tree<T, classes, E>(edit items, edit scratch, left[classes], level, group_block)
-    left = join<T, classes>(edit items, left, right)
-  }
-
-  left
-}
-
-// Makes one grouped block of two neighbors. In each class, the left block's items come first.
-fn join<T: Any, classes>(
+// Makes one grouped block of the two that `items` starts with. In each class, the left block's
+// items come first.
+pub fn join<T: Any, classes>(
   edit items: [T],
   left: Bounds<classes>,
   right: Bounds<classes>,
 ) -> Bounds<classes> {
-  require left[classes] == right[0]
+  proved require are_bounds(left, items.size), are_bounds(right, items.size - left[classes])
+  claim is_joined(items, old items, left, right, result)
+  claim are_bounds(result, items.size) and result[classes] == left[classes] + right[classes]
 
   var joined = left
-  for class in 0..=classes { joined[class] += right[class] - right[0] }
-  interleave(edit items[joined[0]..joined[classes]], left, right)
+  for class in 0..classes + 1 {
+    invariant every c in 0..=classes {
+      joined[c] == left[c] + if c < class { right[c] } else { 0 }
+    }
+
+    joined[class] += right[class]
+  }
+
+  interleave(edit items[..joined[classes]], left, right)
   joined
+}
+
+pub spec fn is_joined<T: Exact>(
+  now: [T],
+  was: [T],
+  left: [Size],
+  right: [Size],
+  joined: [Size],
+) -> Bool {
+  now.size == was.size
+    and joined.size == left.size
+    and right.size == left.size
+    and are_bounds(joined, was.size)
+    and (every class in 0..joined.size { joined[class] == left[class] + right[class] })
+    and identical(now[joined[joined.size - 1]..], was[joined[joined.size - 1]..])
+    and is_interleaved(now[..joined[joined.size - 1]], was[..joined[joined.size - 1]], left, right)
+}
+
+// Whether two blocks with these bounds fill a slice of this size.
+pub spec fn fill(size: Int, left: [Size], right: [Size]) -> Bool {
+  left.size == right.size
+    and left.size >= 1
+    and is_ascending(left)
+    and is_ascending(right)
+    and size == left[left.size - 1] - left[0] + right[right.size - 1] - right[0]
+}
+
+pub spec fn is_interleaved<T: Exact>(now: [T], was: [T], left: [Size], right: [Size]) -> Bool {
+  now.size == was.size
+    and fill(was.size, left, right)
+    and every class in 0..left.size - 1 { is_together(now, was, left, right, class) }
+}
+
+// Whether a class has its items from the left block, and then those from the right one.
+pub spec fn is_together<T: Exact>(
+  now: [T],
+  was: [T],
+  left: [Size],
+  right: [Size],
+  class: Int,
+) -> Bool {
+  require now.size == was.size, fill(was.size, left, right), 0 <= class < left.size - 1
+
+  (left_start, left_end) = (left[class] - left[0], left[class + 1] - left[0])
+  (right_start, right_end) = (right[class] - right[0], right[class + 1] - right[0])
+  middle = left[left.size - 1] - left[0]
+  identical(now[left_start + right_start..left_end + right_start], was[left_start..left_end])
+    and identical(
+      now[left_end + right_start..left_end + right_end],
+      was[middle + right_start..middle + right_end],
+    )
 }
 
 // `items` holds some classes of the left block, and then the same classes of the right one. This
@@ -81,7 +92,9 @@ fn join<T: Any, classes>(
 // matter here.
 pub fn interleave<T: Any>(edit items: [T], left: [Size], right: [Size]) {
   require left.size == right.size, left.size >= 1
+  proved require fill(items.size, left, right)
   decreases left.size
+  claim is_interleaved(items, old items, left, right)
 
   classes = left.size - 1
   if classes < 2 { return }
@@ -96,26 +109,43 @@ pub fn interleave<T: Any>(edit items: [T], left: [Size], right: [Size]) {
   left_upper = left[classes] - left[half]
   right_lower = right[half] - right[0]
   rotation.rotate(edit items[left_lower..][..left_upper + right_lower], left_upper)
+  spec rotated = items
+  prove is_rotated_within(rotated, old items, left_lower, left_upper, right_lower)
 
   lower = left_lower + right_lower
 
   // allow(deep-input): Each level halves the number of classes.
   interleave(edit items[..lower], left[..=half], right[..=half])
+  spec low = items[..lower]
   interleave(edit items[lower..], left[half..], right[half..])
+  prove identical(items[..lower], low)
+  proof halves_interleave(items, rotated, old items, left, right, half)
 }
 
 // Interleaves a right block that's much the shorter. It's carried toward the start, and drops off
 // each class on the way, so the items of the left block move only once.
 fn carry_right_block<T: Any>(edit items: [T], left: [Size], right: [Size]) {
   require left.size == right.size, left.size >= 1
+  proved require fill(items.size, left, right)
+  claim is_interleaved(items, old items, left, right)
 
   var carried_start = left[left.size - 1] - left[0]
   for class in reverse 1..left.size {
-    if right[class] == right[class - 1] { continue }
+    invariant is_carried(items, old items, left, right, class - 1, carried_start)
+
+    if right[class] == right[class - 1] {
+      proof passing_a_class(items, old items, left, right, class, carried_start)
+      continue
+    }
 
     stop = left[class] - left[0]
     carried_end = carried_start + right[class] - right[0]
+    spec before = items
     rotation.rotate(edit items[stop..carried_end], carried_start - stop)
+    prove is_rotated_within(items, before, stop, carried_start - stop, right[class] - right[0])
+    proof dropping_a_class(items, before, old items, left, right, class, carried_start)
     carried_start = stop
   }
+
+  proof carried_all_the_way(items, old items, left, right, carried_start)
 }

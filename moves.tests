@@ -2,8 +2,8 @@
 // each limit is a tested claim on a helper. A run can only record a million or so calls, so
 // test/writes.py has the longer lists.
 
+import ./classes as by_class
 import ./grouping
-import ./joining
 import ./tests/model { Item, Shape }
 
 spec fn swaps() -> Int { note_swap.calls.size }
@@ -93,16 +93,11 @@ test "a shuffled list takes one swap for each item, or three if it's dealt to pa
   group_within(3 * long.size + 2000, edit long, edit scratch)
 }
 
-// Joins the blocks of a list in which every 4 items are already a grouped block.
+// Groups blocks of 4 items, so that a short list has many levels of joins.
 fn join_within(limit: Size, edit items: [Item]) {
   tested claim took_at_most(limit, items)
 
-  _ = joining.group_rest<Item, 4>(
-    edit items[0..],
-    edit items[..0],
-    [0; 5],
-    (edit _, edit _, at) => { [at, at + 1, at + 2, at + 3, at + 4] },
-  )
+  _ = by_class.group_tree<Item, 4, 4>(edit items[0..], edit items[..0], [], 64, item => item.class)
 }
 
 test "a level of joins takes one swap for each item, with blocks of 4 even classes" {

@@ -14,6 +14,7 @@ import ./joining { Bounds }
 import ./labels { batch_size }
 import ./moves
 import ./permuting
+import ./stability { are_bounds, is_grouping, keeps_classes }
 
 // A block has at most this many pages, since there's a table of them on the stack.
 pub const max_pages = 4096
@@ -46,10 +47,23 @@ type Pages<classes, ring_size> {
 // Longer pages make for longer blocks, but the head has to stay a small part of its block, since
 // its items are moved more often than the others.
 pub fn size_for<classes>(size: Size, scratch_size: Size) -> PageSize {
+  require size > permuting.capacity
+  claim batch_size <= classes * result <= size
+  claim can_deal(min(size, max_pages * result), scratch_size, classes, result)
+
   tracked = min(longest_tracked_page, min(size / 4, longest_tracked_head) / classes)
   needed = min(2 * (size - 1) / max_pages, longest_page)
   parked = min(needed, min(size / 8, scratch_size) / classes)
   1 << (max(tracked, parked).bit_width() - 1)
+}
+
+// Whether a block fits the table of pages, and its head fits the scratch or the table of ranks.
+pub spec fn can_deal(size: Int, scratch_size: Int, classes: Int, page_size: Int) -> Bool {
+  head_size = classes * page_size
+  (any shift in 0..=20 { page_size == 1 << shift })
+    and head_size <= size <= max_pages * page_size
+    and (head_size <= scratch_size
+      or page_size <= longest_tracked_page and head_size <= longest_tracked_head)
 }
 
 // Groups all of `items`, given the bounds of its head, which is grouped already and is one page
@@ -57,16 +71,28 @@ pub fn size_for<classes>(size: Size, scratch_size: Size) -> PageSize {
 pub fn group_block<T: Any, classes, E>(
   edit items: [T],
   edit scratch: [T],
+  page_size: PageSize,
   head: Bounds<classes>,
   class_of: fn(T) -> Int fails E,
 ) -> Bounds<classes> fails E {
+  proved require can_deal(items.size, scratch.size, classes, page_size)
+  proved require are_bounds(head, items.size), head[classes] == classes * page_size
+  spec has_head = is_grouping(old items, old items, head, class_of)
+  claim if succeeds {
+    are_bounds(result, items.size) and result[classes] == items.size
+  }
+
+  claim if succeeds and has_head { is_grouping(items, old items, result, class_of) }
+  claim if fails and has_head { keeps_classes(items, old items, class_of) }
+
   if head[classes] <= scratch.size {
-    return deal_and_collect<T, classes, 0, E>(edit items, edit scratch, head, class_of)
+    return deal_and_collect<T, classes, 0, E>(edit items, edit scratch, page_size, head, class_of)
   }
 
   deal_and_collect<T, classes, min(classes * longest_tracked_page, longest_tracked_head), E>(
     edit items,
     edit scratch,
+    page_size,
     head,
     class_of,
   )
@@ -75,12 +101,13 @@ pub fn group_block<T: Any, classes, E>(
 fn deal_and_collect<T: Any, classes, ring_size, E>(
   edit items: [T],
   edit scratch: [T],
+  page_size: PageSize,
   head: Bounds<classes>,
   class_of: fn(T) -> Int fails E,
 ) -> Bounds<classes> fails E {
   head_size = head[classes]
   var pages = Pages<classes, ring_size> {
-    page_size: head_size / classes,
+    page_size,
     cursors: [0; classes],
     shifts: [0; classes],
     full: [0; classes],

@@ -22,6 +22,28 @@ pub spec fn is_rotated<T: Exact>(now: [T], was: [T], middle: Int) -> Bool {
     and every at in 0..was.size { identical(now[at], was[further(at, middle, was.size)]) }
 }
 
+// Whether two adjacent stretches from `start` have changed places, and nothing else has moved.
+pub spec fn is_rotated_within<T: Exact>(
+  now: [T],
+  was: [T],
+  start: Int,
+  first_size: Int,
+  second_size: Int,
+) -> Bool {
+  (middle, end) = (start + first_size, start + first_size + second_size)
+  now.size == was.size and 0 <= start <= middle <= end <= was.size and every at in 0..was.size {
+    from = if at < start or at >= end {
+      at
+    } else if at < start + second_size {
+      at + first_size
+    } else {
+      at - second_size
+    }
+
+    identical(now[at], was[from])
+  }
+}
+
 // The position that's `steps` after `at`, wrapping around at `size`.
 pub spec fn further(at: Int, steps: Int, size: Int) -> Int {
   if at + steps < size { at + steps } else { at + steps - size }

@@ -2,7 +2,7 @@
 // block holds any number of passing items, so when few are carried, the whole slice is one block.
 
 import ./fetching { step_size }
-import ./joining { Bounds }
+import ./joining { unlimited_height }
 import ./permuting
 import ./queues { Queue, backward, forward }
 import ./rotation
@@ -135,16 +135,39 @@ fn separate_blocks<T: Any, E>(
   // This is always the first row that the test has seen and no block has taken.
   var row = Row { start: 0, fronts: read_row(items, 0, is_front) }
   can_park = scratch.size >= ring_capacity
-  bounds = permuting.with_table(if can_park { 0 } else { permuting.capacity }, (edit ranks) => {
-    joining.group_rest<T, 2, E>(edit items, edit scratch, [0, 0, 0], (edit all, edit spare, _) => {
-      sweep_block(edit all, edit spare, edit ranks, edit row, carry, is_front)
-    })
+  permuting.with_table(if can_park { 0 } else { permuting.capacity }, (edit ranks) => {
+    sweep_tree(edit items, edit scratch, edit ranks, edit row, unlimited_height, carry, is_front)
   })
-
-  bounds[1]
 }
 
-// Separates rows until the queue is full.
+// Separates the next 2^height blocks, or as many as there are, and returns where their back starts.
+// They're joined in the same order as those of `group_tree`.
+fn sweep_tree<T: Any, E>(
+  edit items: [T],
+  edit scratch: [T],
+  edit ranks: [u16],
+  edit row: Row,
+  height: Size,
+  carry: Carry,
+  is_front: fn(T) -> Bool fails E,
+) -> Size fails E {
+  decreases height
+
+  var split = sweep_block(edit items, edit scratch, edit ranks, edit row, carry, is_front)
+  for level in 0..height {
+    middle = row.start
+    if middle == items.size { break }
+
+    // allow(deep-input): It goes one level deeper for each doubling of the number of blocks.
+    right_split = sweep_tree(edit items, edit scratch, edit ranks, edit row, level, carry, is_front)
+    rotation.rotate(edit items[split..right_split], middle - split)
+    split += right_split - middle
+  }
+
+  split
+}
+
+// Separates rows until the queue is full, and returns where their back starts.
 simd fn sweep_block<T: Any, E>(
   edit items: [T],
   edit scratch: [T],
@@ -152,7 +175,7 @@ simd fn sweep_block<T: Any, E>(
   edit row: Row,
   carry: Carry,
   is_front: fn(T) -> Bool fails E,
-) -> Bounds<2> fails E {
+) -> Size fails E {
   require ranks.size.is_power_of_two()
 
   carries_front = match carry {
@@ -189,9 +212,9 @@ simd fn sweep_block<T: Any, E>(
   if carries_front {
     queue.finish(edit items, edit scratch, edit ranks, queue.end())
     rotation.rotate(edit items[start..queue.end()], queue.start - start)
-    [start, start + queue.size, row.start]
+    start + queue.size
   } else {
     queue.finish(edit items, edit scratch, edit ranks, row.start)
-    [start, queue.start, row.start]
+    queue.start
   }
 }

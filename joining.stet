@@ -23,16 +23,25 @@ pub fn join<T: Any, classes>(
   claim is_joined(items, old items, left, right, result)
   claim are_bounds(result, items.size) and result[classes] == left[classes] + right[classes]
 
+  joined = sum_of<classes>(left, right)
+  interleave(edit items[..joined[classes]], left, right)
+  joined
+}
+
+// The bounds that two blocks will have once they're joined.
+pub inline fn sum_of<classes>(left: Bounds<classes>, right: Bounds<classes>) -> Bounds<classes> {
+  proved require every class in 0..classes + 1 { left[class] + right[class] <= 1 << 56 }
+  claim every class in 0..classes + 1 { result[class] == left[class] + right[class] }
+
   var joined = left
   for class in 0..classes + 1 {
-    invariant every c in 0..=classes {
+    invariant every c in 0..classes + 1 {
       joined[c] == left[c] + if c < class { right[c] } else { 0 }
     }
 
     joined[class] += right[class]
   }
 
-  interleave(edit items[..joined[classes]], left, right)
   joined
 }
 

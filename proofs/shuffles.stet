@@ -29,7 +29,7 @@ pub spec fn source_of(destinations: [u16], place: Int) -> Int {
   destinations.find_where(to => to == place) else 0
 }
 
-spec fn permuted<T: Exact>(items: [T], destinations: [u16]) -> [T] {
+pub spec fn permuted<T: Exact>(items: [T], destinations: [u16]) -> [T] {
   opaque
 
   require is_shuffle(destinations), destinations.size == items.size
@@ -37,7 +37,7 @@ spec fn permuted<T: Exact>(items: [T], destinations: [u16]) -> [T] {
   range_list(0, items.size).map(place => items[source_of(destinations, place)])
 }
 
-proof fn goal_exists<T: Exact>(items: [T], destinations: [u16]) {
+pub proof fn goal_exists<T: Exact>(items: [T], destinations: [u16]) {
   require is_shuffle(destinations), destinations.size == items.size
   claim leads_to(items, destinations, permuted(items, destinations))
 

@@ -55,7 +55,7 @@ pub fn group<T: Any, classes, E>(
 // Groups the first 2^height blocks, or as many as there are, given the classes of their first few
 // items. Only runs of equally many blocks are joined, apart from the last, so an item takes part in
 // one join for each doubling. Each join comes as early as it can, while its items are in the cache.
-pub fn group_tree<T: Any, classes, block_size, E>(
+internal fn group_tree<T: Any, classes, block_size, E>(
   edit items: [T],
   edit scratch: [T],
   known: [u8],

@@ -14,7 +14,7 @@ pub const unlimited_height = 64
 
 // Makes one grouped block of the two that `items` starts with. In each class, the left block's
 // items come first.
-pub fn join<T: Any, classes>(
+internal fn join<T: Any, classes>(
   edit items: [T],
   left: Bounds<classes>,
   right: Bounds<classes>,
@@ -29,7 +29,10 @@ pub fn join<T: Any, classes>(
 }
 
 // The bounds that two blocks will have once they're joined.
-pub inline fn sum_of<classes>(left: Bounds<classes>, right: Bounds<classes>) -> Bounds<classes> {
+internal inline fn sum_of<classes>(
+  left: Bounds<classes>,
+  right: Bounds<classes>,
+) -> Bounds<classes> {
   proved require every class in 0..classes + 1 { left[class] + right[class] <= 1 << 56 }
   claim every class in 0..classes + 1 { result[class] == left[class] + right[class] }
 
@@ -99,7 +102,7 @@ pub spec fn is_together<T: Exact>(
 // `items` holds some classes of the left block, and then the same classes of the right one. This
 // puts each class of the right block after that of the left. Only the differences between bounds
 // matter here.
-pub fn interleave<T: Any>(edit items: [T], left: [Size], right: [Size]) {
+internal fn interleave<T: Any>(edit items: [T], left: [Size], right: [Size]) {
   require left.size == right.size, left.size >= 1
   proved require fill(items.size, left, right)
   decreases left.size

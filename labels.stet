@@ -6,7 +6,7 @@ part proofs/prefixes
 import masks
 import ./fetching { step_size }
 import ./joining { Bounds }
-import ./rows { bits_below, each_bit }
+import ./rows { bits_below, bits_of }
 import ./stability { are_bounds, are_labels, is_grouping, is_in_order, is_in_place, label }
 
 pub const batch_size = 64
@@ -162,11 +162,12 @@ inline fn note_ends(edit ends: [Size], labels: [u8; batch_size + 1], start: Size
     has_bit(counted, k) == (k < count and labels[k + 1] > labels[k])
   }
 
-  each_bit(counted, k => {
-    invariant are_noted(ends, old ends, labels, start, min(k, count))
+  for k in bits_of(counted) {
+    invariant _rest.mask == counted
+    invariant are_noted(ends, old ends, labels, start, min(_rest.lowest(), count))
 
     ends[Int(labels[k]) + 1] = start + k
-  })
+  }
 }
 
 // Completes the bounds of a prefix, given the ends of its earlier classes that have any items.

@@ -50,7 +50,7 @@ pub spec fn leads_to<T: Exact>(items: [T], destinations: [u16], goal: [T]) -> Bo
 }
 
 // Moves `items[i]` to `items[destinations[i]]`, and may spoil the destinations.
-pub fn permute<T: Any>(edit items: [T], edit destinations: [u16], edit scratch: [T]) {
+internal fn permute<T: Any>(edit items: [T], edit destinations: [u16], edit scratch: [T]) {
   require destinations.size == items.size
   proved require is_shuffle(destinations)
   claim leads_to(old items, old destinations, items)

@@ -7,10 +7,16 @@
 //
 // A queue travels forward or backward, and its positions count in that direction.
 
+part proofs/carrying
+
 import ./moves
-import ./permuting
-import ./rotation { shortest_slide }
-import ./rows { bits_below, each_bit, row_size, run_starts }
+import ./permuting { is_shuffle, leads_to, swapped }
+import ./rings { is_ring_size, rank_at }
+import ./rotation { further, is_rotated_within, shortest_slide }
+import ./rows { bits_of, ones_below, row_size, run_starts, starts_run }
+import ./tallies {
+  can_sweep, is_marked, is_swept, is_tally, marked_items, swept_place, tally_of_row,
+}
 
 pub const forward = 0
 pub const backward = 1
@@ -36,6 +42,29 @@ pub type Queue<direction> {
 
 type Order = kept | parked | ranked
 
+pub spec fn Queue.is_valid<direction>(self, size: Int, scratch_size: Int, ranks: [u16]) -> Bool {
+  is_ring_size(ranks.size)
+    and 0 <= @skipped <= @start <= @start + @size <= size
+    and (@order is :kept or @order == @tracking() and @size <= @room(scratch_size, ranks.size))
+    and (@order is not :ranked or are_ranks(by_position(ranks, @skipped, size), @start, @size))
+}
+
+spec fn Queue.tracking<direction>(self) -> Order {
+  if @can_park { :parked } else { :ranked }
+}
+
+// How many items the queue can track.
+pub spec fn Queue.room<direction>(self, scratch_size: Int, ring_size: Int) -> Int {
+  if @can_park { scratch_size } else { ring_size - row_size }
+}
+
+// The items as they would be if the queue were put back in order, in its direction.
+pub spec fn Queue.line<direction, T: Exact>(self, items: [T], scratch: [T], ranks: [u16]) -> [T] {
+  require @is_valid(items.size, scratch.size, ranks)
+
+  @state(items, scratch, ranks).line()
+}
+
 pub inline fn Queue.new<direction>(start: Size, can_park: Bool) -> Queue<direction> {
   Queue { start, size: 0, can_park, order: :kept, skipped: 0 }
 }
@@ -50,8 +79,15 @@ pub inline fn Queue.has_room(self, row_start: Int, carried: u64, capacity: Size)
   @order is :kept and run_starts(carried).count_ones() == 1 and (gap == 0 or gap >= @size)
 }
 
+// Whether the row's carried items are all between the queue and the end of the slice.
+pub spec fn Queue.is_before<direction>(self, row_start: Int, carried: u64, size: Int) -> Bool {
+  every bit in 0..row_size {
+    not has_bit(carried, bit) or @start + @size <= row_start + bit < size
+  }
+}
+
 // Takes in the carried items of a row, and lets the items before the last of them pass.
-pub inline fn Queue.take_row<direction, T: Any>(
+internal inline fn Queue.take_row<direction, T: Any>(
   edit self,
   edit items: [T],
   edit scratch: [T],
@@ -59,47 +95,235 @@ pub inline fn Queue.take_row<direction, T: Any>(
   row_start: Int,
   carried: u64,
 ) {
-  starts = run_starts(carried)
-  if starts.count_ones() <= most_runs {
-    each_bit(starts, bit => {
-      @advance_to(edit items, edit scratch, edit ranks, row_start + bit)
-      @take_run(edit items, edit scratch, edit ranks, (~(carried >> bit)).trailing_zeros())
-    })
+  proved require @is_valid(items.size, scratch.size, ranks)
+  proved require @is_before(row_start, carried, items.size)
+  proved require @has_room(row_start, carried, @room(scratch.size, ranks.size))
+  claim @is_valid(items.size, scratch.size, ranks) and @can_park == old @can_park
+  claim @state(items, scratch, ranks)
+    .has_taken((old self).state(old items, old scratch, old ranks), row_start, carried)
 
-    return
+  if run_starts(carried).count_ones() <= most_runs {
+    return @take_runs(edit items, edit scratch, edit ranks, row_start, carried)
   }
 
-  first = carried.trailing_zeros()
-  @advance_to(edit items, edit scratch, edit ranks, row_start + first)
+  spec tally = tally_of_row(carried, row_start, items.size)
+  spec was = @state(items, scratch, ranks)
+  proof row_is_spanned(was, row_start, carried)
+  @advance_to(edit items, edit scratch, edit ranks, row_start + carried.trailing_zeros())
+  spec advanced = @state(items, scratch, ranks)
   @give_up_order(edit items, edit scratch, edit ranks)
+  spec ready = @state(items, scratch, ranks)
+  if @order is :parked {
+    @park_row(edit items, edit scratch, row_start, carried)
+    proof parked_row_is_swept(@state(items, scratch, ranks), ready, tally)
+  } else {
+    @rank_row(edit items, edit ranks, row_start, carried)
+    proof ranked_row_is_swept(@state(items, scratch, ranks), ready, tally)
+  }
+
+  proof tallies.rotating_sweeps(ready.line(), was.line(), tally, was.start, was.size, ready.end())
+  proof tallies.sweeps_add_up(
+    @line(items, scratch, ranks),
+    ready.line(),
+    was.line(),
+    tally,
+    was.start,
+    was.size,
+    ready.end(),
+    @end(),
+  )
+}
+
+// Takes in a row one run at a time.
+inline fn Queue.take_runs<direction, T: Any>(
+  edit self,
+  edit items: [T],
+  edit scratch: [T],
+  edit ranks: [u16],
+  row_start: Int,
+  carried: u64,
+) {
+  proved require @is_valid(items.size, scratch.size, ranks)
+  proved require @is_before(row_start, carried, items.size)
+  proved require @has_room(row_start, carried, @room(scratch.size, ranks.size))
+  spec was = (old self).state(old items, old scratch, old ranks)
+  claim @is_valid(items.size, scratch.size, ranks) and @can_park == old @can_park
+  claim @state(items, scratch, ranks).has_taken(was, row_start, carried)
+
+  starts = run_starts(carried)
+  spec fits = @size + carried.count_ones() <= @room(scratch.size, ranks.size)
+  proof no_run_is_taken(was, row_start, carried)
+  proof rows.lowest_bit(carried)
+  for bit in bits_of(starts) {
+    invariant _rest.mask == starts
+    invariant @is_valid(items.size, scratch.size, ranks) and @can_park == old @can_park
+    invariant @state(items, scratch, ranks).has_swept(was, row_start, carried)
+    invariant are_runs_taken(carried, @end() - row_start, _rest.lowest())
+    invariant ones_below(starts, _rest.lowest()) > 0 or self == old self
+
+    spec before = @state(items, scratch, ranks)
+    count = rows.run_size(carried, bit)
+    proof next_run(carried, @end() - row_start, bit, count)
+    proof rows.bit_is_counted(starts, bit)
+    prove ones_below(carried, was.end() - row_start) == 0
+    prove fits or self == old self and bit == carried.trailing_zeros()
+    @advance_to(edit items, edit scratch, edit ranks, row_start + bit)
+    spec advanced = @state(items, scratch, ranks)
+    @take_run(edit items, edit scratch, edit ranks, count)
+    proof run_is_swept(@state(items, scratch, ranks), advanced, before, was, row_start, carried)
+  }
+
+  proof all_runs_are_taken(carried, @end() - row_start)
+}
+
+// Takes in a row that starts to be carried right behind the queue, an item at a time.
+inline fn Queue.park_row<direction, T: Any>(
+  edit self,
+  edit items: [T],
+  edit scratch: [T],
+  row_start: Int,
+  carried: u64,
+) {
+  spec tally = tally_of_row(carried, row_start, items.size)
+  spec from = old @start + old @size
+  spec end = row_start + carried.bit_width()
+  proved require is_spanned(tally, row_start, carried, @start, @size)
+  proved require @size + carried.count_ones() <= scratch.size
+  spec line = along(old items, direction)
+  spec room = along(old scratch, direction)
+  claim self == Queue { ..old self, start: @start, size: @size }
+  claim @start + @size == end and @size == old @size + tally[end]
+  claim are_parked(along(scratch, direction), room, line, tally, old @size, from, end)
+  claim have_passed(along(items, direction), line, tally, old @start, old @size, end)
 
   // The fields are copied so that they stay in registers.
   var start = @start, size = @size
-  skipped = @skipped
-  passing = ~carried & ~bits_below(first) & bits_below(carried.bit_width() - 1)
-  if @order is :parked {
-    each_bit(carried, bit => {
-      park<T, direction>(edit items, row_start + bit, edit scratch, size)
-      size += 1
-    })
+  for bit in bits_of(carried) {
+    spec upto = min(row_start + _rest.lowest(), end)
 
-    each_bit(passing, bit => {
-      swap_along<T, direction>(edit items, start, row_start + bit)
-      start += 1
-    })
-  } else {
-    each_bit(carried, bit => {
-      ranks[slot(ranks, row_start + bit - skipped)] = u16(size)
-      size += 1
-    })
+    invariant _rest.mask == carried
+    invariant from <= upto and size == @size + ones_below(carried, _rest.lowest())
+    invariant are_parked(along(scratch, direction), room, line, tally, @size, from, upto)
+    invariant every at in 0..items.size {
+      from <= at < upto and is_marked(tally, at) or identical(along(items, direction)[at], line[at])
+    }
 
-    each_bit(passing, bit => {
-      swap_along<T, direction>(edit items, start, row_start + bit)
-      ranks[slot(ranks, row_start + bit - skipped)] = ranks[slot(ranks, start - skipped)]
-      start += 1
-    })
+    proof rows.bit_is_counted(carried, bit)
+    park<T, direction>(edit items, row_start + bit, edit scratch, size)
+    size += 1
   }
 
+  spec emptied = along(items, direction)
+  spec var done = from
+  passing = rows.holes(carried)
+  for bit in bits_of(passing) {
+    invariant _rest.mask == passing
+    invariant is_passing(tally, @start, @size, start, done, min(row_start + _rest.lowest(), end))
+    invariant have_passed(along(items, direction), emptied, tally, @start, @size, done)
+
+    spec before = along(items, direction)
+    swap_along<T, direction>(edit items, start, row_start + bit)
+    proof one_passes(
+      along(items, direction),
+      before,
+      emptied,
+      tally,
+      @start,
+      @size,
+      start,
+      done,
+      row_start + bit,
+    )
+    spec done = row_start + bit + 1
+    start += 1
+  }
+
+  proof rest_is_marked(along(items, direction), emptied, tally, @start, @size, start, done, end)
+  proof rows.ones_are_counted(carried)
+  (@start, @size) = (start, size)
+}
+
+// Like `park_row`, for a queue that has ranks.
+inline fn Queue.rank_row<direction, T: Any>(
+  edit self,
+  edit items: [T],
+  edit ranks: [u16],
+  row_start: Int,
+  carried: u64,
+) {
+  spec tally = tally_of_row(carried, row_start, items.size)
+  spec from = old @start + old @size
+  spec end = row_start + carried.bit_width()
+  proved require is_spanned(tally, row_start, carried, @start, @size), @order is :ranked
+  proved require @is_valid(items.size, 0, ranks)
+  spec line = along(old items, direction)
+  spec old_ranks = by_position(old ranks, old @skipped, items.size)
+  spec goal =
+    ranked_items(line, old_ranks, old @start, old @size) + marked_items(line, tally, from, end)
+  claim self == Queue { ..old self, start: @start, size: @size }
+  claim @start + @size == end and @size == old @size + tally[end]
+  claim are_ranks(by_position(ranks, @skipped, items.size), @start, @size)
+  claim are_ranked(along(items, direction), by_position(ranks, @skipped, items.size), @start, goal)
+  claim have_passed(along(items, direction), line, tally, old @start, old @size, end)
+
+  var start = @start, size = @size
+  skipped = @skipped
+  for bit in bits_of(carried) {
+    spec upto = min(row_start + _rest.lowest(), end)
+
+    invariant _rest.mask == carried
+    invariant is_ring_size(ranks.size) and skipped <= from <= upto
+    invariant size == @size + ones_below(carried, _rest.lowest())
+    invariant are_noted(
+      by_position(ranks, skipped, line.size),
+      old_ranks,
+      tally,
+      @start,
+      @size,
+      upto,
+    )
+
+    proof rows.bit_is_counted(carried, bit)
+    rings.set(edit ranks, row_start + bit - skipped, u16(size))
+    size += 1
+  }
+
+  spec noted = by_position(ranks, skipped, line.size)
+  proof noted_are_ranked(line, noted, old_ranks, tally, @start, @size, end)
+  spec var done = from
+  passing = rows.holes(carried)
+  for bit in bits_of(passing) {
+    spec before = along(items, direction)
+
+    invariant _rest.mask == passing
+    invariant is_ring_size(ranks.size) and skipped <= start
+    invariant is_passing(tally, @start, @size, start, done, min(row_start + _rest.lowest(), end))
+    invariant have_passed(before, line, tally, @start, @size, done)
+    invariant are_scattered(
+      before,
+      by_position(ranks, skipped, line.size),
+      tally,
+      start,
+      done,
+      end,
+      goal,
+    )
+
+    at = row_start + bit
+    spec (earlier, earlier_ranks) =
+      (along(items, direction), by_position(ranks, skipped, line.size))
+    swap_along<T, direction>(edit items, start, at)
+    rings.set(edit ranks, at - skipped, rings.get(ranks, start - skipped))
+    spec (now, ranks_now) = (along(items, direction), by_position(ranks, skipped, line.size))
+    proof one_passes(now, earlier, line, tally, @start, @size, start, done, at)
+    proof one_is_moved(now, ranks_now, earlier, earlier_ranks, tally, start, done, at, end, goal)
+    spec done = at + 1
+    start += 1
+  }
+
+  spec (passed, last_ranks) = (along(items, direction), by_position(ranks, skipped, line.size))
+  proof rest_is_marked(passed, line, tally, @start, @size, start, done, end)
+  proof scattered_are_ranked(passed, last_ranks, tally, start, done, end, goal)
   (@start, @size) = (start, size)
 }
 
@@ -111,19 +335,45 @@ inline fn Queue.take_run<direction, T: Any>(
   edit ranks: [u16],
   count: Size,
 ) {
+  proved require @is_valid(items.size, scratch.size, ranks), @end() + count <= items.size
+  proved require @order is :kept or @size + count <= @room(scratch.size, ranks.size)
+  spec was = (old self).state(old items, old scratch, old ranks)
+  claim self == Queue { ..old self, size: old @size + count }
+  claim @is_valid(items.size, scratch.size, ranks)
+  claim identical(@line(items, scratch, ranks), was.line())
+
   match @order {
     :kept => {}
     :parked => {
       for rank in @size..@size + count {
+        invariant every r in 0..rank {
+          identical(
+            along(scratch, direction)[r],
+            if r < @size { was.scratch[r] } else { was.items[@start + r] },
+          )
+        }
+
+        invariant every at in 0..items.size {
+          was.end() <= at < @start + rank or identical(along(items, direction)[at], was.items[at])
+        }
+
         park<T, direction>(edit items, @start + rank, edit scratch, rank)
       }
     }
     :ranked => {
-      for rank in @size..@size + count { ranks[slot(ranks, @start + rank - @skipped)] = u16(rank) }
+      for rank in @size..@size + count {
+        invariant every at in @start..@start + rank {
+          by_position(ranks, @skipped, items.size)[at]
+            == if at < was.end() { Int(was.ranks[at]) } else { at - @start }
+        }
+
+        rings.set(edit ranks, @start + rank - @skipped, u16(rank))
+      }
     }
   }
 
   @size += count
+  proof run_is_taken(@state(items, scratch, ranks), was)
 }
 
 // Lets the whole gap pass, so that the queue ends at `end`.
@@ -134,17 +384,39 @@ inline fn Queue.advance_to<direction, T: Any>(
   edit ranks: [u16],
   end: Int,
 ) {
+  proved require @is_valid(items.size, scratch.size, ranks), @end() <= end <= items.size
+  spec is_short = 0 < end - (old @start + old @size) < old @size
+  proved require not is_short or @size <= @room(scratch.size, ranks.size)
+  claim @is_valid(items.size, scratch.size, ranks) and @can_park == old @can_park
+  claim @order == if is_short { @tracking() } else { old @order }
+  claim @state(items, scratch, ranks)
+    .has_advanced((old self).state(old items, old scratch, old ranks), end)
+
   gap = end - @end()
   if gap == 0 { return }
 
   if gap >= @size and (@order is :kept or @size < shortest_slide) {
+    spec was = @state(items, scratch, ranks)
     @rotate_to(edit items, end)
+    proof rotating_advances(@state(items, scratch, ranks), was)
   } else {
     @slide_to(edit items, edit scratch, edit ranks, end)
   }
 }
 
 inline fn Queue.rotate_to<direction, T: Any>(edit self, edit items: [T], end: Int) {
+  proved require 0 <= @start <= @end() <= end <= items.size
+  spec moved = end - (old @start + old @size)
+  claim self == Queue { ..old self, start: @start, skipped: @skipped }
+  claim @start == old @start + moved and @skipped == old @skipped + moved
+  claim is_rotated_within(
+    along(items, direction),
+    along(old items, direction),
+    old @start,
+    @size,
+    moved,
+  )
+
   gap = end - @end()
   middle = if direction == forward { @size } else { gap }
   rotation.rotate(edit stretch<T, direction>(edit items, @start, end), middle)
@@ -159,33 +431,33 @@ simd fn Queue.slide_to<direction, T: Any>(
   edit ranks: [u16],
   end: Int,
 ) {
+  proved require @is_valid(items.size, scratch.size, ranks), @end() <= end <= items.size
+  proved require 0 < @size <= @room(scratch.size, ranks.size)
+  claim @is_valid(items.size, scratch.size, ranks) and @can_park == old @can_park
+  claim @order == @tracking()
+  claim @state(items, scratch, ranks)
+    .has_advanced((old self).state(old items, old scratch, old ranks), end)
+
   @give_up_order(edit items, edit scratch, edit ranks)
-  if direction == forward {
-    moves.slide_down(edit stretch<T, direction>(edit items, @start, end), @size)
-  } else {
-    moves.slide_up(edit stretch<T, direction>(edit items, @start, end), @size)
-  }
+  spec was = @state(items, scratch, ranks)
+  spec old_ring = ranks
+  slide_along<T, direction>(edit items, @start, @size, end)
 
   gap = end - @end()
   if @order is :ranked {
     // A whole turn of the queue leaves its ranks as they were.
     turned = if gap < @size { gap } else { gap % @size }
-    copy_in_ring(edit ranks, @start - @skipped, @size, turned)
+    prove turned == gap % @size
+    rings.turn(edit ranks, @start - @skipped, @size, turned)
     @skipped += gap - turned
+    prove every at in @start + gap..end {
+      by_position(ranks, @skipped, items.size)[at]
+        == was.ranks[@start + further(at - (@start + gap), turned, @size)]
+    }
   }
 
   @start += gap
-}
-
-// Copies `count` ranks from `start` to `distance` further on.
-inline fn copy_in_ring(edit ranks: [u16], start: Int, distance: Int, count: Int) {
-  var done = 0
-  while done < count {
-    (from, to) = (slot(ranks, start + done), slot(ranks, start + done + distance))
-    size = min(count - done, ranks.size - max(from, to))
-    ranks.copy_items(from, to, size)
-    done += size
-  }
+  proof sliding_advances(@state(items, scratch, ranks), was)
 }
 
 // Starts to track the queue's order, if it has been kept so far.
@@ -195,44 +467,142 @@ inline fn Queue.give_up_order<direction, T: Any>(
   edit scratch: [T],
   edit ranks: [u16],
 ) {
+  proved require @is_valid(items.size, scratch.size, ranks),
+    @size <= @room(scratch.size, ranks.size)
+  claim self == Queue { ..old self, order: @tracking() }
+  claim @is_valid(items.size, scratch.size, ranks)
+  claim identical(@line(items, scratch, ranks), (old self).line(old items, old scratch, old ranks))
+
   if @order is not :kept { return }
 
+  proof line_is_plain(@state(items, scratch, ranks))
   @order = if @can_park { :parked } else { :ranked }
-  @take_run(edit items, edit scratch, edit ranks, replace(edit @size, 0))
+  count = replace(edit @size, 0)
+  proof line_is_plain(@state(items, scratch, ranks))
+  @take_run(edit items, edit scratch, edit ranks, count)
 }
 
 // Moves the queue on to `end`, and leaves its items in the order that they joined it.
-pub fn Queue.finish<direction, T: Any>(
+internal fn Queue.finish<direction, T: Any>(
   edit self,
   edit items: [T],
   edit scratch: [T],
   edit ranks: [u16],
   end: Int,
 ) {
-  if @order is :kept { return @rotate_to(edit items, end) }
+  proved require @is_valid(items.size, scratch.size, ranks), @end() <= end <= items.size
+  claim @start == end - old @size and @size == old @size
+  claim is_rotated_within(
+    along(items, direction),
+    (old self).line(old items, old scratch, old ranks),
+    old @start,
+    old @size,
+    end - (old @start + old @size),
+  )
+
+  if @order is :kept {
+    proof line_is_plain(@state(items, scratch, ranks))
+    return @rotate_to(edit items, end)
+  }
 
   @advance_to(edit items, edit scratch, edit ranks, end)
-  edit queue = stretch<T, direction>(edit items, @start, end)
+  spec was = @state(items, scratch, ranks)
   if @order is :parked {
-    return moves.exchange(edit queue, edit stretch<T, direction>(edit scratch, 0, @size))
+    unpark<T, direction>(edit items, @start, end, edit scratch)
+  } else {
+    unrank<T, direction>(edit items, @start, end, edit scratch, edit ranks, @skipped)
   }
 
-  var first = slot(ranks, @start - @skipped)
-  if first + @size > ranks.size {
-    ranks.rotate_left(first)
-    first = 0
-  }
-
-  edit destinations = ranks[first..first + @size]
-  if direction == backward {
-    destinations.reverse()
-    for edit destination in destinations { destination = u16(@size - 1 - destination) }
-  }
-
-  permuting.permute(edit queue, edit destinations, edit scratch)
+  proof line_is_restored(along(items, direction), was)
 }
 
-inline fn slot(ranks: [u16], position: Int) -> Int { position & (ranks.size - 1) }
+// Fills `start..end` with the items that were parked.
+inline fn unpark<T: Any, direction>(edit items: [T], start: Int, end: Int, edit scratch: [T]) {
+  proved require 0 <= start <= end <= items.size, end - start <= scratch.size
+  claim every at in 0..items.size {
+    identical(
+      along(items, direction)[at],
+      if start <= at < end {
+        along(old scratch, direction)[at - start]
+      } else {
+        along(old items, direction)[at]
+      },
+    )
+  }
+
+  moves.exchange(
+    edit stretch<T, direction>(edit items, start, end),
+    edit stretch<T, direction>(edit scratch, 0, end - start),
+  )
+}
+
+// Sorts the items in `start..end` by their ranks.
+inline fn unrank<T: Any, direction>(
+  edit items: [T],
+  start: Int,
+  end: Int,
+  edit scratch: [T],
+  edit ranks: [u16],
+  skipped: Int,
+) {
+  proved require is_ring_size(ranks.size), 0 <= skipped <= start <= end <= items.size
+  proved require end - start <= ranks.size
+  proved require are_ranks(by_position(ranks, skipped, items.size), start, end - start)
+  spec line = along(old items, direction)
+  spec old_ranks = by_position(old ranks, skipped, items.size)
+  claim are_ranked(line, old_ranks, start, along(items, direction)[start..end])
+  claim every at in 0..items.size {
+    start <= at < end or identical(along(items, direction)[at], line[at])
+  }
+
+  size = end - start
+  first = rings.unroll(edit ranks, start - skipped, size)
+  edit destinations = ranks[first..first + size]
+  prove every at in 0..size { destinations[at] == old_ranks[start + at] }
+  if direction == backward { mirror(edit destinations) }
+  prove every at in 0..size {
+    destinations[at]
+      == if direction == forward {
+        Int(old_ranks[start + at])
+      } else {
+        size - 1 - old_ranks[end - 1 - at]
+      }
+  }
+
+  spec table = destinations
+  permuting.permute(
+    edit stretch<T, direction>(edit items, start, end),
+    edit destinations,
+    edit scratch,
+  )
+  prove every at in start..end {
+    identical(line[at], along(items, direction)[start + old_ranks[at]])
+  } by {
+    prove table[if direction == forward { at - start } else { end - 1 - at }] < size
+  }
+}
+
+// Makes a table count from the other end.
+inline fn mirror(edit destinations: [u16]) {
+  spec last = (old destinations).size - 1
+  claim every at in 0..destinations.size {
+    destinations[at] == last - (old destinations)[last - at]
+  }
+
+  destinations.reverse()
+  for at in 0..destinations.size {
+    invariant every i in 0..destinations.size {
+      destinations[i]
+        == if i < at {
+          last - (old destinations)[last - i]
+        } else {
+          Int((old destinations)[last - i])
+        }
+    }
+
+    destinations[at] = u16(destinations.size - 1 - destinations[at])
+  }
+}
 
 inline fn index_of<direction>(size: Size, position: Int) -> Int {
   if direction == forward { position } else { size - 1 - position }
@@ -242,12 +612,33 @@ inline fn stretch<T: Any, direction>(items: [T], start: Int, end: Int) -> edit [
   if direction == forward { items[start..end] } else { items[items.size - end..items.size - start] }
 }
 
+// Has all the items up to `end` pass the `size` that begin at `start`.
+inline fn slide_along<T: Any, direction>(edit items: [T], start: Int, size: Int, end: Int) {
+  proved require 0 <= start < start + size <= end <= items.size
+  claim has_slid(along(items, direction), along(old items, direction), start, size, end)
+
+  if direction == forward {
+    moves.slide_down(edit stretch<T, direction>(edit items, start, end), size)
+  } else {
+    moves.slide_up(edit stretch<T, direction>(edit items, start, end), size)
+  }
+}
+
 inline fn swap_along<T: Any, direction>(edit items: [T], one: Int, other: Int) {
+  proved require 0 <= one < items.size, 0 <= other < items.size
+  claim identical(along(items, direction), swapped(along(old items, direction), one, other))
+
   (i, j) = (index_of<direction>(items.size, one), index_of<direction>(items.size, other))
   moves.swap_at(edit items, i, j)
 }
 
 inline fn park<T: Any, direction>(edit items: [T], position: Int, edit scratch: [T], rank: Int) {
+  proved require 0 <= position < items.size, 0 <= rank < scratch.size
+  spec line = along(old items, direction)
+  spec room = along(old scratch, direction)
+  claim identical(along(items, direction), line.with_item_at(position, room[rank]))
+  claim identical(along(scratch, direction), room.with_item_at(rank, line[position]))
+
   (i, j) = (index_of<direction>(items.size, position), index_of<direction>(scratch.size, rank))
   moves.swap_pair(edit items[i], edit scratch[j])
 }

@@ -11,7 +11,7 @@ import ./stability { are_bounds, are_labels, is_grouping, label, of_class }
 
 // Groups all of `items`, given the classes of the first few. Nothing moves until the test has seen
 // the rest.
-pub inline fn sort_block<T: Any, classes, E>(
+internal inline fn sort_block<T: Any, classes, E>(
   edit items: [T],
   edit scratch: [T],
   known: [u8],
@@ -171,7 +171,7 @@ pub spec fn sorted_place(labels: [u16], at: Int) -> Int {
 }
 
 // Replaces each class in the table with its item's destination, given where each class starts.
-pub inline fn assign_places(edit table: [u16], edit next: [u16]) {
+internal inline fn assign_places(edit table: [u16], edit next: [u16]) {
   proved require table.size <= capacity, every class in table { class < next.size }
   proved require every class in 0..next.size { next[class] == count_below(table, class) }
   claim every at in 0..table.size { table[at] == sorted_place(old table, at) }

@@ -1,12 +1,17 @@
 // Separates a slice into a front and a back, by carrying the items of one side past the others. A
 // block holds any number of passing items, so when few are carried, the whole slice is one block.
 
+part proofs/sweeps
+
 import ./fetching { step_size }
 import ./joining { unlimited_height }
-import ./permuting
-import ./queues { Queue, backward, forward }
-import ./rotation
-import ./rows { bits_in_row, read_row, row_size, run_starts }
+import ./permuting { is_shuffle, leads_to }
+import ./queues { Queue, State, along, backward, forward }
+import ./rings { is_ring_size }
+import ./rotation { is_rotated_within }
+import ./rows { is_row, ones_below, others_in_row, read_row, row_size, run_starts }
+import ./sides { are_answers, is_separation, keeps_sides, marks_side, side_of, tally_of_side }
+import ./tallies { is_marked, is_swept, is_tally, opposite, swept_place, tally_of_row }
 
 // Which items to carry. It makes no difference to the result. `fewer` chooses for each block.
 pub type Carry = front | back | fewer
@@ -28,6 +33,14 @@ pub inline fn separate<T: Any, E>(
   carry: Carry,
   is_front: fn(T) -> Bool fails E,
 ) -> Size fails E {
+  claim if succeeds { result <= items.size }
+  claim if succeeds {
+    is_separation(items, old items, 0, result, items.size, is_front)
+  }
+
+  claim if fails { keeps_sides(items, old items, is_front) }
+
+  proof sides.nothing_moved(items, is_front)
   if items.size <= few_rows * row_size {
     separate_block<T, few_rows, E>(edit items, edit scratch, carry, is_front)
   } else if items.size <= ring_capacity {
@@ -45,43 +58,70 @@ simd fn separate_block<T: Any, most_rows, E>(
   carry: Carry,
   is_front: fn(T) -> Bool fails E,
 ) -> Size fails E {
-  require items.size <= most_rows * row_size
+  require items.size <= most_rows * row_size <= ring_capacity
+  claim if succeeds { result <= items.size }
+  claim if succeeds {
+    is_separation(items, old items, 0, result, items.size, is_front)
+  }
+
+  claim if fails { identical(items, old items) }
 
   var answers = [u64(0); most_rows], fronts: Size = 0
   edit masks = answers[..items.size.ceil_div(row_size)]
-  for number, edit mask in masks {
-    mask = read_row(items, number * row_size, is_front)
-    fronts += mask.count_ones()
+  for number in 0..masks.size {
+    invariant fronts == ones_in(masks[..number])
+    invariant every n in 0..number { is_row(masks[n], n * row_size, items.size) }
+    invariant every n in 0..number { are_answers(masks[n], items, n * row_size, is_front) }
+
+    spec earlier = masks[..number]
+    masks[number] = read_row(items, number * row_size, is_front)
+    prove masks[..number + 1] == earlier + [masks[number]]
+    fronts += masks[number].count_ones()
   }
 
+  proof masks_are_counted(masks, items.size, masks.size)
   backs = items.size - fronts
-  if fronts == 0 or backs == 0 { return fronts }
-
-  if items.size < row_size and items.size <= run_starts(masks[0]).count_ones() * items_per_run {
+  if fronts == 0 or backs == 0 {
+    proof one_side_is_swept(items, tally_of_masks(masks, items.size))
+  } else if items.size < row_size
+      and items.size <= run_starts(masks[0]).count_ones() * items_per_run {
     sort_row(edit items, edit scratch, masks[0])
+    proof one_mask_is_swept(items, old items, masks)
   } else if carry is :front or (carry is :fewer and fronts <= backs) {
     sweep_answers<T, backward>(edit items, edit scratch, masks, fronts)
   } else {
     sweep_answers<T, forward>(edit items, edit scratch, masks, backs)
   }
 
+  proof masks_separate(items, old items, masks, is_front)
   fronts
 }
 
 // Sends each item straight to its place, given which belong in front. The fronts at the start and
 // the backs at the end aren't touched.
 simd fn sort_row<T: Any>(edit items: [T], edit scratch: [T], fronts: u64) {
+  proved require is_row(fronts, 0, items.size)
+  claim is_swept(items, old items, opposite(tally_of_row(fronts, 0, items.size)), 0, 0, items.size)
+
+  proof ends_are_settled(fronts)
   (start, end) = ((~fronts).trailing_zeros(), fronts.bit_width())
   var destinations = [u16(0); row_size], fronts_before = start
   for at in start..end {
+    invariant fronts_before == ones_below(fronts, at)
+    invariant every i in start..at { destinations[i] == sorted_place(fronts, i) - start }
+
     // This chooses without a branch.
     is_front = Int((fronts >> at) & 1)
+    prove is_front == Int(has_bit(fronts, at))
     as_back = fronts.count_ones() + at - fronts_before
     destinations[at] = u16(as_back + is_front * (fronts_before - as_back) - start)
     fronts_before += is_front
   }
 
+  spec table = destinations[start..end]
+  proof row_shuffles(fronts, start, end, table)
   permuting.permute(edit items[start..end], edit destinations[start..end], edit scratch)
+  proof row_is_sorted(items, old items, fronts, start, end, table)
 }
 
 // Carries `count` items to the end that the direction leads to, given which belong in front.
@@ -91,6 +131,12 @@ inline fn sweep_answers<T: Any, direction>(
   masks: [u64],
   count: Size,
 ) {
+  proved require are_masks(masks, items.size), count <= ring_capacity
+  spec fronts = tally_of_masks(masks, items.size)
+  proved require count
+    == if direction == forward { items.size - fronts[items.size] } else { fronts[items.size] }
+  claim is_swept(items, old items, opposite(fronts), 0, 0, items.size)
+
   can_park = count <= scratch.size
   permuting.with_table(if can_park { 0 } else { count + row_size }, (edit ranks) => {
     sweep_masks<T, direction>(edit items, edit scratch, edit ranks, masks, can_park)
@@ -105,25 +151,83 @@ simd fn sweep_masks<T: Any, direction>(
   can_park: Bool,
 ) {
   require ranks.size.is_power_of_two()
+  proved require is_ring_size(ranks.size), are_masks(masks, items.size)
+  spec fronts = tally_of_masks(masks, items.size)
+  proved require (if direction == forward {
+    items.size - fronts[items.size]
+  } else {
+    fronts[items.size]
+  }) <= if can_park { scratch.size } else { ranks.size - row_size }
+
+  claim is_swept(items, old items, opposite(fronts), 0, 0, items.size)
 
   var queue = Queue<direction>.new(0, can_park)
+  spec tally = carried_tally(fronts, direction)
+  spec was = along(items, direction)
+  spec room = queue.room(scratch.size, ranks.size)
+  proof carried_is_tally(fronts, direction)
+  proof sweep_begins(queue.state(items, scratch, ranks), tally)
   for step in 0..masks.size {
+    invariant queue.is_valid(items.size, scratch.size, ranks)
+    invariant queue.room(scratch.size, ranks.size) == room
+    invariant has_come(
+      queue.state(items, scratch, ranks),
+      was,
+      tally,
+      0,
+      read_after(step, items.size, direction),
+    )
+
     number = if direction == forward { step } else { masks.size - 1 - step }
     start = number * row_size
     (row_start, carried) = if direction == forward {
-      (start, ~masks[number] & bits_in_row(start, items.size))
+      (start, others_in_row(masks[number], start, items.size))
     } else {
       (items.size - start - row_size, masks[number].reverse_bits())
     }
 
+    spec (read, next) =
+      (read_after(step, items.size, direction), read_after(step + 1, items.size, direction))
+    prove is_row_of(carried, row_start, tally, read, next) by {
+      mask_is_row(masks, items.size, number)
+      if direction == forward {
+        backs_are_row(carried, masks[number], fronts, start, min(start + row_size, items.size))
+      } else {
+        reversed_is_row(masks[number], fronts, start, min(start + row_size, items.size))
+      }
+    }
+
+    proof row_is_counted(carried, row_start, tally, read, next)
+    spec before = queue.state(items, scratch, ranks)
     queue.take_row(edit items, edit scratch, edit ranks, row_start, carried)
+    proof one_more_row(
+      queue.state(items, scratch, ranks),
+      before,
+      was,
+      tally,
+      0,
+      read,
+      next,
+      row_start,
+      carried,
+    )
   }
 
+  spec last = queue.state(items, scratch, ranks)
   queue.finish(edit items, edit scratch, edit ranks, items.size)
+  proof sweep_ends(along(items, direction), last, was, tally, 0, items.size, items.size)
+  proof either_way_separates(items, old items, fronts, direction)
 }
 
 // The answers for the row that begins at `start`, which is empty at the end of the slice.
 type Row { start: Size, fronts: u64 }
+
+spec fn Row.is_within(self, size: Int) -> Bool { @start <= size and is_row(@fronts, @start, size) }
+
+// Whether a queue can track `ring_capacity` items, in the scratch or else in the ring.
+spec fn can_track(scratch_size: Int, ring_size: Int) -> Bool {
+  is_ring_size(ring_size) and (scratch_size >= ring_capacity or ring_size == permuting.capacity)
+}
 
 // A longer slice is swept forward as the test sees it, while its items are still in the cache.
 fn separate_blocks<T: Any, E>(
@@ -132,6 +236,15 @@ fn separate_blocks<T: Any, E>(
   carry: Carry,
   is_front: fn(T) -> Bool fails E,
 ) -> Size fails E {
+  claim if succeeds { result <= items.size }
+  claim if succeeds {
+    is_separation(items, old items, 0, result, items.size, is_front)
+  }
+
+  claim if fails { keeps_sides(items, old items, is_front) }
+
+  proof sides.nothing_moved(items, is_front)
+
   // This is always the first row that the test has seen and no block has taken.
   var row = Row { start: 0, fronts: read_row(items, 0, is_front) }
   can_park = scratch.size >= ring_capacity
@@ -151,16 +264,73 @@ fn sweep_tree<T: Any, E>(
   carry: Carry,
   is_front: fn(T) -> Bool fails E,
 ) -> Size fails E {
+  proved require can_track(scratch.size, ranks.size), row.is_within(items.size)
   decreases height
+  spec is_known = are_answers(old row.fronts, old items, old row.start, is_front)
+  claim if succeeds {
+    row.is_within(items.size)
+      and old row.start <= result <= row.start
+      and row.start >= min(items.size, old row.start + (1 << height))
+  }
+
+  claim if succeeds and is_known {
+    is_separation(items, old items, old row.start, result, row.start, is_front)
+      and are_answers(row.fronts, items, row.start, is_front)
+  }
+
+  claim if fails and is_known { keeps_sides(items, old items, is_front) }
 
   var split = sweep_block(edit items, edit scratch, edit ranks, edit row, carry, is_front)
   for level in 0..height {
+    invariant row.is_within(items.size) and old row.start <= split <= row.start
+    invariant row.start >= min(items.size, old row.start + (1 << level))
+    invariant if is_known {
+      is_separation(items, old items, old row.start, split, row.start, is_front)
+        and are_answers(row.fronts, items, row.start, is_front)
+    }
+
     middle = row.start
     if middle == items.size { break }
 
+    spec half_done = items
+
     // allow(deep-input): It goes one level deeper for each doubling of the number of blocks.
-    right_split = sweep_tree(edit items, edit scratch, edit ranks, edit row, level, carry, is_front)
+    right_split = sweep_tree(
+      edit items,
+      edit scratch,
+      edit ranks,
+      edit row,
+      level,
+      carry,
+      is_front,
+    ) catch failure {
+      proof sides.separation_keeps_sides(
+        half_done,
+        old items,
+        old row.start,
+        split,
+        middle,
+        is_front,
+      )
+      proof sides.kept_twice(items, half_done, old items, is_front)
+      fail failure
+    }
+
+    spec apart = items
     rotation.rotate(edit items[split..right_split], middle - split)
+    prove is_rotated_within(items, apart, split, middle - split, right_split - middle)
+    proof sides.separations_join(
+      items,
+      apart,
+      half_done,
+      old items,
+      old row.start,
+      split,
+      middle,
+      right_split,
+      row.start,
+      is_front,
+    )
     split += right_split - middle
   }
 
@@ -177,6 +347,20 @@ simd fn sweep_block<T: Any, E>(
   is_front: fn(T) -> Bool fails E,
 ) -> Size fails E {
   require ranks.size.is_power_of_two()
+  proved require can_track(scratch.size, ranks.size), row.is_within(items.size)
+  spec is_known = are_answers(old row.fronts, old items, old row.start, is_front)
+  claim if succeeds {
+    row.is_within(items.size)
+      and old row.start <= result <= row.start
+      and row.start >= min(items.size, old row.start + 1)
+  }
+
+  claim if succeeds and is_known {
+    is_separation(items, old items, old row.start, result, row.start, is_front)
+      and are_answers(row.fronts, items, row.start, is_front)
+  }
+
+  claim if fails and is_known { keeps_sides(items, old items, is_front) }
 
   carries_front = match carry {
     :front => true
@@ -189,32 +373,139 @@ simd fn sweep_block<T: Any, E>(
   start = row.start
   capacity = max(scratch.size, ring_capacity)
   var queue = Queue<forward>.new(start, scratch.size >= ring_capacity)
+  spec side = if carries_front { sides.front } else { sides.back }
+  spec was = items
+  proof sweep_begins(queue.state(items, scratch, ranks), tally_of_side(was, side, is_front))
+  proof queues.forward_is_plain(items)
   while row.start < items.size {
+    invariant queue.is_valid(items.size, scratch.size, ranks) and row.is_within(items.size)
+    invariant queue.room(scratch.size, ranks.size) == capacity
+    invariant start <= queue.start and queue.end() <= row.start
+    invariant if is_known {
+      has_come(
+        queue.state(items, scratch, ranks),
+        was,
+        tally_of_side(was, side, is_front),
+        start,
+        row.start,
+      )
+        and marks_side(tally_of_side(was, side, is_front), was, start, row.start, side, is_front)
+        and are_answers(row.fronts, was, row.start, is_front)
+    }
+
     decreases items.size - row.start
 
     carried = if carries_front {
       row.fronts
     } else {
-      ~row.fronts & bits_in_row(row.start, items.size)
+      others_in_row(row.fronts, row.start, items.size)
     }
 
     if not queue.has_room(row.start, carried, capacity) { break }
+
+    spec (before, read) = (queue.state(items, scratch, ranks), row.start)
     queue.take_row(edit items, edit scratch, edit ranks, row.start, carried)
 
     row.start = min(row.start + row_size, items.size)
+    spec state = queue.state(items, scratch, ranks)
+    prove if is_known {
+      is_row_of(carried, read, tally_of_side(was, side, is_front), read, row.start)
+    }
+
+    prove if is_known {
+      marks_side(tally_of_side(was, side, is_front), was, start, row.start, side, is_front)
+    }
+
+    proof one_more_row(
+      state,
+      before,
+      was,
+      tally_of_side(was, side, is_front),
+      start,
+      read,
+      row.start,
+      read,
+      carried,
+    )
+    proof unread_is_unmoved(state, was, tally_of_side(was, side, is_front), start, row.start)
+    proof queues.forward_is_plain(items)
     for step in 0..row_size by step_size { fetching.fetch_after(items, row.start + step) }
     row.fronts = read_row(items, row.start, is_front) catch failure {
       queue.finish(edit items, edit scratch, edit ranks, queue.end())
+      proof queues.forward_is_plain(items)
+      proof sweep_ends(
+        items,
+        state,
+        was,
+        tally_of_side(was, side, is_front),
+        start,
+        row.start,
+        state.end(),
+      )
+      proof sides.sweep_keeps_sides(
+        items,
+        was,
+        tally_of_side(was, side, is_front),
+        start,
+        state.end(),
+        side,
+        is_front,
+      )
       fail failure
     }
   }
 
-  if carries_front {
+  spec last = queue.state(items, scratch, ranks)
+  split = if carries_front {
     queue.finish(edit items, edit scratch, edit ranks, queue.end())
+    spec swept = items
+    proof queues.forward_is_plain(items)
+    proof sweep_ends(
+      items,
+      last,
+      was,
+      tally_of_side(was, side, is_front),
+      start,
+      row.start,
+      last.end(),
+    )
     rotation.rotate(edit items[start..queue.end()], queue.start - start)
+    prove is_rotated_within(items, swept, start, queue.start - start, queue.size)
+    proof fronts_separate(
+      items,
+      swept,
+      was,
+      tally_of_side(was, side, is_front),
+      start,
+      last.end(),
+      row.start,
+      last.size,
+      is_front,
+    )
     start + queue.size
   } else {
     queue.finish(edit items, edit scratch, edit ranks, row.start)
+    proof queues.forward_is_plain(items)
+    proof sweep_ends(
+      items,
+      last,
+      was,
+      tally_of_side(was, side, is_front),
+      start,
+      row.start,
+      row.start,
+    )
+    proof sides.sweep_separates(
+      items,
+      was,
+      tally_of_side(was, side, is_front),
+      start,
+      row.start,
+      is_front,
+    )
     queue.start
   }
+
+  proof sides.separation_keeps_sides(items, was, start, split, row.start, is_front)
+  split
 }

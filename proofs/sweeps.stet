@@ -1,0 +1,419 @@
+// Why a queue that takes in one row after another separates them all.
+
+part of sweeping
+
+// Whether the queue holds the marked items in `from..read`, and the others are in order around it.
+spec fn has_come<T: Exact>(state: State<T>, was: [T], tally: [Int], from: Int, read: Int) -> Bool {
+  state.is_valid()
+    and state.items.size == was.size
+    and is_tally(tally, was.size)
+    and 0 <= from <= state.end() <= read <= was.size
+    and state.size == tally[read] - tally[from]
+    and tally[read] == tally[state.end()]
+    and is_swept(state.line(), was, tally, from, 0, state.end())
+}
+
+proof fn sweep_begins<T: Exact>(state: State<T>, tally: [Int]) {
+  require state.is_valid(), state.size == 0, is_tally(tally, state.items.size)
+  claim has_come(state, state.items, tally, state.start, state.start)
+
+  queues.line_is_plain(state)
+  tallies.taking_sweeps(state.items, tally, state.start, 0, state.start)
+}
+
+// Whether a row's bits are the marks in `read..next`.
+spec fn is_row_of(carried: u64, row_start: Int, tally: [Int], read: Int, next: Int) -> Bool {
+  is_tally(tally, tally.size - 1)
+    and 0 <= read <= next < tally.size
+    and (every bit in 0..row_size { not has_bit(carried, bit) or read <= row_start + bit < next })
+    and every at in read..next { is_marked(tally, at) == has_bit(carried, at - row_start) }
+}
+
+proof fn row_is_counted(carried: u64, row_start: Int, tally: [Int], read: Int, next: Int) {
+  require is_row_of(carried, row_start, tally, read, next)
+  claim carried.count_ones() == tally[next] - tally[read]
+
+  tallies.row_is_tallied(carried, row_start, tally.size - 1)
+  tallies.tallies_agree(tally, tally_of_row(carried, row_start, tally.size - 1), read, next)
+  rows.none_below(carried, read - row_start)
+  rows.all_below(carried, next - row_start)
+}
+
+proof fn one_more_row<T: Exact>(
+  now: State<T>,
+  before: State<T>,
+  was: [T],
+  tally: [Int],
+  from: Int,
+  read: Int,
+  next: Int,
+  row_start: Int,
+  carried: u64,
+) {
+  require now.has_taken(before, row_start, carried)
+
+  spec holds =
+    has_come(before, was, tally, from, read) and is_row_of(carried, row_start, tally, read, next)
+  claim if holds { has_come(now, was, tally, from, next) }
+
+  if holds {
+    row = tally_of_row(carried, row_start, was.size)
+    tallies.row_is_tallied(carried, row_start, was.size)
+    prove now.end() <= next
+    prove every at in before.end()..next { is_marked(row, at) == is_marked(tally, at) }
+    tallies.tallies_agree(row, tally, before.end(), next)
+    tallies.tally_of_run(row, now.end(), next, false)
+    tallies.swept_alike(now.line(), before.line(), row, tally, before.start, before.size, now.end())
+    tallies.sweeps_add_up(now.line(), before.line(), was, tally, from, 0, before.end(), now.end())
+  }
+}
+
+proof fn unread_is_unmoved<T: Exact>(
+  state: State<T>,
+  was: [T],
+  tally: [Int],
+  from: Int,
+  read: Int,
+) {
+  claim if has_come(state, was, tally, from, read) {
+    every at in read..was.size { identical(state.items[at], was[at]) }
+  }
+
+  if has_come(state, was, tally, from, read) {
+    queues.line_has_load(state)
+    tallies.swept_parts(state.line(), was, tally, from, state.end())
+  }
+}
+
+proof fn sweep_ends<T: Exact>(
+  now: [T],
+  state: State<T>,
+  was: [T],
+  tally: [Int],
+  from: Int,
+  read: Int,
+  end: Int,
+) {
+  require state.is_valid(), end <= read
+  require is_rotated_within(now, state.line(), state.start, state.size, end - state.end())
+  claim if has_come(state, was, tally, from, read) { is_swept(now, was, tally, from, 0, end) }
+
+  if has_come(state, was, tally, from, read) {
+    tallies.rotating_sweeps(now, state.line(), tally, state.start, state.size, end)
+    tallies.sweeps_add_up(now, state.line(), was, tally, from, 0, state.end(), end)
+  }
+}
+
+// Whether these are the masks of a slice of this size.
+spec fn are_masks(masks: [u64], size: Int) -> Bool {
+  size >= 0
+    and masks.size == size.ceil_div(row_size)
+    and every number in 0..masks.size { is_row(masks[number], number * row_size, size) }
+}
+
+// Marks the items whose bits are set.
+spec fn tally_of_masks(masks: [u64], size: Int) -> [Int] {
+  opaque
+
+  require are_masks(masks, size)
+  claim is_tally(result, size) and result[0] == 0
+  claim every at in 0..size {
+    is_marked(result, at) == has_bit(masks[at / row_size], at % row_size)
+  }
+
+  tallies.tally_of(range_list(0, size).map(at => has_bit(masks[at / row_size], at % row_size)))
+}
+
+spec fn ones_in(masks: [u64]) -> Int { masks.sum(mask => mask.count_ones()) }
+
+proof fn mask_is_row(masks: [u64], size: Int, number: Int) {
+  require are_masks(masks, size), 0 <= number < masks.size
+
+  spec start = number * row_size
+  claim is_row_of(
+    masks[number],
+    start,
+    tally_of_masks(masks, size),
+    start,
+    min(start + row_size, size),
+  )
+
+  prove every at in start..start + row_size {
+    at / row_size == number and at % row_size == at - start
+  }
+}
+
+proof fn masks_are_counted(masks: [u64], size: Int, count: Int) {
+  require are_masks(masks, size), 0 <= count <= masks.size
+  decreases count
+  claim ones_in(masks[..count]) == tally_of_masks(masks, size)[min(count * row_size, size)]
+
+  if count > 0 {
+    start = (count - 1) * row_size
+    masks_are_counted(masks, size, count - 1)
+    mask_is_row(masks, size, count - 1)
+    row_is_counted(
+      masks[count - 1],
+      start,
+      tally_of_masks(masks, size),
+      start,
+      min(start + row_size, size),
+    )
+    prove masks[..count] == masks[..count - 1] + [masks[count - 1]]
+  }
+}
+
+// What a queue carries in this direction, given the tally of the front.
+spec fn carried_tally(fronts: [Int], direction: Int) -> [Int] {
+  if direction == forward { opposite(fronts) } else { tallies.mirrored(fronts) }
+}
+
+// How far a queue has read once it has taken in this many rows.
+spec fn read_after(steps: Int, size: Int, direction: Int) -> Int {
+  if direction == forward {
+    min(steps * row_size, size)
+  } else {
+    max(0, size - (size.ceil_div(row_size) - steps) * row_size)
+  }
+}
+
+proof fn carried_is_tally(fronts: [Int], direction: Int) {
+  require is_tally(fronts, fronts.size - 1), fronts[0] == 0
+
+  spec size = fronts.size - 1
+  spec tally = carried_tally(fronts, direction)
+  claim is_tally(tally, size) and tally[0] == 0
+  claim tally[size] == if direction == forward { size - fronts[size] } else { fronts[size] }
+
+  tallies.opposite_is_tally(fronts)
+  tallies.mirrored_is_tally(fronts)
+}
+
+proof fn backs_are_row(backs: u64, fronts: u64, tally: [Int], start: Int, next: Int) {
+  require is_row_of(fronts, start, tally, start, next), next <= start + row_size
+  require every bit in 0..row_size {
+    has_bit(backs, bit) == (start + bit < next and not has_bit(fronts, bit))
+  }
+
+  claim is_row_of(backs, start, opposite(tally), start, next)
+
+  tallies.opposite_is_tally(tally)
+}
+
+proof fn reversed_is_row(fronts: u64, tally: [Int], start: Int, next: Int) {
+  require is_row_of(fronts, start, tally, start, next), next <= start + row_size
+
+  spec size = tally.size - 1
+  spec reversed = fronts.reverse_bits()
+  claim is_row_of(
+    reversed,
+    size - start - row_size,
+    tallies.mirrored(tally),
+    size - next,
+    size - start,
+  )
+
+  tallies.mirrored_is_tally(tally)
+  prove every bit in 0..64 { has_bit(reversed, bit) == has_bit(fronts, 63 - bit) } by bits
+}
+
+proof fn either_way_separates<T: Exact>(now: [T], was: [T], fronts: [Int], direction: Int) {
+  require is_tally(fronts, was.size)
+  require is_swept(
+    along(now, direction),
+    along(was, direction),
+    carried_tally(fronts, direction),
+    0,
+    0,
+    was.size,
+  )
+  claim is_swept(now, was, opposite(fronts), 0, 0, was.size)
+
+  unfold along(now, direction)
+  unfold along(was, direction)
+  if direction != forward { tallies.backward_sweep_is_opposite(now, was, fronts) }
+}
+
+proof fn one_side_is_swept<T: Exact>(items: [T], fronts: [Int]) {
+  require is_tally(fronts, items.size), fronts[0] == 0
+  require fronts[items.size] == 0 or fronts[items.size] == items.size
+  claim is_swept(items, items, opposite(fronts), 0, 0, items.size)
+
+  tallies.opposite_is_tally(fronts)
+  unfold is_swept(items, items, opposite(fronts), 0, 0, items.size)
+  prove every at in 0..items.size { swept_place(opposite(fronts), 0, 0, items.size, at) == at }
+}
+
+// Where an item of a short slice belongs, given which are in front.
+spec fn sorted_place(fronts: u64, at: Int) -> Int {
+  if has_bit(fronts, at) {
+    ones_below(fronts, at)
+  } else {
+    fronts.count_ones() + at - ones_below(fronts, at)
+  }
+}
+
+// Whether the items before `start` are all in front, and none from `end` on is.
+spec fn are_unsettled(fronts: u64, start: Int, end: Int) -> Bool {
+  0 <= start <= end <= row_size
+    and (every at in 0..start { has_bit(fronts, at) })
+    and every at in end..row_size { not has_bit(fronts, at) }
+}
+
+proof fn ends_are_settled(fronts: u64) {
+  spec start = (~fronts).trailing_zeros()
+  claim are_unsettled(fronts, start, fronts.bit_width()) and ones_below(fronts, start) == start
+  claim fronts == 0 or has_bit(fronts, fronts.bit_width() - 1)
+
+  rows.lowest_bit(~fronts)
+  rows.highest_bit(fronts)
+  prove every at in 0..64 { has_bit(~fronts, at) != has_bit(fronts, at) } by bits
+  prove every at in 0..start { has_bit(fronts, at) }
+  prove start == 0 or has_bit(fronts, start - 1)
+  rows.ones_between(fronts, 0, start)
+}
+
+proof fn row_places(fronts: u64, size: Int, start: Int, end: Int) {
+  require are_unsettled(fronts, start, end), end <= size
+
+  spec backs = opposite(tally_of_row(fronts, 0, size))
+  claim is_tally(backs, size)
+  claim every at in 0..size {
+    sorted_place(fronts, at) == swept_place(backs, 0, 0, size, at)
+  }
+
+  claim every at in 0..size {
+    if start <= at < end {
+      start <= sorted_place(fronts, at) < end
+    } else {
+      sorted_place(fronts, at) == at
+    }
+  }
+
+  tally = tally_of_row(fronts, 0, size)
+  tallies.row_is_tallied(fronts, 0, size)
+  tallies.opposite_is_tally(tally)
+  rows.all_below(fronts, end)
+  rows.all_below(fronts, size)
+  rows.ones_between(fronts, 0, start)
+  prove tally[0] == 0 and tally[start] == start and tally[end] == tally[size]
+  prove every at in 0..size {
+    ones_below(fronts, at) == tally[at] and has_bit(fronts, at) == is_marked(tally, at)
+  }
+}
+
+proof fn row_shuffles(fronts: u64, start: Int, end: Int, destinations: [u16]) {
+  require are_unsettled(fronts, start, end), destinations.size == end - start
+  require every at in 0..destinations.size {
+    destinations[at] == sorted_place(fronts, start + at) - start
+  }
+
+  claim is_shuffle(destinations)
+
+  row_places(fronts, end, start, end)
+  tallies.places_differ(opposite(tally_of_row(fronts, 0, end)))
+}
+
+proof fn row_is_sorted<T: Exact>(
+  now: [T],
+  was: [T],
+  fronts: u64,
+  start: Int,
+  end: Int,
+  destinations: [u16],
+) {
+  require are_unsettled(fronts, start, end), end <= was.size, now.size == was.size
+  require leads_to(was[start..end], destinations, now[start..end])
+  require every at in 0..destinations.size {
+    destinations[at] == sorted_place(fronts, start + at) - start
+  }
+
+  require every at in 0..was.size { start <= at < end or identical(now[at], was[at]) }
+
+  spec backs = opposite(tally_of_row(fronts, 0, was.size))
+  claim is_swept(now, was, backs, 0, 0, was.size)
+
+  row_places(fronts, was.size, start, end)
+  unfold is_swept(now, was, backs, 0, 0, was.size)
+  prove every at in start..end { identical(now[sorted_place(fronts, at)], was[at]) } by {
+    prove identical(was[start..end][at - start], now[start..end][destinations[at - start]])
+  }
+}
+
+proof fn one_mask_is_swept<T: Exact>(now: [T], was: [T], masks: [u64]) {
+  require are_masks(masks, was.size), masks.size == 1
+
+  spec row = tally_of_row(masks[0], 0, was.size)
+  spec fronts = tally_of_masks(masks, was.size)
+
+  require is_swept(now, was, opposite(row), 0, 0, was.size)
+
+  claim is_swept(now, was, opposite(fronts), 0, 0, was.size)
+
+  mask_is_row(masks, was.size, 0)
+  tallies.row_is_tallied(masks[0], 0, was.size)
+  tallies.opposite_is_tally(row)
+  tallies.opposite_is_tally(fronts)
+  tallies.swept_alike(now, was, opposite(row), opposite(fronts), 0, 0, was.size)
+}
+
+proof fn masks_separate<T: Exact, E>(
+  now: [T],
+  was: [T],
+  masks: [u64],
+  is_front: fn(T) -> Bool fails E,
+) {
+  require are_masks(masks, was.size), now.size == was.size
+
+  spec fronts = tally_of_masks(masks, was.size)
+
+  require is_swept(now, was, opposite(fronts), 0, 0, was.size)
+
+  spec holds = every number in 0..masks.size {
+    are_answers(masks[number], was, number * row_size, is_front)
+  }
+
+  claim if holds {
+    is_separation(now, was, 0, fronts[was.size], was.size, is_front)
+  }
+
+  tallies.opposite_is_tally(fronts)
+  if holds {
+    prove every at in 0..was.size {
+      side_of(was[at], is_front) == if is_marked(fronts, at) { sides.front } else { sides.back }
+    } by {
+      prove are_answers(masks[at / row_size], was, at / row_size * row_size, is_front)
+    }
+  }
+
+  sides.sweep_separates(now, was, opposite(fronts), 0, was.size, is_front)
+}
+
+proof fn fronts_separate<T: Exact, E>(
+  now: [T],
+  between: [T],
+  was: [T],
+  tally: [Int],
+  start: Int,
+  end: Int,
+  read: Int,
+  count: Int,
+  is_front: fn(T) -> Bool fails E,
+) {
+  require is_rotated_within(now, between, start, end - count - start, count), end <= read
+
+  spec holds = marks_side(tally, was, start, read, sides.front, is_front)
+    and tally[read] == tally[end]
+    and count == tally[end] - tally[start]
+    and is_swept(between, was, tally, start, 0, end)
+    and now.size == was.size
+  claim if holds {
+    is_separation(now, was, start, start + count, read, is_front)
+  }
+
+  if holds {
+    tallies.rotated_sweep_is_opposite(now, between, was, tally, start, end, read)
+    tallies.opposite_is_tally(tally)
+    sides.sweep_separates(now, was, opposite(tally), start, read, is_front)
+  }
+}

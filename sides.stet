@@ -1,0 +1,76 @@
+// The words that the claims about a yes-or-no test are written in. None of this is compiled.
+
+part proofs/sides
+
+import ./rotation { is_rotated_within }
+import ./tallies { is_marked, is_swept, is_tally }
+
+// An item's side is one of these, by whether it passes the test.
+pub const front = 0
+pub const back = 1
+const unanswered = -1
+
+pub spec fn side_of<T: Exact, E>(item: T, is_front: fn(T) -> Bool fails E) -> Int {
+  (if is_front(item) { front } else { back }) catch _ { unanswered }
+}
+
+pub spec fn of_side<T: Exact, E>(items: [T], side: Int, is_front: fn(T) -> Bool fails E) -> [T] {
+  items.filter(item => side_of(item, is_front) == side)
+}
+
+// Whether `start..end` now has its front and then its back, and the rest was left alone.
+pub spec fn is_separation<T: Exact, E>(
+  now: [T],
+  was: [T],
+  start: Int,
+  split: Int,
+  end: Int,
+  is_front: fn(T) -> Bool fails E,
+) -> Bool {
+  opaque
+
+  now.size == was.size
+    and 0 <= start <= split <= end <= was.size
+    and identical(now[..start], was[..start])
+    and identical(now[start..split], of_side(was[start..end], front, is_front))
+    and identical(now[split..end], of_side(was[start..end], back, is_front))
+    and identical(now[end..], was[end..])
+    and every at in start..end { side_of(was[at], is_front) != unanswered }
+}
+
+// Whether each side has the same items as before, in the same order.
+pub spec fn keeps_sides<T: Exact, E>(now: [T], was: [T], is_front: fn(T) -> Bool fails E) -> Bool {
+  opaque
+
+  every side in unanswered..back + 1 {
+    identical(of_side(now, side, is_front), of_side(was, side, is_front))
+  }
+}
+
+// Whether a row's set bits are those of its items that belong in front.
+pub spec fn are_answers<T: Exact, E>(
+  fronts: u64,
+  items: [T],
+  start: Int,
+  is_front: fn(T) -> Bool fails E,
+) -> Bool {
+  start >= 0 and every at in start..min(start + 64, items.size) {
+    side_of(items[at], is_front) == if has_bit(fronts, at - start) { front } else { back }
+  }
+}
+
+// Marks the items of one side.
+pub spec fn tally_of_side<T: Exact, E>(
+  items: [T],
+  side: Int,
+  is_front: fn(T) -> Bool fails E,
+) -> [Int] {
+  opaque
+
+  claim is_tally(result, items.size)
+  claim every at in 0..items.size {
+    is_marked(result, at) == (side_of(items[at], is_front) == side)
+  }
+
+  tallies.tally_of(items.map(item => side_of(item, is_front) == side))
+}

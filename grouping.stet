@@ -8,6 +8,8 @@ pub module
 
 import ./classes as by_class
 import ./rotation
+import ./sides { accepted, is_partition, keeps_sides, rejected }
+import ./stability { is_grouping, keeps_classes }
 import ./sweeping
 
 // Puts the items of class 0 first, then those of class 1, and so on, and keeps each class in order.
@@ -22,6 +24,11 @@ pub fn group<T: Any, classes, E>(
   class_of: fn(T) -> Int fails E,
 ) -> ignorable [Size; classes + 1] fails E {
   require 1 <= classes <= by_class.max_classes
+  claim if succeeds {
+    result[classes] == items.size and is_grouping(items, old items, result, class_of)
+  }
+
+  claim if fails { keeps_classes(items, old items, class_of) }
 
   // The scratch is the empty slice before the first item.
   group_with<T, classes, E>(edit items[0..], edit items[..0], class_of)
@@ -35,6 +42,11 @@ pub fn group_with<T: Any, classes, E>(
   class_of: fn(T) -> Int fails E,
 ) -> ignorable [Size; classes + 1] fails E {
   require 1 <= classes <= by_class.max_classes
+  claim if succeeds {
+    result[classes] == items.size and is_grouping(items, old items, result, class_of)
+  }
+
+  claim if fails { keeps_classes(items, old items, class_of) }
 
   by_class.group<T, classes, E>(edit items, edit scratch, class_of)
 }
@@ -43,6 +55,9 @@ pub fn group_with<T: Any, classes, E>(
 // the others stay in order. It's usually faster than `group` with two classes.
 pub fn partition<T: Any, E>(edit items: [T], is_front: fn(T) -> Bool fails E) -> ignorable Size
     fails E {
+  claim if succeeds { is_partition(items, old items, result, is_front) }
+  claim if fails { keeps_sides(items, old items, is_front) }
+
   partition_with(edit items[0..], edit items[..0], is_front)
 }
 
@@ -52,6 +67,9 @@ pub fn partition_with<T: Any, E>(
   edit scratch: [T],
   is_front: fn(T) -> Bool fails E,
 ) -> ignorable Size fails E {
+  claim if succeeds { is_partition(items, old items, result, is_front) }
+  claim if fails { keeps_sides(items, old items, is_front) }
+
   sweeping.separate(edit items, edit scratch, :fewer, is_front)
 }
 
@@ -69,6 +87,11 @@ pub fn gather<T: Any, E>(
   is_selected: fn(T) -> Bool fails E,
 ) -> ignorable Span fails E {
   require 0 <= position <= items.size
+  claim if succeeds {
+    is_gathering(items, old items, position, result, is_selected)
+  }
+
+  claim if fails { keeps_sides(items, old items, is_selected) }
 
   gather_with(edit items[0..], position, edit items[..0], is_selected)
 }
@@ -82,11 +105,60 @@ pub fn gather_with<T: Any, E>(
   is_selected: fn(T) -> Bool fails E,
 ) -> ignorable Span fails E {
   require 0 <= position <= items.size
+  claim if succeeds {
+    is_gathering(items, old items, position, result, is_selected)
+  }
 
-  start =
-    sweeping.separate(edit items[..position], edit scratch, :back, item => not is_selected(item))
-  from_right = sweeping.separate(edit items[position..], edit scratch, :front, is_selected)
+  claim if fails { keeps_sides(items, old items, is_selected) }
+
+  start = carry_to_end(edit items[..position], edit scratch, is_selected) catch failure {
+    proof sides.kept_in_parts(items, old items, position, is_selected)
+    fail failure
+  }
+
+  from_right = sweeping.separate(
+    edit items[position..],
+    edit scratch,
+    :front,
+    is_selected,
+  ) catch failure {
+    proof sides.kept_in_parts(items, old items, position, is_selected)
+    fail failure
+  }
+
+  proof sides.side_of_parts(old items, 0, position, items.size, sides.front, is_selected)
   Span { start, end: position + from_right }
+}
+
+// Moves the selected items to the end, and returns where they start.
+inline fn carry_to_end<T: Any, E>(
+  edit items: [T],
+  edit scratch: [T],
+  is_selected: fn(T) -> Bool fails E,
+) -> Size fails E {
+  claim if succeeds {
+    result <= items.size
+      and identical(items[..result], rejected(old items, is_selected))
+      and identical(items[result..], accepted(old items, is_selected))
+  }
+
+  claim keeps_sides(items, old items, is_selected)
+
+  sweeping.separate(edit items, edit scratch, :back, item => not is_selected(item))
+}
+
+spec fn is_gathering<T: Exact, E>(
+  now: [T],
+  was: [T],
+  position: Int,
+  span: Span,
+  is_selected: fn(T) -> Bool fails E,
+) -> Bool {
+  now.size == was.size
+    and span.start <= position <= span.end <= now.size
+    and identical(now[..span.start], rejected(was[..position], is_selected))
+    and identical(now[span.start..span.end], accepted(was, is_selected))
+    and identical(now[span.end..], rejected(was[position..], is_selected))
 }
 
 // Exchanges `items[..middle]` with `items[middle..]`, and returns where the first of those starts

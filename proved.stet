@@ -1,9 +1,66 @@
 // This file is only here for its claims, and the package's users can't import it.
 //
+// A generic function is proved for the types and tests that it's given. The tests here answer from
+// a number's remainder, so some list makes them give any series of answers, and fail at any point.
+import ./grouping
+import ./stability
+
+pub data Refusal { number: Int }
+
+fn class_of(number: Int) -> Int fails Refusal {
+  if number < 0 { fail Refusal { number } }
+  number % 3
+}
+
+fn is_even(number: Int) -> Bool fails Refusal {
+  if number < 0 { fail Refusal { number } }
+  number % 2 == 0
+}
+
+// Whatever scratch a call is offered, it returns and leaves the same as one that has none.
+pub fn group_ignores_scratch(edit items: [Int], edit twins: [Int], edit scratch: [Int]) -> Bool
+    fails Refusal {
+  require items == twins
+  claim if succeeds { result and items == twins }
+  claim is_permutation(items, old items)
+
+  proof stability.nothing_moved(items, class_of)
+  bounds = grouping.group<Int, 3>(edit items, class_of) catch failure {
+    proof stability.kept_items(items, old items, class_of)
+    fail failure
+  }
+
+  proof stability.grouping_keeps_classes(items, old items, bounds, class_of)
+  proof stability.kept_items(items, old items, class_of)
+  other_bounds = grouping.group_with<Int, 3>(edit twins, edit scratch, class_of)
+  proof stability.grouping_is_unique(items, twins, old items, bounds, other_bounds, class_of)
+  bounds == other_bounds
+}
+
+pub fn partition_ignores_scratch(edit items: [Int], edit twins: [Int], edit scratch: [Int]) -> Bool
+    fails Refusal {
+  require items == twins
+  claim if succeeds { result and items == twins }
+
+  split = grouping.partition(edit items, is_even)
+  split == grouping.partition_with(edit twins, edit scratch, is_even)
+}
+
+pub fn gather_ignores_scratch(
+  edit items: [Int],
+  edit twins: [Int],
+  position: Int,
+  edit scratch: [Int],
+) -> Bool fails Refusal {
+  require items == twins, 0 <= position <= items.size
+  claim if succeeds { result and items == twins }
+
+  span = grouping.gather(edit items, position, is_even)
+  span == grouping.gather_with(edit twins, position, edit scratch, is_even)
+}
+
 // A caller's test may allocate, so the functions that take one can't claim that they never do.
 // These give them a test that doesn't.
-import ./grouping
-
 pub fn group_by_length(edit words: [Text]) {
   claim never allocates
 

@@ -11,11 +11,32 @@ pub const back = 1
 const unanswered = -1
 
 pub spec fn side_of<T: Exact, E>(item: T, is_front: fn(T) -> Bool fails E) -> Int {
-  (if is_front(item) { front } else { back }) catch _ { unanswered }
+  passes = is_front(item) catch _ { return unanswered }
+  if passes { front } else { back }
 }
 
 pub spec fn of_side<T: Exact, E>(items: [T], side: Int, is_front: fn(T) -> Bool fails E) -> [T] {
   items.filter(item => side_of(item, is_front) == side)
+}
+
+// The items that pass the test, in order.
+pub spec fn accepted<T: Exact, E>(items: [T], is_front: fn(T) -> Bool fails E) -> [T] {
+  of_side(items, front, is_front)
+}
+
+pub spec fn rejected<T: Exact, E>(items: [T], is_front: fn(T) -> Bool fails E) -> [T] {
+  of_side(items, back, is_front)
+}
+
+pub spec fn is_partition<T: Exact, E>(
+  now: [T],
+  was: [T],
+  split: Int,
+  is_front: fn(T) -> Bool fails E,
+) -> Bool {
+  0 <= split <= now.size
+    and identical(now[..split], accepted(was, is_front))
+    and identical(now[split..], rejected(was, is_front))
 }
 
 // Whether `start..end` now has its front and then its back, and the rest was left alone.
@@ -38,13 +59,11 @@ pub spec fn is_separation<T: Exact, E>(
     and every at in start..end { side_of(was[at], is_front) != unanswered }
 }
 
-// Whether each side has the same items as before, in the same order.
+// Whether each side has the same items as before, in the same order, as do those that have none.
 pub spec fn keeps_sides<T: Exact, E>(now: [T], was: [T], is_front: fn(T) -> Bool fails E) -> Bool {
-  opaque
-
-  every side in unanswered..back + 1 {
-    identical(of_side(now, side, is_front), of_side(was, side, is_front))
-  }
+  identical(accepted(now, is_front), accepted(was, is_front))
+    and identical(rejected(now, is_front), rejected(was, is_front))
+    and identical(of_side(now, unanswered, is_front), of_side(was, unanswered, is_front))
 }
 
 // Whether a row's set bits are those of its items that belong in front.

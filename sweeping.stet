@@ -10,7 +10,9 @@ import ./queues { Queue, State, along, backward, forward }
 import ./rings { is_ring_size }
 import ./rotation { is_rotated_within }
 import ./rows { is_row, ones_below, others_in_row, read_row, row_size, run_starts }
-import ./sides { are_answers, is_separation, keeps_sides, marks_side, side_of, tally_of_side }
+import ./sides {
+  are_answers, is_partition, is_separation, keeps_sides, marks_side, side_of, tally_of_side,
+}
 import ./tallies { is_marked, is_swept, is_tally, opposite, swept_place, tally_of_row }
 
 // Which items to carry. It makes no difference to the result. `fewer` chooses for each block.
@@ -33,21 +35,19 @@ pub inline fn separate<T: Any, E>(
   carry: Carry,
   is_front: fn(T) -> Bool fails E,
 ) -> Size fails E {
-  claim if succeeds { result <= items.size }
-  claim if succeeds {
-    is_separation(items, old items, 0, result, items.size, is_front)
-  }
+  claim if succeeds { is_partition(items, old items, result, is_front) }
+  claim keeps_sides(items, old items, is_front)
 
-  claim if fails { keeps_sides(items, old items, is_front) }
-
-  proof sides.nothing_moved(items, is_front)
-  if items.size <= few_rows * row_size {
+  split = if items.size <= few_rows * row_size {
     separate_block<T, few_rows, E>(edit items, edit scratch, carry, is_front)
   } else if items.size <= ring_capacity {
     separate_block<T, ring_capacity / row_size, E>(edit items, edit scratch, carry, is_front)
   } else {
     separate_blocks(edit items, edit scratch, carry, is_front)
   }
+
+  proof sides.whole_is_separated(items, old items, split, is_front)
+  split
 }
 
 // For a slice that's sure to be one block, the test sees every item first. The front can then be
@@ -243,8 +243,6 @@ fn separate_blocks<T: Any, E>(
 
   claim if fails { keeps_sides(items, old items, is_front) }
 
-  proof sides.nothing_moved(items, is_front)
-
   // This is always the first row that the test has seen and no block has taken.
   var row = Row { start: 0, fronts: read_row(items, 0, is_front) }
   can_park = scratch.size >= ring_capacity
@@ -312,7 +310,6 @@ fn sweep_tree<T: Any, E>(
         middle,
         is_front,
       )
-      proof sides.kept_twice(items, half_done, old items, is_front)
       fail failure
     }
 

@@ -21,6 +21,13 @@ pub proof fn side_of_parts<T: Exact, E>(
   filter_join(items[start..middle], items[middle..end], item => side_of(item, is_front) == side)
 }
 
+proof fn side_is_absent<T: Exact, E>(items: [T], side: Int, is_front: fn(T) -> Bool fails E) {
+  spec is_absent = every item in items { side_of(item, is_front) != side }
+  claim if is_absent { of_side(items, side, is_front).size == 0 }
+
+  if is_absent { filter_none(items, item => side_of(item, is_front) == side) }
+}
+
 proof fn side_of_run<T: Exact, E>(
   items: [T],
   first: Int,
@@ -158,7 +165,6 @@ proof fn sorted_sides_are_kept<T: Exact, E>(
     and every at in start..end { side_of(was[at], is_front) != unanswered }
   claim if holds { keeps_sides(now, was, is_front) }
 
-  unfold keeps_sides(now, was, is_front)
   if holds {
     prove every side in unanswered..back + 1 {
       identical(of_side(now, side, is_front), of_side(was, side, is_front))
@@ -166,10 +172,7 @@ proof fn sorted_sides_are_kept<T: Exact, E>(
       side_of_run(now[start..split], first, side, is_front)
       side_of_run(now[split..end], 1 - first, side, is_front)
       side_of_parts(now, start, split, end, side, is_front)
-      if side == unanswered {
-        filter_none(was[start..end], item => side_of(item, is_front) == side)
-      }
-
+      side_is_absent(was[start..end], side, is_front)
       prove identical(
         of_side(now[start..end], side, is_front),
         of_side(was[start..end], side, is_front),
@@ -250,27 +253,6 @@ pub proof fn separation_keeps_sides<T: Exact, E>(
   }
 }
 
-pub proof fn nothing_moved<T: Exact, E>(items: [T], is_front: fn(T) -> Bool fails E) {
-  claim keeps_sides(items, items, is_front)
-
-  unfold keeps_sides(items, items, is_front)
-}
-
-pub proof fn kept_twice<T: Exact, E>(
-  now: [T],
-  between: [T],
-  was: [T],
-  is_front: fn(T) -> Bool fails E,
-) {
-  claim if keeps_sides(now, between, is_front) and keeps_sides(between, was, is_front) {
-    keeps_sides(now, was, is_front)
-  }
-
-  unfold keeps_sides(now, between, is_front)
-  unfold keeps_sides(between, was, is_front)
-  unfold keeps_sides(now, was, is_front)
-}
-
 // Joining two separations gives a separation. The slice was `first`, was `second` once the left
 // block had been separated, and was `third` once the right one had.
 pub proof fn separations_join<T: Exact, E>(
@@ -300,5 +282,44 @@ pub proof fn separations_join<T: Exact, E>(
     side_of_parts(first, start, middle, end, front, is_front)
     side_of_parts(first, start, middle, end, back, is_front)
     prove every at in middle..end { identical(first[at], second[at]) }
+  }
+}
+
+pub proof fn whole_is_separated<T: Exact, E>(
+  now: [T],
+  was: [T],
+  split: Int,
+  is_front: fn(T) -> Bool fails E,
+) {
+  claim if is_separation(now, was, 0, split, was.size, is_front) {
+    is_partition(now, was, split, is_front) and keeps_sides(now, was, is_front)
+  }
+
+  unfold is_separation(now, was, 0, split, was.size, is_front)
+  separation_keeps_sides(now, was, 0, split, was.size, is_front)
+  prove identical(was[0..was.size], was)
+}
+
+// Each side is kept if it's kept on both sides of a cut.
+pub proof fn kept_in_parts<T: Exact, E>(
+  now: [T],
+  was: [T],
+  at: Int,
+  is_front: fn(T) -> Bool fails E,
+) {
+  require 0 <= at <= was.size, now.size == was.size
+
+  spec holds = keeps_sides(now[..at], was[..at], is_front)
+    and (identical(now[at..], was[at..]) or keeps_sides(now[at..], was[at..], is_front))
+  claim if holds { keeps_sides(now, was, is_front) }
+
+  if holds {
+    prove identical(now[0..now.size], now) and identical(was[0..was.size], was)
+    prove every side in unanswered..back + 1 {
+      identical(of_side(now, side, is_front), of_side(was, side, is_front))
+    } by {
+      side_of_parts(now, 0, at, now.size, side, is_front)
+      side_of_parts(was, 0, at, was.size, side, is_front)
+    }
   }
 }

@@ -305,3 +305,68 @@ pub proof fn grouping_of_kept<T: Exact, E>(
     }
   }
 }
+
+// There's only one way to group a whole slice.
+pub proof fn grouping_is_unique<T: Exact, E>(
+  one: [T],
+  other: [T],
+  was: [T],
+  bounds: [Size],
+  other_bounds: [Size],
+  class_of: fn(T) -> Int fails E,
+) {
+  require bounds.size >= 1, other_bounds.size == bounds.size
+
+  spec classes = bounds.size - 1
+  spec holds = bounds[classes] == was.size
+    and other_bounds[classes] == was.size
+    and is_grouping(one, was, bounds, class_of)
+    and is_grouping(other, was, other_bounds, class_of)
+  claim if holds { identical(one, other) and bounds == other_bounds }
+
+  unfold is_grouping(one, was, bounds, class_of)
+  unfold is_grouping(other, was, other_bounds, class_of)
+  if holds {
+    prove every class in 0..classes {
+      identical(
+        one[bounds[class]..bounds[class + 1]],
+        other[other_bounds[class]..other_bounds[class + 1]],
+      )
+    }
+
+    same_classes(one, other, bounds, other_bounds, classes)
+  }
+}
+
+proof fn same_classes<T: Exact>(
+  one: [T],
+  other: [T],
+  bounds: [Size],
+  other_bounds: [Size],
+  count: Int,
+) {
+  require are_bounds(bounds, one.size), are_bounds(other_bounds, other.size)
+  require 0 <= count < bounds.size, other_bounds.size == bounds.size
+  require every class in 0..count {
+    identical(
+      one[bounds[class]..bounds[class + 1]],
+      other[other_bounds[class]..other_bounds[class + 1]],
+    )
+  }
+
+  decreases count
+  claim every class in 0..count + 1 { bounds[class] == other_bounds[class] }
+  claim identical(one[..bounds[count]], other[..other_bounds[count]])
+
+  if count > 0 {
+    same_classes(one, other, bounds, other_bounds, count - 1)
+    prove identical(
+      one[bounds[count - 1]..bounds[count]],
+      other[other_bounds[count - 1]..other_bounds[count]],
+    )
+    prove identical(
+      one[..bounds[count]],
+      one[..bounds[count - 1]] + one[bounds[count - 1]..bounds[count]],
+    )
+  }
+}

@@ -22,8 +22,11 @@ pub fn group<T: Any, classes, E>(
     are_bounds(result, items.size) and result[classes] == items.size
   }
 
-  claim if succeeds { is_grouping(items, old items, result, class_of) }
-  claim if fails { keeps_classes(items, old items, class_of) }
+  claim if succeeds {
+    is_grouping(items, old items, result, class_of)
+  } else {
+    keeps_classes(items, old items, class_of)
+  }
 
   proof stability.nothing_moved(items, class_of)
   var batch = [u8(0); batch_size + 1]
@@ -70,8 +73,13 @@ internal fn group_tree<T: Any, classes, block_size, E>(
     are_bounds(result, items.size) and result[classes] >= min(items.size, 1 << height)
   }
 
-  claim if succeeds and is_known { is_grouping(items, old items, result, class_of) }
-  claim if fails and is_known { keeps_classes(items, old items, class_of) }
+  claim if is_known {
+    if succeeds {
+      is_grouping(items, old items, result, class_of)
+    } else {
+      keeps_classes(items, old items, class_of)
+    }
+  }
 
   var left = if block_size == paged {
     group_block<T, classes, E>(edit items, edit scratch, known, class_of)
@@ -125,8 +133,13 @@ fn group_block<T: Any, classes, E>(
     are_bounds(result, items.size) and result[classes] >= min(items.size, batch_size)
   }
 
-  claim if succeeds and is_known { is_grouping(items, old items, result, class_of) }
-  claim if fails and is_known { keeps_classes(items, old items, class_of) }
+  claim if is_known {
+    if succeeds {
+      is_grouping(items, old items, result, class_of)
+    } else {
+      keeps_classes(items, old items, class_of)
+    }
+  }
 
   if items.size <= permuting.capacity {
     return sort_first<T, classes, permuting.capacity, E>(edit items, edit scratch, known, class_of)
@@ -165,8 +178,13 @@ inline fn group_by_pages<T: Any, classes, E>(
     are_bounds(result, items.size) and result[classes] == items.size
   }
 
-  claim if succeeds and is_known { is_grouping(items, old items, result, class_of) }
-  claim if fails and is_known { keeps_classes(items, old items, class_of) }
+  claim if is_known {
+    if succeeds {
+      is_grouping(items, old items, result, class_of)
+    } else {
+      keeps_classes(items, old items, class_of)
+    }
+  }
 
   head_size = classes * page_size
   head = group_tree<T, classes, permuting.capacity, E>(
@@ -212,11 +230,13 @@ inline fn sort_first<T: Any, classes, block_size, E>(
     are_bounds(result, items.size) and result[classes] == min(items.size, block_size)
   }
 
-  claim if succeeds and are_labels(known, old items, class_of) {
-    is_grouping(items, old items, result, class_of)
+  claim if are_labels(known, old items, class_of) {
+    if succeeds {
+      is_grouping(items, old items, result, class_of)
+    } else {
+      keeps_classes(items, old items, class_of)
+    }
   }
-
-  claim if fails { keeps_classes(items, old items, class_of) }
 
   size = min(items.size, block_size)
   bounds = sorting.sort_block<T, classes, E>(

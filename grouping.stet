@@ -26,9 +26,9 @@ pub fn group<T: Any, classes, E>(
   require 1 <= classes <= by_class.max_classes
   claim if succeeds {
     result[classes] == items.size and is_grouping(items, old items, result, class_of)
+  } else {
+    keeps_classes(items, old items, class_of)
   }
-
-  claim if fails { keeps_classes(items, old items, class_of) }
 
   // The scratch is the empty slice before the first item.
   group_with<T, classes, E>(edit items[0..], edit items[..0], class_of)
@@ -44,9 +44,9 @@ pub fn group_with<T: Any, classes, E>(
   require 1 <= classes <= by_class.max_classes
   claim if succeeds {
     result[classes] == items.size and is_grouping(items, old items, result, class_of)
+  } else {
+    keeps_classes(items, old items, class_of)
   }
-
-  claim if fails { keeps_classes(items, old items, class_of) }
 
   by_class.group<T, classes, E>(edit items, edit scratch, class_of)
 }
@@ -55,8 +55,11 @@ pub fn group_with<T: Any, classes, E>(
 // the others stay in order. It's usually faster than `group` with two classes.
 pub fn partition<T: Any, E>(edit items: [T], is_front: fn(T) -> Bool fails E) -> ignorable Size
     fails E {
-  claim if succeeds { is_partition(items, old items, result, is_front) }
-  claim if fails { keeps_sides(items, old items, is_front) }
+  claim if succeeds {
+    is_partition(items, old items, result, is_front)
+  } else {
+    keeps_sides(items, old items, is_front)
+  }
 
   partition_with(edit items[0..], edit items[..0], is_front)
 }
@@ -67,8 +70,11 @@ pub fn partition_with<T: Any, E>(
   edit scratch: [T],
   is_front: fn(T) -> Bool fails E,
 ) -> ignorable Size fails E {
-  claim if succeeds { is_partition(items, old items, result, is_front) }
-  claim if fails { keeps_sides(items, old items, is_front) }
+  claim if succeeds {
+    is_partition(items, old items, result, is_front)
+  } else {
+    keeps_sides(items, old items, is_front)
+  }
 
   sweeping.separate(edit items, edit scratch, :fewer, is_front)
 }
@@ -89,9 +95,9 @@ pub fn gather<T: Any, E>(
   require 0 <= position <= items.size
   claim if succeeds {
     is_gathering(items, old items, position, result, is_selected)
+  } else {
+    keeps_sides(items, old items, is_selected)
   }
-
-  claim if fails { keeps_sides(items, old items, is_selected) }
 
   gather_with(edit items[0..], position, edit items[..0], is_selected)
 }
@@ -107,9 +113,9 @@ pub fn gather_with<T: Any, E>(
   require 0 <= position <= items.size
   claim if succeeds {
     is_gathering(items, old items, position, result, is_selected)
+  } else {
+    keeps_sides(items, old items, is_selected)
   }
-
-  claim if fails { keeps_sides(items, old items, is_selected) }
 
   start = carry_to_end(edit items[..position], edit scratch, is_selected) catch failure {
     proof sides.kept_in_parts(items, old items, position, is_selected)

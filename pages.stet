@@ -96,8 +96,13 @@ internal fn group_block<T: Any, classes, E>(
     are_bounds(result, items.size) and result[classes] == items.size
   }
 
-  claim if succeeds and has_head { is_grouping(items, old items, result, class_of) }
-  claim if fails and has_head { keeps_classes(items, old items, class_of) }
+  claim if has_head {
+    if succeeds {
+      is_grouping(items, old items, result, class_of)
+    } else {
+      keeps_classes(items, old items, class_of)
+    }
+  }
 
   if head[classes] <= scratch.size {
     return deal_and_collect<T, classes, 0, E>(edit items, edit scratch, page_size, head, class_of)
@@ -129,8 +134,13 @@ fn deal_and_collect<T: Any, classes, ring_size, E>(
     are_bounds(result, items.size) and result[classes] == items.size
   }
 
-  claim if succeeds and has_head { is_grouping(items, old items, result, class_of) }
-  claim if fails and has_head { keeps_classes(items, old items, class_of) }
+  claim if has_head {
+    if succeeds {
+      is_grouping(items, old items, result, class_of)
+    } else {
+      keeps_classes(items, old items, class_of)
+    }
+  }
 
   head_size = classes * page_size
   var pages = Pages<classes, ring_size> {

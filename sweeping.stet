@@ -239,9 +239,9 @@ fn separate_blocks<T: Any, E>(
   claim if succeeds { result <= items.size }
   claim if succeeds {
     is_separation(items, old items, 0, result, items.size, is_front)
+  } else {
+    keeps_sides(items, old items, is_front)
   }
-
-  claim if fails { keeps_sides(items, old items, is_front) }
 
   // This is always the first row that the test has seen and no block has taken.
   var row = Row { start: 0, fronts: read_row(items, 0, is_front) }
@@ -271,12 +271,14 @@ fn sweep_tree<T: Any, E>(
       and row.start >= min(items.size, old row.start + (1 << height))
   }
 
-  claim if succeeds and is_known {
-    is_separation(items, old items, old row.start, result, row.start, is_front)
-      and are_answers(row.fronts, items, row.start, is_front)
+  claim if is_known {
+    if succeeds {
+      is_separation(items, old items, old row.start, result, row.start, is_front)
+        and are_answers(row.fronts, items, row.start, is_front)
+    } else {
+      keeps_sides(items, old items, is_front)
+    }
   }
-
-  claim if fails and is_known { keeps_sides(items, old items, is_front) }
 
   var split = sweep_block(edit items, edit scratch, edit ranks, edit row, carry, is_front)
   for level in 0..height {
@@ -352,12 +354,14 @@ simd fn sweep_block<T: Any, E>(
       and row.start >= min(items.size, old row.start + 1)
   }
 
-  claim if succeeds and is_known {
-    is_separation(items, old items, old row.start, result, row.start, is_front)
-      and are_answers(row.fronts, items, row.start, is_front)
+  claim if is_known {
+    if succeeds {
+      is_separation(items, old items, old row.start, result, row.start, is_front)
+        and are_answers(row.fronts, items, row.start, is_front)
+    } else {
+      keeps_sides(items, old items, is_front)
+    }
   }
-
-  claim if fails and is_known { keeps_sides(items, old items, is_front) }
 
   carries_front = match carry {
     :front => true

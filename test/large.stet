@@ -4,7 +4,8 @@ import grouping
 const size = 10_000_000
 const classes = 5
 
-fn class_of(number: Int) -> Int { ((number * 2_654_435_761) >> 13) % classes }
+// This never overflows here, but the proofs only cover a test that can't panic on any item.
+fn class_of(number: Int) -> Int { ((number *% 2_654_435_761) >> 13) % classes }
 
 // Checks that a stretch has exactly the numbers in `low..high` that belong there, in order.
 fn check(name: Str, stretch: [Int], low: Int, high: Int, belongs: fn(Int) -> Bool) {

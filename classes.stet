@@ -1,7 +1,7 @@
 // Groups a slice into any number of classes, a block at a time.
 
 import ./joining { Bounds, unlimited_height }
-import ./labels { batch_size }
+import ./labels { batch_size, classify }
 import ./pages { PageSize, max_pages }
 import ./permuting
 import ./sorting
@@ -18,6 +18,7 @@ pub fn group<T: Any, classes, E>(
   edit scratch: [T],
   class_of: fn(T) -> Int fails E,
 ) -> Bounds<classes> fails E {
+  claim if succeeds { classify.calls.size == items.size }
   claim if succeeds {
     are_bounds(result, items.size) and result[classes] == items.size
   }
@@ -69,6 +70,7 @@ internal fn group_tree<T: Any, classes, block_size, E>(
   proved require every class in known { class < classes }
   decreases height
   spec is_known = are_labels(known, old items, class_of)
+  claim if succeeds { classify.calls.size == result[classes] - known.size }
   claim if succeeds {
     are_bounds(result, items.size) and result[classes] >= min(items.size, 1 << height)
   }
@@ -88,6 +90,7 @@ internal fn group_tree<T: Any, classes, block_size, E>(
   }
 
   for level in 0..height {
+    invariant classify.calls.size == left[classes] - known.size
     invariant are_bounds(left, items.size) and left[classes] >= min(items.size, 1 << level)
     invariant if is_known { is_grouping(items, old items, left, class_of) }
 
@@ -129,6 +132,7 @@ fn group_block<T: Any, classes, E>(
   require known.size <= min(items.size, batch_size)
   proved require every class in known { class < classes }
   spec is_known = are_labels(known, old items, class_of)
+  claim if succeeds { classify.calls.size == result[classes] - known.size }
   claim if succeeds {
     are_bounds(result, items.size) and result[classes] >= min(items.size, batch_size)
   }
@@ -174,6 +178,7 @@ inline fn group_by_pages<T: Any, classes, E>(
   proved require pages.can_deal(items.size, scratch.size, classes, page_size)
   proved require every class in known { class < classes }
   spec is_known = are_labels(known, old items, class_of)
+  claim if succeeds { classify.calls.size == result[classes] - known.size }
   claim if succeeds {
     are_bounds(result, items.size) and result[classes] == items.size
   }
@@ -226,6 +231,7 @@ inline fn sort_first<T: Any, classes, block_size, E>(
 ) -> Bounds<classes> fails E {
   require known.size <= min(items.size, block_size)
   proved require every class in known { class < classes }
+  claim if succeeds { classify.calls.size == result[classes] - known.size }
   claim if succeeds {
     are_bounds(result, items.size) and result[classes] == min(items.size, block_size)
   }

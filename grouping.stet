@@ -7,7 +7,9 @@
 pub module
 
 import ./classes as by_class
+import ./labels { classify }
 import ./rotation
+import ./rows { ask }
 import ./sides { accepted, is_partition, keeps_sides, rejected }
 import ./stability { is_grouping, keeps_classes }
 import ./sweeping
@@ -24,6 +26,7 @@ pub fn group<T: Any, classes, E>(
   class_of: fn(T) -> Int fails E,
 ) -> ignorable [Size; classes + 1] fails E {
   require 1 <= classes <= by_class.max_classes
+  claim if succeeds { classify.calls.size == items.size }
   claim if succeeds {
     result[classes] == items.size and is_grouping(items, old items, result, class_of)
   } else {
@@ -42,6 +45,7 @@ pub fn group_with<T: Any, classes, E>(
   class_of: fn(T) -> Int fails E,
 ) -> ignorable [Size; classes + 1] fails E {
   require 1 <= classes <= by_class.max_classes
+  claim if succeeds { classify.calls.size == items.size }
   claim if succeeds {
     result[classes] == items.size and is_grouping(items, old items, result, class_of)
   } else {
@@ -55,6 +59,7 @@ pub fn group_with<T: Any, classes, E>(
 // the others stay in order. It's usually faster than `group` with two classes.
 pub fn partition<T: Any, E>(edit items: [T], is_front: fn(T) -> Bool fails E) -> ignorable Size
     fails E {
+  claim if succeeds { ask.calls.size == items.size }
   claim if succeeds {
     is_partition(items, old items, result, is_front)
   } else {
@@ -70,6 +75,7 @@ pub fn partition_with<T: Any, E>(
   edit scratch: [T],
   is_front: fn(T) -> Bool fails E,
 ) -> ignorable Size fails E {
+  claim if succeeds { ask.calls.size == items.size }
   claim if succeeds {
     is_partition(items, old items, result, is_front)
   } else {
@@ -93,6 +99,7 @@ pub fn gather<T: Any, E>(
   is_selected: fn(T) -> Bool fails E,
 ) -> ignorable Span fails E {
   require 0 <= position <= items.size
+  claim if succeeds { ask.calls.size == items.size }
   claim if succeeds {
     is_gathering(items, old items, position, result, is_selected)
   } else {
@@ -111,6 +118,7 @@ pub fn gather_with<T: Any, E>(
   is_selected: fn(T) -> Bool fails E,
 ) -> ignorable Span fails E {
   require 0 <= position <= items.size
+  claim if succeeds { ask.calls.size == items.size }
   claim if succeeds {
     is_gathering(items, old items, position, result, is_selected)
   } else {
@@ -142,6 +150,7 @@ inline fn carry_to_end<T: Any, E>(
   edit scratch: [T],
   is_selected: fn(T) -> Bool fails E,
 ) -> Size fails E {
+  claim if succeeds { ask.calls.size == items.size }
   claim if succeeds {
     result <= items.size
       and identical(items[..result], rejected(old items, is_selected))

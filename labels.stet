@@ -14,10 +14,13 @@ pub const batch_size = 64
 // A grouped prefix that's shorter than this is left to the first block, which saves a join.
 const shortest_prefix = 32
 
-// An answer that isn't one of the classes is the caller's mistake, and panics here.
-pub inline fn checked_class<classes>(answer: Int) -> u8 {
-  claim result < classes and result == answer
+// Every run of the test is a call of this, so that claims can count them. An answer that isn't one
+// of the classes is the caller's mistake, and panics here.
+pub inline fn classify<T: Any, classes, E>(item: T, class_of: fn(T) -> Int fails E) -> u8 fails E {
+  claim if succeeds { result < classes }
+  claim if succeeds { result == label(item, class_of) }
 
+  answer = class_of(item)
   if not (0 <= answer < classes) { panic("the test returned a class that's out of range") }
   u8(answer)
 }
@@ -30,6 +33,7 @@ pub inline fn read_batch<T: Any, classes, E>(
   class_of: fn(T) -> Int fails E,
 ) -> Size fails E {
   require start < items.size, labels.size == batch_size
+  claim if succeeds { classify.calls.size == result }
   claim if succeeds { result == min(batch_size, items.size - start) }
   claim if succeeds {
     every k in 0..result { labels[k] < classes }
@@ -42,20 +46,22 @@ pub inline fn read_batch<T: Any, classes, E>(
   if start + batch_size <= items.size {
     batch = items[start..start + batch_size]
     for k in 0..batch_size {
+      invariant classify.calls.size == k
       invariant every i in 0..k { labels[i] < classes }
       invariant every i in 0..k { labels[i] == label(items[start + i], class_of) }
 
-      labels[k] = checked_class<classes>(class_of(batch[k]))
+      labels[k] = classify<T, classes, E>(batch[k], class_of)
     }
 
     return batch_size
   }
 
   for k, item in items[start..] {
+    invariant classify.calls.size == k
     invariant every i in 0..k { labels[i] < classes }
     invariant every i in 0..k { labels[i] == label(items[start + i], class_of) }
 
-    labels[k] = checked_class<classes>(class_of(item))
+    labels[k] = classify<T, classes, E>(item, class_of)
   }
 
   items.size - start
@@ -68,6 +74,10 @@ pub simd fn grouped_prefix<T: Any, classes, E>(
   edit labels: [u8; batch_size + 1],
   class_of: fn(T) -> Int fails E,
 ) -> (Bounds<classes>, Size, Size) fails E {
+  claim if succeeds {
+    classify.calls.size == result.0[classes] + result.2 - result.1
+  }
+
   claim if succeeds {
     (bounds, from, to) = result
     are_bounds(bounds, items.size)
@@ -87,6 +97,7 @@ pub simd fn grouped_prefix<T: Any, classes, E>(
   var ends: Bounds<classes> = [0; classes + 1], current: u8 = 0
   var start: Size = 0
   while start < items.size {
+    invariant classify.calls.size == start
     invariant start <= items.size and (start == 0 or start >= min(batch_size, items.size))
     invariant current < classes and are_ends(ends, start) and (start > 0 or current == 0)
     invariant is_prefix(labels_of(items, class_of), ends, current, start)

@@ -13,7 +13,7 @@ part proofs/dealing, proofs/collecting
 
 import ./fetching { Place, step_size }
 import ./joining { Bounds, is_interleaved }
-import ./labels { batch_size }
+import ./labels { batch_size, classify }
 import ./moves
 import ./permuting { is_shuffle, leads_to, misplaced, swapped }
 import ./sorting { count_below, count_in, sorted_place }
@@ -92,6 +92,7 @@ internal fn group_block<T: Any, classes, E>(
   proved require can_deal(items.size, scratch.size, classes, page_size)
   proved require are_bounds(head, items.size), head[classes] == classes * page_size
   spec has_head = is_grouping(old items, old items, head, class_of)
+  claim if succeeds { classify.calls.size == items.size - head[classes] }
   claim if succeeds {
     are_bounds(result, items.size) and result[classes] == items.size
   }
@@ -130,6 +131,7 @@ fn deal_and_collect<T: Any, classes, ring_size, E>(
   proved require ring_size == 0 or page_size <= longest_tracked_page
   proved require are_bounds(head, items.size), head[classes] == classes * page_size
   spec has_head = is_grouping(old items, old items, head, class_of)
+  claim if succeeds { classify.calls.size == items.size - head[classes] }
   claim if succeeds {
     are_bounds(result, items.size) and result[classes] == items.size
   }
@@ -211,6 +213,7 @@ simd fn Pages.deal<classes, ring_size, T: Any, E>(
 ) fails E {
   proved require @is_valid(), @layout == Layout.first(classes, @page_size)
   proved require classes * @page_size <= items.size <= max_pages * @page_size
+  claim if succeeds { classify.calls.size == items.size - classes * @page_size }
   claim @is_valid() and @page_size == old @page_size and @layout.has_moved(items, old items)
   claim @layout.read <= items.size and if succeeds { @layout.read == items.size }
   claim @layout.has_dealt(items, old items, class_of)
@@ -221,6 +224,7 @@ simd fn Pages.deal<classes, ring_size, T: Any, E>(
   proof nothing_is_dealt(classes, @page_size, items, class_of)
   while start < items.size {
     invariant @is_valid() and @page_size == old @page_size and free == @layout.free()
+    invariant classify.calls.size == start - head_size
     invariant head_size <= start <= items.size and @layout.read == start
     invariant start == items.size or (start - head_size) % batch_size == 0
     invariant @layout.has_moved(items, old items)

@@ -10,10 +10,16 @@ pub spec fn is_row(mask: u64, start: Int, size: Int) -> Bool {
   every k in 0..row_size { not has_bit(mask, k) or start + k < size }
 }
 
+// Every run of the test is a call of this, so that claims can count them.
+pub inline fn ask<T: Any, E>(item: T, passes: fn(T) -> Bool fails E) -> Bool fails E {
+  passes(item)
+}
+
 // Bit k is set if `items[start + k]` passes the test. The row may be cut short by the slice's end.
 pub inline fn read_row<T: Any, E>(items: [T], start: Size, passes: fn(T) -> Bool fails E) -> u64
     fails E {
   require start <= items.size
+  claim if succeeds { ask.calls.size == min(row_size, items.size - start) }
   claim if succeeds { is_row(result, start, items.size) }
   claim if succeeds { are_answers(result, items, start, passes) }
 
@@ -22,19 +28,19 @@ pub inline fn read_row<T: Any, E>(items: [T], start: Size, passes: fn(T) -> Bool
   if start + row_size <= items.size {
     row = items[start..start + row_size]
     for k in 0..row_size {
-      invariant is_row(mask, 0, k)
+      invariant is_row(mask, 0, k) and ask.calls.size == k
       invariant are_answers(mask, items[..start + k], start, passes)
 
-      has_passed = passes(row[k])
+      has_passed = ask(row[k], passes)
       proof set_bit_if(mask, k, has_passed)
       mask |= if has_passed { u64(1) << k } else { 0 }
     }
   } else {
     for k, item in items[start..] {
-      invariant is_row(mask, 0, k)
+      invariant is_row(mask, 0, k) and ask.calls.size == k
       invariant are_answers(mask, items[..start + k], start, passes)
 
-      has_passed = passes(item)
+      has_passed = ask(item, passes)
       proof set_bit_if(mask, k, has_passed)
       prove u64(Int(has_passed)) << k == if has_passed { u64(1) <<% k } else { 0 }
       mask |= u64(Int(has_passed)) << k

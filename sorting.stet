@@ -4,7 +4,7 @@ part proofs/counting
 
 import masks
 import ./joining { Bounds }
-import ./labels { checked_class }
+import ./labels { classify }
 import ./permuting { capacity, is_shuffle, leads_to }
 import ./rows { ones_below }
 import ./stability { are_bounds, are_labels, is_grouping, label, of_class }
@@ -19,6 +19,7 @@ internal inline fn sort_block<T: Any, classes, E>(
 ) -> Bounds<classes> fails E {
   require known.size <= items.size <= capacity
   proved require every class in known { class < classes }
+  claim if succeeds { classify.calls.size == items.size - known.size }
   claim if succeeds {
     are_bounds(result, items.size) and result[classes] == items.size
   }
@@ -45,6 +46,7 @@ simd fn sort_by_table<T: Any, classes, E>(
   proved require every class in known { class < classes }
   proved require every place in places { place == 0 }
   spec is_known = are_labels(known, old items, class_of)
+  claim if succeeds { classify.calls.size == items.size - known.size }
   claim if succeeds {
     are_bounds(result, items.size) and result[classes] == items.size
   }
@@ -62,6 +64,7 @@ simd fn sort_by_table<T: Any, classes, E>(
   }
 
   for at in known.size..items.size {
+    invariant classify.calls.size == at - known.size
     invariant every i in 0..places.size {
       places[i] < if i < at { classes } else { 1 }
     }
@@ -70,7 +73,7 @@ simd fn sort_by_table<T: Any, classes, E>(
       every i in 0..at { places[i] == label(items[i], class_of) }
     }
 
-    places[at] = checked_class<classes>(class_of(items[at]))
+    places[at] = classify<T, classes, E>(items[at], class_of)
   }
 
   spec found = places[..items.size]

@@ -9,7 +9,7 @@ import ./permuting { is_shuffle, leads_to }
 import ./queues { Queue, State, along, backward, forward }
 import ./rings { is_ring_size }
 import ./rotation { is_rotated_within }
-import ./rows { is_row, ones_below, others_in_row, read_row, row_size, run_starts }
+import ./rows { ask, is_row, ones_below, others_in_row, read_row, row_size, run_starts }
 import ./sides {
   are_answers, is_partition, is_separation, keeps_sides, marks_side, side_of, tally_of_side,
 }
@@ -35,6 +35,7 @@ pub inline fn separate<T: Any, E>(
   carry: Carry,
   is_front: fn(T) -> Bool fails E,
 ) -> Size fails E {
+  claim if succeeds { ask.calls.size == items.size }
   claim if succeeds { is_partition(items, old items, result, is_front) }
   claim keeps_sides(items, old items, is_front)
 
@@ -59,6 +60,7 @@ simd fn separate_block<T: Any, most_rows, E>(
   is_front: fn(T) -> Bool fails E,
 ) -> Size fails E {
   require items.size <= most_rows * row_size <= ring_capacity
+  claim if succeeds { ask.calls.size == items.size }
   claim if succeeds { result <= items.size }
   claim if succeeds {
     is_separation(items, old items, 0, result, items.size, is_front)
@@ -69,6 +71,7 @@ simd fn separate_block<T: Any, most_rows, E>(
   var answers = [u64(0); most_rows], fronts: Size = 0
   edit masks = answers[..items.size.ceil_div(row_size)]
   for number in 0..masks.size {
+    invariant ask.calls.size == min(number * row_size, items.size)
     invariant fronts == ones_in(masks[..number])
     invariant every n in 0..number { is_row(masks[n], n * row_size, items.size) }
     invariant every n in 0..number { are_answers(masks[n], items, n * row_size, is_front) }
@@ -222,6 +225,8 @@ simd fn sweep_masks<T: Any, direction>(
 // The answers for the row that begins at `start`, which is empty at the end of the slice.
 type Row { start: Size, fronts: u64 }
 
+spec fn Row.end(self, size: Int) -> Int { min(@start + row_size, size) }
+
 spec fn Row.is_within(self, size: Int) -> Bool { @start <= size and is_row(@fronts, @start, size) }
 
 // Whether a queue can track `ring_capacity` items, in the scratch or else in the ring.
@@ -236,6 +241,7 @@ fn separate_blocks<T: Any, E>(
   carry: Carry,
   is_front: fn(T) -> Bool fails E,
 ) -> Size fails E {
+  claim if succeeds { ask.calls.size == items.size }
   claim if succeeds { result <= items.size }
   claim if succeeds {
     is_separation(items, old items, 0, result, items.size, is_front)
@@ -266,6 +272,10 @@ fn sweep_tree<T: Any, E>(
   decreases height
   spec is_known = are_answers(old row.fronts, old items, old row.start, is_front)
   claim if succeeds {
+    ask.calls.size == row.end(items.size) - (old row).end(items.size)
+  }
+
+  claim if succeeds {
     row.is_within(items.size)
       and old row.start <= result <= row.start
       and row.start >= min(items.size, old row.start + (1 << height))
@@ -282,6 +292,7 @@ fn sweep_tree<T: Any, E>(
 
   var split = sweep_block(edit items, edit scratch, edit ranks, edit row, carry, is_front)
   for level in 0..height {
+    invariant ask.calls.size == row.end(items.size) - (old row).end(items.size)
     invariant row.is_within(items.size) and old row.start <= split <= row.start
     invariant row.start >= min(items.size, old row.start + (1 << level))
     invariant if is_known {
@@ -349,6 +360,10 @@ simd fn sweep_block<T: Any, E>(
   proved require can_track(scratch.size, ranks.size), row.is_within(items.size)
   spec is_known = are_answers(old row.fronts, old items, old row.start, is_front)
   claim if succeeds {
+    ask.calls.size == row.end(items.size) - (old row).end(items.size)
+  }
+
+  claim if succeeds {
     row.is_within(items.size)
       and old row.start <= result <= row.start
       and row.start >= min(items.size, old row.start + 1)
@@ -379,6 +394,7 @@ simd fn sweep_block<T: Any, E>(
   proof sweep_begins(queue.state(items, scratch, ranks), tally_of_side(was, side, is_front))
   proof queues.forward_is_plain(items)
   while row.start < items.size {
+    invariant ask.calls.size == row.end(items.size) - (old row).end(items.size)
     invariant queue.is_valid(items.size, scratch.size, ranks) and row.is_within(items.size)
     invariant queue.room(scratch.size, ranks.size) == capacity
     invariant start <= queue.start and queue.end() <= row.start

@@ -2,10 +2,11 @@
 
 import ./joining { Bounds, unlimited_height }
 import ./labels { batch_size, classify }
+import ./moves { note_swap }
 import ./pages { PageSize, max_pages }
 import ./permuting
 import ./sorting
-import ./stability { are_bounds, are_labels, is_grouping, keeps_classes }
+import ./stability { are_bounds, are_labels, is_grouping, is_in_order, keeps_classes }
 
 // A class is kept in a byte.
 pub const max_classes = 256
@@ -28,6 +29,8 @@ pub fn group<T: Any, classes, E>(
   } else {
     keeps_classes(items, old items, class_of)
   }
+
+  claim if succeeds and is_in_order(old items, class_of) { note_swap never called }
 
   proof stability.nothing_moved(items, class_of)
   var batch = [u8(0); batch_size + 1]

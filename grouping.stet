@@ -8,10 +8,11 @@ pub module
 
 import ./classes as by_class
 import ./labels { classify }
+import ./moves { note_swap }
 import ./rotation
 import ./rows { ask }
-import ./sides { accepted, is_partition, keeps_sides, rejected }
-import ./stability { is_grouping, keeps_classes }
+import ./sides { accepted, is_partition, is_separated, keeps_sides, rejected }
+import ./stability { is_grouping, is_in_order, keeps_classes }
 import ./sweeping
 
 // Puts the items of class 0 first, then those of class 1, and so on, and keeps each class in order.
@@ -33,6 +34,8 @@ pub fn group<T: Any, classes, E>(
     keeps_classes(items, old items, class_of)
   }
 
+  claim if succeeds and is_in_order(old items, class_of) { note_swap never called }
+
   // The scratch is the empty slice before the first item.
   group_with<T, classes, E>(edit items[0..], edit items[..0], class_of)
 }
@@ -52,6 +55,8 @@ pub fn group_with<T: Any, classes, E>(
     keeps_classes(items, old items, class_of)
   }
 
+  claim if succeeds and is_in_order(old items, class_of) { note_swap never called }
+
   by_class.group<T, classes, E>(edit items, edit scratch, class_of)
 }
 
@@ -65,6 +70,8 @@ pub fn partition<T: Any, E>(edit items: [T], is_front: fn(T) -> Bool fails E) ->
   } else {
     keeps_sides(items, old items, is_front)
   }
+
+  claim if succeeds and is_separated(old items, is_front) { note_swap never called }
 
   partition_with(edit items[0..], edit items[..0], is_front)
 }
@@ -81,6 +88,8 @@ pub fn partition_with<T: Any, E>(
   } else {
     keeps_sides(items, old items, is_front)
   }
+
+  claim if succeeds and is_separated(old items, is_front) { note_swap never called }
 
   sweeping.separate(edit items, edit scratch, :fewer, is_front)
 }
@@ -106,6 +115,8 @@ pub fn gather<T: Any, E>(
     keeps_sides(items, old items, is_selected)
   }
 
+  claim if succeeds and is_gathered(old items, position, is_selected) { note_swap never called }
+
   gather_with(edit items[0..], position, edit items[..0], is_selected)
 }
 
@@ -124,6 +135,8 @@ pub fn gather_with<T: Any, E>(
   } else {
     keeps_sides(items, old items, is_selected)
   }
+
+  claim if succeeds and is_gathered(old items, position, is_selected) { note_swap never called }
 
   start = carry_to_end(edit items[..position], edit scratch, is_selected) catch failure {
     proof sides.kept_in_parts(items, old items, position, is_selected)
@@ -158,8 +171,21 @@ inline fn carry_to_end<T: Any, E>(
   }
 
   claim keeps_sides(items, old items, is_selected)
+  claim if succeeds and sides.comes_first(sides.back, old items, is_selected) {
+    note_swap never called
+  }
 
   sweeping.separate(edit items, edit scratch, :back, item => not is_selected(item))
+}
+
+spec fn is_gathered<T: Exact, E>(
+  items: [T],
+  position: Int,
+  is_selected: fn(T) -> Bool fails E,
+) -> Bool {
+  0 <= position <= items.size
+    and sides.comes_first(sides.back, items[..position], is_selected)
+    and is_separated(items[position..], is_selected)
 }
 
 spec fn is_gathering<T: Exact, E>(
@@ -183,6 +209,7 @@ pub fn rotate<T: Any>(edit items: [T], middle: Int) -> ignorable Size {
   claim result == items.size - middle
   claim identical(items, (old items)[middle..] + (old items)[..middle])
   claim never allocates
+  claim if succeeds and (middle == 0 or middle == items.size) { note_swap never called }
 
   rotation.rotate(edit items, middle)
   items.size - middle

@@ -15,13 +15,15 @@ pub inline fn swap_at<T: Any>(edit items: [T], i: Int, j: Int) {
   items.swap(i, j)
 }
 
-// The tests record the calls of this. Recording those of `swap_at` would copy the slice each time.
-inline fn note_swap<T: Any>(_left: T, _right: T) {}
+// Claims and tests ask about the calls of this. Recording those of `swap_at` would copy the slice
+// each time.
+pub inline fn note_swap<T: Any>(_left: T, _right: T) {}
 
 // Swaps each item of one stretch with the item at the same place in the other.
 pub simd fn exchange<T: Any>(edit left: [T], edit right: [T]) {
   require left.size == right.size
   claim identical(left, old right) and identical(right, old left)
+  claim if (old left).size == 0 { note_swap never called }
 
   for i in 0..left.size { swap_pair(edit left[i], edit right[i]) }
 }

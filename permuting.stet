@@ -2,7 +2,7 @@
 
 part proofs/shuffles
 
-import ./moves
+import ./moves { note_swap }
 
 // The most items that are rearranged at once. Their destinations are kept on the stack.
 pub const capacity = 16_384
@@ -54,6 +54,7 @@ internal fn permute<T: Any>(edit items: [T], edit destinations: [u16], edit scra
   require destinations.size == items.size
   proved require is_shuffle(destinations)
   claim leads_to(old items, old destinations, items)
+  claim if (old items).size == 0 { note_swap never called }
 
   if items.size <= min(scratch.size, longest_through_scratch) {
     // The scratch comes first here and second below, so that a record is read back the same way

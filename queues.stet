@@ -9,11 +9,11 @@
 
 part proofs/carrying
 
-import ./moves
+import ./moves { note_swap }
 import ./permuting { is_shuffle, leads_to, swapped }
 import ./rings { is_ring_size, rank_at }
 import ./rotation { further, is_rotated_within, shortest_slide }
-import ./rows { bits_of, ones_below, row_size, run_starts, starts_run }
+import ./rows { bits_of, is_one_run, ones_below, row_size, run_starts, starts_run }
 import ./tallies {
   can_sweep, is_marked, is_swept, is_tally, marked_items, swept_place, tally_of_row,
 }
@@ -86,6 +86,15 @@ pub spec fn Queue.is_before<direction>(self, row_start: Int, carried: u64, size:
   }
 }
 
+pub spec fn Queue.is_in_order<direction>(self) -> Bool { @order is :kept }
+
+// Whether the queue is in order, and the row's carried items can join it without any passing it.
+pub spec fn Queue.adjoins<direction>(self, row_start: Int, carried: u64) -> Bool {
+  @is_in_order()
+    and is_one_run(carried)
+    and (carried == 0 or @size == 0 or row_start + carried.trailing_zeros() == @start + @size)
+}
+
 // Takes in the carried items of a row, and lets the items before the last of them pass.
 internal inline fn Queue.take_row<direction, T: Any>(
   edit self,
@@ -101,7 +110,9 @@ internal inline fn Queue.take_row<direction, T: Any>(
   claim @is_valid(items.size, scratch.size, ranks) and @can_park == old @can_park
   claim @state(items, scratch, ranks)
     .has_taken((old self).state(old items, old scratch, old ranks), row_start, carried)
+  claim if (old self).adjoins(row_start, carried) { @is_in_order() and note_swap never called }
 
+  proof rows.one_run_is_counted(carried)
   if run_starts(carried).count_ones() <= most_runs {
     return @take_runs(edit items, edit scratch, edit ranks, row_start, carried)
   }
@@ -149,13 +160,19 @@ inline fn Queue.take_runs<direction, T: Any>(
   spec was = (old self).state(old items, old scratch, old ranks)
   claim @is_valid(items.size, scratch.size, ranks) and @can_park == old @can_park
   claim @state(items, scratch, ranks).has_taken(was, row_start, carried)
+  claim if (old self).adjoins(row_start, carried) { @is_in_order() and note_swap never called }
 
   starts = run_starts(carried)
   spec fits = @size + carried.count_ones() <= @room(scratch.size, ranks.size)
+  proof rows.one_run_is_counted(carried)
   proof no_run_is_taken(was, row_start, carried)
   proof rows.lowest_bit(carried)
   for bit in bits_of(starts) {
     invariant _rest.mask == starts
+    invariant if (old self).adjoins(row_start, carried) {
+      @is_in_order() and note_swap never called
+    }
+
     invariant @is_valid(items.size, scratch.size, ranks) and @can_park == old @can_park
     invariant @state(items, scratch, ranks).has_swept(was, row_start, carried)
     invariant are_runs_taken(carried, @end() - row_start, _rest.lowest())
@@ -341,6 +358,7 @@ inline fn Queue.take_run<direction, T: Any>(
   claim self == Queue { ..old self, size: old @size + count }
   claim @is_valid(items.size, scratch.size, ranks)
   claim identical(@line(items, scratch, ranks), was.line())
+  claim if (old self).is_in_order() { note_swap never called }
 
   match @order {
     :kept => {}
@@ -391,6 +409,9 @@ inline fn Queue.advance_to<direction, T: Any>(
   claim @order == if is_short { @tracking() } else { old @order }
   claim @state(items, scratch, ranks)
     .has_advanced((old self).state(old items, old scratch, old ranks), end)
+  claim if (old self).is_in_order() and (old @size == 0 or end == old @start + old @size) {
+    note_swap never called
+  }
 
   gap = end - @end()
   if gap == 0 { return }
@@ -416,6 +437,7 @@ inline fn Queue.rotate_to<direction, T: Any>(edit self, edit items: [T], end: In
     @size,
     moved,
   )
+  claim if old @size == 0 or moved == 0 { note_swap never called }
 
   gap = end - @end()
   middle = if direction == forward { @size } else { gap }
@@ -499,6 +521,9 @@ internal fn Queue.finish<direction, T: Any>(
     old @size,
     end - (old @start + old @size),
   )
+  claim if (old self).is_in_order() and (old @size == 0 or end == old @start + old @size) {
+    note_swap never called
+  }
 
   if @order is :kept {
     proof line_is_plain(@state(items, scratch, ranks))

@@ -4,7 +4,7 @@
 part proofs/towers
 
 import ./fetching { chunk_size }
-import ./moves
+import ./moves { note_swap }
 
 // Reversing goes over the items twice, so it's for slices that fit in the first-level cache.
 const longest_reversal = 1024
@@ -53,6 +53,7 @@ pub spec fn further(at: Int, steps: Int, size: Int) -> Int {
 pub inline fn rotate<T: Any>(edit items: [T], middle: Size) {
   require middle <= items.size
   claim is_rotated(items, old items, middle)
+  claim if succeeds and (middle == 0 or middle == items.size) { note_swap never called }
 
   if 0 < middle < items.size {
     if items.size <= longest_reversal {

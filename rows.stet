@@ -138,6 +138,23 @@ pub inline fn run_starts(mask: u64) -> u64 {
 
 pub spec fn starts_run(mask: u64, k: Int) -> Bool { has_bit(mask, k) and not has_bit(mask, k - 1) }
 
+pub spec fn is_one_run(mask: u64) -> Bool {
+  every k in 0..row_size { not starts_run(mask, k) or k == mask.trailing_zeros() }
+}
+
+pub proof fn one_run_is_counted(mask: u64) {
+  claim if is_one_run(mask) { run_starts(mask).count_ones() == Int(mask != 0) }
+
+  starts = run_starts(mask)
+  lowest = mask.trailing_zeros()
+  lowest_bit(mask)
+  if is_one_run(mask) {
+    none_below(starts, lowest)
+    all_below(starts, lowest + Int(mask != 0))
+    if mask != 0 { bit_is_counted(starts, lowest) }
+  }
+}
+
 // How many set bits there are in a row, from `bit` up.
 pub inline fn run_size(mask: u64, bit: Int) -> Size {
   require 0 <= bit < row_size

@@ -39,6 +39,23 @@ pub spec fn is_partition<T: Exact, E>(
     and identical(now[split..], rejected(was, is_front))
 }
 
+// Whether the test answers for every item, and those of the `first` side all come first.
+pub spec fn comes_first<T: Exact, E>(
+  first: Int,
+  items: [T],
+  is_front: fn(T) -> Bool fails E,
+) -> Bool {
+  every j in 0..items.size {
+    side_of(items[j], is_front) != unanswered and every i in 0..j {
+      side_of(items[i], is_front) == first or side_of(items[j], is_front) != first
+    }
+  }
+}
+
+pub spec fn is_separated<T: Exact, E>(items: [T], is_front: fn(T) -> Bool fails E) -> Bool {
+  comes_first(front, items, is_front)
+}
+
 // Whether `start..end` now has its front and then its back, and the rest was left alone.
 pub spec fn is_separation<T: Exact, E>(
   now: [T],
@@ -86,7 +103,7 @@ pub spec fn tally_of_side<T: Exact, E>(
 ) -> [Int] {
   opaque
 
-  claim is_tally(result, items.size)
+  claim is_tally(result, items.size) and result[0] == 0
   claim every at in 0..items.size {
     is_marked(result, at) == (side_of(items[at], is_front) == side)
   }

@@ -5,15 +5,19 @@ part proofs/sweeps
 
 import ./fetching { step_size }
 import ./joining { unlimited_height }
+import ./moves { note_swap }
 import ./permuting { is_shuffle, leads_to }
 import ./queues { Queue, State, along, backward, forward }
 import ./rings { is_ring_size }
 import ./rotation { is_rotated_within }
-import ./rows { ask, is_row, ones_below, others_in_row, read_row, row_size, run_starts }
+import ./rows { ask, is_one_run, is_row, ones_below, others_in_row, read_row, row_size, run_starts }
 import ./sides {
-  are_answers, is_partition, is_separation, keeps_sides, marks_side, side_of, tally_of_side,
+  are_answers, is_partition, is_separated, is_separation, keeps_sides, marks_side, side_of,
+  tally_of_side,
 }
-import ./tallies { is_marked, is_swept, is_tally, opposite, swept_place, tally_of_row }
+import ./tallies {
+  are_first, are_last, is_marked, is_swept, is_tally, opposite, swept_place, tally_of_row,
+}
 
 // Which items to carry. It makes no difference to the result. `fewer` chooses for each block.
 pub type Carry = front | back | fewer
@@ -38,6 +42,7 @@ pub inline fn separate<T: Any, E>(
   claim if succeeds { ask.calls.size == items.size }
   claim if succeeds { is_partition(items, old items, result, is_front) }
   claim keeps_sides(items, old items, is_front)
+  claim if succeeds and is_separated(old items, is_front) { note_swap never called }
 
   split = if items.size <= few_rows * row_size {
     separate_block<T, few_rows, E>(edit items, edit scratch, carry, is_front)
@@ -67,6 +72,7 @@ simd fn separate_block<T: Any, most_rows, E>(
   }
 
   claim if fails { identical(items, old items) }
+  claim if succeeds and is_separated(old items, is_front) { note_swap never called }
 
   var answers = [u64(0); most_rows], fronts: Size = 0
   edit masks = answers[..items.size.ceil_div(row_size)]
@@ -83,11 +89,13 @@ simd fn separate_block<T: Any, most_rows, E>(
   }
 
   proof masks_are_counted(masks, items.size, masks.size)
+  proof masks_come_first(items, masks, is_front)
   backs = items.size - fronts
   if fronts == 0 or backs == 0 {
     proof one_side_is_swept(items, tally_of_masks(masks, items.size))
   } else if items.size < row_size
       and items.size <= run_starts(masks[0]).count_ones() * items_per_run {
+    proof first_row_is_settled(masks, items.size)
     sort_row(edit items, edit scratch, masks[0])
     proof one_mask_is_swept(items, old items, masks)
   } else if carry is :front or (carry is :fewer and fronts <= backs) {
@@ -105,6 +113,7 @@ simd fn separate_block<T: Any, most_rows, E>(
 simd fn sort_row<T: Any>(edit items: [T], edit scratch: [T], fronts: u64) {
   proved require is_row(fronts, 0, items.size)
   claim is_swept(items, old items, opposite(tally_of_row(fronts, 0, items.size)), 0, 0, items.size)
+  claim if is_settled(fronts) { note_swap never called }
 
   proof ends_are_settled(fronts)
   (start, end) = ((~fronts).trailing_zeros(), fronts.bit_width())
@@ -139,6 +148,7 @@ inline fn sweep_answers<T: Any, direction>(
   proved require count
     == if direction == forward { items.size - fronts[items.size] } else { fronts[items.size] }
   claim is_swept(items, old items, opposite(fronts), 0, 0, items.size)
+  claim if are_first(fronts) { note_swap never called }
 
   can_park = count <= scratch.size
   permuting.with_table(if can_park { 0 } else { count + row_size }, (edit ranks) => {
@@ -163,16 +173,19 @@ simd fn sweep_masks<T: Any, direction>(
   }) <= if can_park { scratch.size } else { ranks.size - row_size }
 
   claim is_swept(items, old items, opposite(fronts), 0, 0, items.size)
+  claim if are_first(fronts) { note_swap never called }
 
   var queue = Queue<direction>.new(0, can_park)
   spec tally = carried_tally(fronts, direction)
   spec was = along(items, direction)
   spec room = queue.room(scratch.size, ranks.size)
   proof carried_is_tally(fronts, direction)
+  proof carried_are_last(fronts, direction)
   proof sweep_begins(queue.state(items, scratch, ranks), tally)
   for step in 0..masks.size {
     invariant queue.is_valid(items.size, scratch.size, ranks)
     invariant queue.room(scratch.size, ranks.size) == room
+    invariant if are_first(fronts) { queue.is_in_order() and note_swap never called }
     invariant has_come(
       queue.state(items, scratch, ranks),
       was,
@@ -202,6 +215,7 @@ simd fn sweep_masks<T: Any, direction>(
 
     proof row_is_counted(carried, row_start, tally, read, next)
     spec before = queue.state(items, scratch, ranks)
+    proof row_joins_on(before, was, tally, read, next, row_start, carried)
     queue.take_row(edit items, edit scratch, edit ranks, row_start, carried)
     proof one_more_row(
       queue.state(items, scratch, ranks),
@@ -249,6 +263,8 @@ fn separate_blocks<T: Any, E>(
     keeps_sides(items, old items, is_front)
   }
 
+  claim if succeeds and is_separated(old items, is_front) { note_swap never called }
+
   // This is always the first row that the test has seen and no block has taken.
   var row = Row { start: 0, fronts: read_row(items, 0, is_front) }
   can_park = scratch.size >= ring_capacity
@@ -290,8 +306,12 @@ fn sweep_tree<T: Any, E>(
     }
   }
 
+  spec is_idle = is_known and old row.start == 0 and is_separated(old items, is_front)
+  claim if succeeds and is_idle { row.start == items.size and note_swap never called }
+
   var split = sweep_block(edit items, edit scratch, edit ranks, edit row, carry, is_front)
   for level in 0..height {
+    invariant if is_idle { row.start == items.size and note_swap never called }
     invariant ask.calls.size == row.end(items.size) - (old row).end(items.size)
     invariant row.is_within(items.size) and old row.start <= split <= row.start
     invariant row.start >= min(items.size, old row.start + (1 << level))
@@ -378,6 +398,9 @@ simd fn sweep_block<T: Any, E>(
     }
   }
 
+  spec is_idle = is_known and old row.start == 0 and is_separated(old items, is_front)
+  claim if succeeds and is_idle { row.start == items.size and note_swap never called }
+
   carries_front = match carry {
     :front => true
     :back => false
@@ -391,12 +414,15 @@ simd fn sweep_block<T: Any, E>(
   var queue = Queue<forward>.new(start, scratch.size >= ring_capacity)
   spec side = if carries_front { sides.front } else { sides.back }
   spec was = items
+  proof sides_are_together(was, side, is_front)
   proof sweep_begins(queue.state(items, scratch, ranks), tally_of_side(was, side, is_front))
   proof queues.forward_is_plain(items)
   while row.start < items.size {
     invariant ask.calls.size == row.end(items.size) - (old row).end(items.size)
     invariant queue.is_valid(items.size, scratch.size, ranks) and row.is_within(items.size)
     invariant queue.room(scratch.size, ranks.size) == capacity
+    invariant if is_idle { queue.is_in_order() and note_swap never called }
+    invariant if is_idle and carries_front { queue.end() == queue.size }
     invariant start <= queue.start and queue.end() <= row.start
     invariant if is_known {
       has_come(
@@ -418,17 +444,19 @@ simd fn sweep_block<T: Any, E>(
       others_in_row(row.fronts, row.start, items.size)
     }
 
-    if not queue.has_room(row.start, carried, capacity) { break }
-
     spec (before, read) = (queue.state(items, scratch, ranks), row.start)
+    spec next = row.end(items.size)
+    prove if is_known {
+      is_row_of(carried, read, tally_of_side(was, side, is_front), read, next)
+    }
+
+    proof row_joins_on(before, was, tally_of_side(was, side, is_front), read, next, read, carried)
+    proof rows.one_run_is_counted(carried)
+    if not queue.has_room(row.start, carried, capacity) { break }
     queue.take_row(edit items, edit scratch, edit ranks, row.start, carried)
 
     row.start = min(row.start + row_size, items.size)
     spec state = queue.state(items, scratch, ranks)
-    prove if is_known {
-      is_row_of(carried, read, tally_of_side(was, side, is_front), read, row.start)
-    }
-
     prove if is_known {
       marks_side(tally_of_side(was, side, is_front), was, start, row.start, side, is_front)
     }
@@ -444,6 +472,10 @@ simd fn sweep_block<T: Any, E>(
       read,
       carried,
     )
+    prove if is_idle and carries_front and state.end() > before.end() {
+      is_marked(tally_of_side(was, side, is_front), state.end() - 1)
+    }
+
     proof unread_is_unmoved(state, was, tally_of_side(was, side, is_front), start, row.start)
     proof queues.forward_is_plain(items)
     for step in 0..row_size by step_size { fetching.fetch_after(items, row.start + step) }

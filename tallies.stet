@@ -103,3 +103,17 @@ pub spec fn mirrored(tally: [Int]) -> [Int] {
 
   range_list(0, tally.size).map(at => tally[tally.size - 1] - tally[tally.size - 1 - at])
 }
+
+// Whether all the marked items come before the others.
+pub spec fn are_first(tally: [Int]) -> Bool {
+  tally.size >= 1
+    and tally[0] == 0
+    and every at in 0..tally.size { tally[at] == min(at, tally[tally.size - 1]) }
+}
+
+pub spec fn are_last(tally: [Int]) -> Bool {
+  size = tally.size - 1
+  size >= 0
+    and tally[0] == 0
+    and every at in 0..tally.size { tally[at] == max(0, at - size + tally[size]) }
+}

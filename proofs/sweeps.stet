@@ -378,14 +378,7 @@ proof fn masks_separate<T: Exact, E>(
   }
 
   tallies.opposite_is_tally(fronts)
-  if holds {
-    prove every at in 0..was.size {
-      side_of(was[at], is_front) == if is_marked(fronts, at) { sides.front } else { sides.back }
-    } by {
-      prove are_answers(masks[at / row_size], was, at / row_size * row_size, is_front)
-    }
-  }
-
+  masks_are_answers(was, masks, is_front)
   sides.sweep_separates(now, was, opposite(fronts), 0, was.size, is_front)
 }
 
@@ -415,5 +408,119 @@ proof fn fronts_separate<T: Exact, E>(
     tallies.rotated_sweep_is_opposite(now, between, was, tally, start, end, read)
     tallies.opposite_is_tally(tally)
     sides.sweep_separates(now, was, opposite(tally), start, read, is_front)
+  }
+}
+
+// If the carried items are together already, each row's join the queue without a gap.
+proof fn row_joins_on<T: Exact>(
+  state: State<T>,
+  was: [T],
+  tally: [Int],
+  read: Int,
+  next: Int,
+  row_start: Int,
+  carried: u64,
+) {
+  claim if has_come(state, was, tally, 0, read)
+      and is_row_of(carried, row_start, tally, read, next)
+      and (are_first(tally) or are_last(tally)) {
+    is_one_run(carried)
+      and (carried == 0 or state.size == 0 or row_start + carried.trailing_zeros() == state.end())
+  }
+
+  if has_come(state, was, tally, 0, read)
+      and is_row_of(carried, row_start, tally, read, next)
+      and (are_first(tally) or are_last(tally)) {
+    count = tally[was.size]
+    start = if are_first(tally) { 0 } else { was.size - count }
+    prove every at in 0..was.size + 1 { tally[at] == max(0, min(at - start, count)) }
+    prove every bit in 0..row_size {
+      has_bit(carried, bit) == (max(read, start) <= row_start + bit < min(next, start + count))
+    } by {
+      if read <= row_start + bit < next {
+        prove is_marked(tally, row_start + bit) == has_bit(carried, bit)
+      }
+    }
+
+    rows.lowest_bit(carried)
+    prove carried == 0 or not has_bit(carried, carried.trailing_zeros() - 1)
+  }
+}
+
+proof fn carried_are_last(fronts: [Int], direction: Int) {
+  claim if are_first(fronts) { are_last(carried_tally(fronts, direction)) }
+}
+
+proof fn masks_come_first<T: Exact, E>(items: [T], masks: [u64], is_front: fn(T) -> Bool fails E) {
+  require are_masks(masks, items.size)
+
+  spec fronts = tally_of_masks(masks, items.size)
+  spec holds = is_separated(items, is_front) and every number in 0..masks.size {
+    are_answers(masks[number], items, number * row_size, is_front)
+  }
+
+  claim if holds { are_first(fronts) }
+
+  if holds {
+    masks_are_answers(items, masks, is_front)
+    tallies.marked_come_first(fronts)
+  }
+}
+
+proof fn masks_are_answers<T: Exact, E>(items: [T], masks: [u64], is_front: fn(T) -> Bool fails E) {
+  require are_masks(masks, items.size)
+
+  spec fronts = tally_of_masks(masks, items.size)
+  spec holds = every number in 0..masks.size {
+    are_answers(masks[number], items, number * row_size, is_front)
+  }
+
+  claim if holds {
+    marks_side(fronts, items, 0, items.size, sides.front, is_front)
+  }
+
+  if holds {
+    prove every at in 0..items.size {
+      side_of(items[at], is_front) == if is_marked(fronts, at) { sides.front } else { sides.back }
+    } by {
+      prove are_answers(masks[at / row_size], items, at / row_size * row_size, is_front)
+    }
+  }
+}
+
+proof fn first_row_is_settled(masks: [u64], size: Int) {
+  require are_masks(masks, size), masks.size == 1
+  claim if are_first(tally_of_masks(masks, size)) { is_settled(masks[0]) }
+
+  fronts = tally_of_masks(masks, size)
+  mask_is_row(masks, size, 0)
+  if are_first(fronts) {
+    prove every at in 0..row_size { has_bit(masks[0], at) == (at < fronts[size]) } by {
+      if at < size { prove is_marked(fronts, at) == has_bit(masks[0], at) }
+    }
+  }
+}
+
+// Whether no item in front comes after one of the back.
+spec fn is_settled(fronts: u64) -> Bool {
+  every j in 0..row_size {
+    every i in 0..j { has_bit(fronts, i) or not has_bit(fronts, j) }
+  }
+}
+
+proof fn sides_are_together<T: Exact, E>(items: [T], side: Int, is_front: fn(T) -> Bool fails E) {
+  require side == sides.front or side == sides.back
+
+  spec tally = tally_of_side(items, side, is_front)
+  claim if is_separated(items, is_front) {
+    if side == sides.front { are_first(tally) } else { are_last(tally) }
+  }
+
+  if is_separated(items, is_front) {
+    if side == sides.front {
+      tallies.marked_come_first(tally)
+    } else {
+      tallies.marked_come_last(tally)
+    }
   }
 }

@@ -306,3 +306,37 @@ pub proof fn blocks_are_joined<T: Exact>(
   claim identical(now[start..joined], second[start..split] + third[middle..right_split])
   claim identical(now[joined..end], second[split..middle] + third[right_split..end])
 }
+
+pub proof fn marked_come_first(tally: [Int]) {
+  require is_tally(tally, tally.size - 1), tally[0] == 0
+
+  spec size = tally.size - 1
+
+  require every j in 0..size {
+    every i in 0..j { is_marked(tally, i) or not is_marked(tally, j) }
+  }
+
+  claim are_first(tally)
+
+  prove every at in 0..size + 1 { tally[at] == min(at, tally[size]) } by {
+    if at < size and is_marked(tally, at)
+        or at == size and size > 0 and is_marked(tally, size - 1) {
+      tally_of_run(tally, 0, at, true)
+    } else {
+      tally_of_run(tally, at, size, false)
+    }
+  }
+}
+
+pub proof fn marked_come_last(tally: [Int]) {
+  require is_tally(tally, tally.size - 1), tally[0] == 0
+  require every j in 0..tally.size - 1 {
+    every i in 0..j { is_marked(tally, j) or not is_marked(tally, i) }
+  }
+
+  claim are_last(tally)
+
+  opposite_is_tally(tally)
+  marked_come_first(opposite(tally))
+  prove every at in 0..tally.size { opposite(tally)[at] == at - tally[at] }
+}

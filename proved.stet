@@ -2,6 +2,7 @@
 //
 // A generic function is proved for the types and tests that it's given. The tests here answer from
 // a number's remainder, so some list makes them give any series of answers, and fail at any point.
+
 import ./grouping
 import ./stability
 
@@ -22,6 +23,8 @@ pub fn group_ignores_scratch(edit items: [Int], edit twins: [Int], edit scratch:
     fails Refusal {
   require items == twins
   claim if succeeds { result and items == twins }
+  claim never panics except ["deep recursion"]
+  claim terminates
   claim is_permutation(items, old items)
 
   proof stability.nothing_moved(items, class_of)
@@ -41,6 +44,8 @@ pub fn partition_ignores_scratch(edit items: [Int], edit twins: [Int], edit scra
     fails Refusal {
   require items == twins
   claim if succeeds { result and items == twins }
+  claim never panics except ["deep recursion"]
+  claim terminates
 
   split = grouping.partition(edit items, is_even)
   split == grouping.partition_with(edit twins, edit scratch, is_even)
@@ -54,6 +59,8 @@ pub fn gather_ignores_scratch(
 ) -> Bool fails Refusal {
   require items == twins, 0 <= position <= items.size
   claim if succeeds { result and items == twins }
+  claim never panics except ["deep recursion"]
+  claim terminates
 
   span = grouping.gather(edit items, position, is_even)
   span == grouping.gather_with(edit twins, position, edit scratch, is_even)

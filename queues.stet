@@ -9,6 +9,7 @@
 
 part proofs/carrying
 
+import ./fetching { Place }
 import ./moves { note_swap }
 import ./permuting { is_shuffle, leads_to, swapped }
 import ./rings { is_ring_size, rank_at }
@@ -31,13 +32,13 @@ const most_runs = 4
 // - A ring of ranks records where each item in the queue belongs in it. The ring is a row longer
 //   than the queue can be, since a row's carried items get their ranks before its others pass.
 pub type Queue<direction> {
-  pub readonly start: Int,
-  pub readonly size: Int,
+  pub readonly start: Size,
+  pub readonly size: Size,
   can_park: Bool,
   order: Order,
 
   // How far the queue has moved without moving its ranks in the ring.
-  skipped: Int,
+  skipped: Size,
 }
 
 type Order = kept | parked | ranked
@@ -72,7 +73,7 @@ pub inline fn Queue.new<direction>(start: Size, can_park: Bool) -> Queue<directi
 pub inline fn Queue.end(self) -> Int { @start + @size }
 
 // Whether the queue can take in a row, if there's only room to track `capacity` items.
-pub inline fn Queue.has_room(self, row_start: Int, carried: u64, capacity: Size) -> Bool {
+pub inline fn Queue.has_room(self, row_start: Place, carried: u64, capacity: Size) -> Bool {
   if carried == 0 or @size + carried.count_ones() <= capacity { return true }
 
   gap = row_start + carried.trailing_zeros() - @end()
@@ -101,7 +102,7 @@ internal inline fn Queue.take_row<direction, T: Any>(
   edit items: [T],
   edit scratch: [T],
   edit ranks: [u16],
-  row_start: Int,
+  row_start: Place,
   carried: u64,
 ) {
   proved require @is_valid(items.size, scratch.size, ranks)
@@ -151,7 +152,7 @@ inline fn Queue.take_runs<direction, T: Any>(
   edit items: [T],
   edit scratch: [T],
   edit ranks: [u16],
-  row_start: Int,
+  row_start: Place,
   carried: u64,
 ) {
   proved require @is_valid(items.size, scratch.size, ranks)
@@ -198,7 +199,7 @@ inline fn Queue.park_row<direction, T: Any>(
   edit self,
   edit items: [T],
   edit scratch: [T],
-  row_start: Int,
+  row_start: Place,
   carried: u64,
 ) {
   spec tally = tally_of_row(carried, row_start, items.size)
@@ -265,7 +266,7 @@ inline fn Queue.rank_row<direction, T: Any>(
   edit self,
   edit items: [T],
   edit ranks: [u16],
-  row_start: Int,
+  row_start: Place,
   carried: u64,
 ) {
   spec tally = tally_of_row(carried, row_start, items.size)
@@ -400,7 +401,7 @@ inline fn Queue.advance_to<direction, T: Any>(
   edit items: [T],
   edit scratch: [T],
   edit ranks: [u16],
-  end: Int,
+  end: Size,
 ) {
   proved require @is_valid(items.size, scratch.size, ranks), @end() <= end <= items.size
   spec is_short = 0 < end - (old @start + old @size) < old @size
@@ -425,8 +426,8 @@ inline fn Queue.advance_to<direction, T: Any>(
   }
 }
 
-inline fn Queue.rotate_to<direction, T: Any>(edit self, edit items: [T], end: Int) {
-  proved require 0 <= @start <= @end() <= end <= items.size
+inline fn Queue.rotate_to<direction, T: Any>(edit self, edit items: [T], end: Size) {
+  require @start + @size <= end <= items.size
   spec moved = end - (old @start + old @size)
   claim self == Queue { ..old self, start: @start, skipped: @skipped }
   claim @start == old @start + moved and @skipped == old @skipped + moved
@@ -451,10 +452,11 @@ simd fn Queue.slide_to<direction, T: Any>(
   edit items: [T],
   edit scratch: [T],
   edit ranks: [u16],
-  end: Int,
+  end: Size,
 ) {
-  proved require @is_valid(items.size, scratch.size, ranks), @end() <= end <= items.size
-  proved require 0 < @size <= @room(scratch.size, ranks.size)
+  require 0 < @size, @start + @size <= end <= items.size, ranks.size.is_power_of_two()
+  proved require @is_valid(items.size, scratch.size, ranks)
+  proved require @size <= @room(scratch.size, ranks.size)
   claim @is_valid(items.size, scratch.size, ranks) and @can_park == old @can_park
   claim @order == @tracking()
   claim @state(items, scratch, ranks)
@@ -510,9 +512,10 @@ internal fn Queue.finish<direction, T: Any>(
   edit items: [T],
   edit scratch: [T],
   edit ranks: [u16],
-  end: Int,
+  end: Size,
 ) {
-  proved require @is_valid(items.size, scratch.size, ranks), @end() <= end <= items.size
+  require @start + @size <= end <= items.size, ranks.size.is_power_of_two()
+  proved require @is_valid(items.size, scratch.size, ranks)
   claim @start == end - old @size and @size == old @size
   claim is_rotated_within(
     along(items, direction),
@@ -542,7 +545,7 @@ internal fn Queue.finish<direction, T: Any>(
 }
 
 // Fills `start..end` with the items that were parked.
-inline fn unpark<T: Any, direction>(edit items: [T], start: Int, end: Int, edit scratch: [T]) {
+inline fn unpark<T: Any, direction>(edit items: [T], start: Size, end: Size, edit scratch: [T]) {
   proved require 0 <= start <= end <= items.size, end - start <= scratch.size
   claim every at in 0..items.size {
     identical(
@@ -564,11 +567,11 @@ inline fn unpark<T: Any, direction>(edit items: [T], start: Int, end: Int, edit 
 // Sorts the items in `start..end` by their ranks.
 inline fn unrank<T: Any, direction>(
   edit items: [T],
-  start: Int,
-  end: Int,
+  start: Size,
+  end: Size,
   edit scratch: [T],
   edit ranks: [u16],
-  skipped: Int,
+  skipped: Size,
 ) {
   proved require is_ring_size(ranks.size), 0 <= skipped <= start <= end <= items.size
   proved require end - start <= ranks.size
@@ -629,17 +632,17 @@ inline fn mirror(edit destinations: [u16]) {
   }
 }
 
-inline fn index_of<direction>(size: Size, position: Int) -> Int {
+inline fn index_of<direction>(size: Size, position: Place) -> Int {
   if direction == forward { position } else { size - 1 - position }
 }
 
-inline fn stretch<T: Any, direction>(items: [T], start: Int, end: Int) -> edit [T] {
+inline fn stretch<T: Any, direction>(items: [T], start: Size, end: Size) -> edit [T] {
   if direction == forward { items[start..end] } else { items[items.size - end..items.size - start] }
 }
 
 // Has all the items up to `end` pass the `size` that begin at `start`.
-inline fn slide_along<T: Any, direction>(edit items: [T], start: Int, size: Int, end: Int) {
-  proved require 0 <= start < start + size <= end <= items.size
+inline fn slide_along<T: Any, direction>(edit items: [T], start: Size, size: Size, end: Size) {
+  require start < start + size <= end <= items.size
   claim has_slid(along(items, direction), along(old items, direction), start, size, end)
 
   if direction == forward {

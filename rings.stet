@@ -1,5 +1,6 @@
 // Keeps a rank for each of the last few positions, in a table that wraps around.
 
+import ./fetching { Place }
 import ./permuting
 import ./rotation { further }
 
@@ -76,7 +77,8 @@ pub spec fn is_turned(now: [u16], was: [u16], start: Int, size: Int, count: Int)
 }
 
 // Copies the first `count` of the `size` ranks from `start` to just behind the last.
-internal inline fn turn(edit ranks: [u16], start: Int, size: Int, count: Int) {
+internal inline fn turn(edit ranks: [u16], start: Place, size: Size, count: Int) {
+  require ranks.size.is_power_of_two()
   proved require is_ring_size(ranks.size), start >= 0, 0 <= count <= size <= ranks.size
   claim is_turned(ranks, old ranks, start, size, count)
 

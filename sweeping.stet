@@ -284,6 +284,7 @@ fn sweep_tree<T: Any, E>(
   carry: Carry,
   is_front: fn(T) -> Bool fails E,
 ) -> Size fails E {
+  require ranks.size.is_power_of_two()
   proved require can_track(scratch.size, ranks.size), row.is_within(items.size)
   decreases height
   spec is_known = are_answers(old row.fronts, old items, old row.start, is_front)

@@ -65,12 +65,9 @@ pub fn group_with<T: Any, classes, E>(
 pub fn partition<T: Any, E>(edit items: [T], is_front: fn(T) -> Bool fails E) -> ignorable Size
     fails E {
   claim if succeeds { ask.calls.size == items.size }
-  claim if succeeds {
-    is_partition(items, old items, result, is_front)
-  } else {
-    keeps_sides(items, old items, is_front)
-  }
+  claim if succeeds { is_partition(items, old items, result, is_front) }
 
+  claim keeps_sides(items, old items, is_front)
   claim if succeeds and is_separated(old items, is_front) { note_swap never called }
 
   partition_with(edit items[0..], edit items[..0], is_front)
@@ -83,12 +80,9 @@ pub fn partition_with<T: Any, E>(
   is_front: fn(T) -> Bool fails E,
 ) -> ignorable Size fails E {
   claim if succeeds { ask.calls.size == items.size }
-  claim if succeeds {
-    is_partition(items, old items, result, is_front)
-  } else {
-    keeps_sides(items, old items, is_front)
-  }
+  claim if succeeds { is_partition(items, old items, result, is_front) }
 
+  claim keeps_sides(items, old items, is_front)
   claim if succeeds and is_separated(old items, is_front) { note_swap never called }
 
   sweeping.separate(edit items, edit scratch, :fewer, is_front)
@@ -111,10 +105,9 @@ pub fn gather<T: Any, E>(
   claim if succeeds { ask.calls.size == items.size }
   claim if succeeds {
     is_gathering(items, old items, position, result, is_selected)
-  } else {
-    keeps_sides(items, old items, is_selected)
   }
 
+  claim keeps_sides(items, old items, is_selected)
   claim if succeeds and is_gathered(old items, position, is_selected) { note_swap never called }
 
   gather_with(edit items[0..], position, edit items[..0], is_selected)
@@ -132,10 +125,9 @@ pub fn gather_with<T: Any, E>(
   claim if succeeds { ask.calls.size == items.size }
   claim if succeeds {
     is_gathering(items, old items, position, result, is_selected)
-  } else {
-    keeps_sides(items, old items, is_selected)
   }
 
+  claim keeps_sides(items, old items, is_selected)
   claim if succeeds and is_gathered(old items, position, is_selected) { note_swap never called }
 
   start = carry_to_end(edit items[..position], edit scratch, is_selected) catch failure {
@@ -153,6 +145,7 @@ pub fn gather_with<T: Any, E>(
     fail failure
   }
 
+  proof sides.kept_in_parts(items, old items, position, is_selected)
   proof sides.side_of_parts(old items, 0, position, items.size, sides.front, is_selected)
   Span { start, end: position + from_right }
 }

@@ -25,16 +25,8 @@ pub fn group_ignores_scratch(edit items: [Int], edit twins: [Int], edit scratch:
   claim if succeeds { result and items == twins }
   claim never panics except ["deep recursion"]
   claim terminates
-  claim is_permutation(items, old items)
 
-  proof stability.nothing_moved(items, class_of)
-  bounds = grouping.group<Int, 3>(edit items, class_of) catch failure {
-    proof stability.kept_items(items, old items, class_of)
-    fail failure
-  }
-
-  proof stability.grouping_keeps_classes(items, old items, bounds, class_of)
-  proof stability.kept_items(items, old items, class_of)
+  bounds = grouping.group<Int, 3>(edit items, class_of)
   other_bounds = grouping.group_with<Int, 3>(edit twins, edit scratch, class_of)
   proof stability.grouping_is_unique(items, twins, old items, bounds, other_bounds, class_of)
   bounds == other_bounds
@@ -64,6 +56,37 @@ pub fn gather_ignores_scratch(
 
   span = grouping.gather(edit items, position, is_even)
   span == grouping.gather_with(edit twins, position, edit scratch, is_even)
+}
+
+// No item is lost or duplicated, whether or not the test fails.
+pub fn group_loses_nothing(edit items: [Int], edit scratch: [Int]) {
+  claim is_permutation(items, old items)
+
+  _bounds = grouping.group_with<Int, 3>(edit items, edit scratch, class_of) catch _ {
+    proof stability.kept_items(items, old items, class_of)
+    return
+  }
+
+  proof stability.grouping_keeps_classes(items, old items, _bounds, class_of)
+  proof stability.kept_items(items, old items, class_of)
+}
+
+// The most classes fill the tables, and are counted in another way.
+pub fn group_in_most_classes(edit items: [Int], edit scratch: [Int]) {
+  claim never panics except ["deep recursion"]
+  claim terminates
+
+  grouping.group_with<Int, 256>(edit items, edit scratch, number => number & 255)
+}
+
+pub fn rotate_there_and_back(edit items: [Int], middle: Int, edit scratch: [Int]) {
+  require 0 <= middle <= items.size
+  claim items == old items
+  claim never panics
+  claim terminates
+
+  moved_to = grouping.rotate(edit items, middle)
+  grouping.rotate_with(edit items, moved_to, edit scratch)
 }
 
 // A caller's test may allocate, so the functions that take one can't claim that they never do.

@@ -111,7 +111,9 @@ internal inline fn Queue.take_row<direction, T: Any>(
   claim @is_valid(items.size, scratch.size, ranks) and @can_park == old @can_park
   claim @state(items, scratch, ranks)
     .has_taken((old self).state(old items, old scratch, old ranks), row_start, carried)
-  claim if (old self).adjoins(row_start, carried) { @is_in_order() and note_swap never called }
+  claim if succeeds and (old self).adjoins(row_start, carried) {
+    @is_in_order() and note_swap never called
+  }
 
   proof rows.one_run_is_counted(carried)
   if run_starts(carried).count_ones() <= most_runs {
@@ -122,7 +124,6 @@ internal inline fn Queue.take_row<direction, T: Any>(
   spec was = @state(items, scratch, ranks)
   proof row_is_spanned(was, row_start, carried)
   @advance_to(edit items, edit scratch, edit ranks, row_start + carried.trailing_zeros())
-  spec advanced = @state(items, scratch, ranks)
   @give_up_order(edit items, edit scratch, edit ranks)
   spec ready = @state(items, scratch, ranks)
   if @order is :parked {
@@ -161,7 +162,9 @@ inline fn Queue.take_runs<direction, T: Any>(
   spec was = (old self).state(old items, old scratch, old ranks)
   claim @is_valid(items.size, scratch.size, ranks) and @can_park == old @can_park
   claim @state(items, scratch, ranks).has_taken(was, row_start, carried)
-  claim if (old self).adjoins(row_start, carried) { @is_in_order() and note_swap never called }
+  claim if succeeds and (old self).adjoins(row_start, carried) {
+    @is_in_order() and note_swap never called
+  }
 
   starts = run_starts(carried)
   spec fits = @size + carried.count_ones() <= @room(scratch.size, ranks.size)
@@ -359,7 +362,7 @@ inline fn Queue.take_run<direction, T: Any>(
   claim self == Queue { ..old self, size: old @size + count }
   claim @is_valid(items.size, scratch.size, ranks)
   claim identical(@line(items, scratch, ranks), was.line())
-  claim if (old self).is_in_order() { note_swap never called }
+  claim if succeeds and (old self).is_in_order() { note_swap never called }
 
   match @order {
     :kept => {}
@@ -410,7 +413,9 @@ inline fn Queue.advance_to<direction, T: Any>(
   claim @order == if is_short { @tracking() } else { old @order }
   claim @state(items, scratch, ranks)
     .has_advanced((old self).state(old items, old scratch, old ranks), end)
-  claim if (old self).is_in_order() and (old @size == 0 or end == old @start + old @size) {
+  claim if succeeds
+      and (old self).is_in_order()
+      and (old @size == 0 or end == old @start + old @size) {
     note_swap never called
   }
 
@@ -438,7 +443,7 @@ inline fn Queue.rotate_to<direction, T: Any>(edit self, edit items: [T], end: Si
     @size,
     moved,
   )
-  claim if old @size == 0 or moved == 0 { note_swap never called }
+  claim if succeeds and (old @size == 0 or moved == 0) { note_swap never called }
 
   gap = end - @end()
   middle = if direction == forward { @size } else { gap }
@@ -464,7 +469,6 @@ simd fn Queue.slide_to<direction, T: Any>(
 
   @give_up_order(edit items, edit scratch, edit ranks)
   spec was = @state(items, scratch, ranks)
-  spec old_ring = ranks
   slide_along<T, direction>(edit items, @start, @size, end)
 
   gap = end - @end()
@@ -524,7 +528,9 @@ internal fn Queue.finish<direction, T: Any>(
     old @size,
     end - (old @start + old @size),
   )
-  claim if (old self).is_in_order() and (old @size == 0 or end == old @start + old @size) {
+  claim if succeeds
+      and (old self).is_in_order()
+      and (old @size == 0 or end == old @start + old @size) {
     note_swap never called
   }
 

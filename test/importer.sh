@@ -1,0 +1,31 @@
+#!/bin/sh
+# A program that adds the package mustn't have to prove it again. That would take minutes, and fail
+# for a test like this one, which keeps state and could overflow. It happens if a `pub` function has
+# a `proved require`, or if grouping.stet has a `must` line.
+set -e
+
+package=$PWD
+folder=$(mktemp -d)
+trap 'rm -rf "$folder"' EXIT
+
+stet new "$folder/app" tool empty
+cd "$folder/app"
+stet add "$package" local/grouping
+cat > src/main.stet <<'END'
+import local/grouping
+
+fn main() {
+  var numbers = [7, 2, 9, 4, 3, 8, 6], total = 0
+  grouping.group<Int, 3>(edit numbers, number => {
+    total += number
+    number * number % 3
+  })
+
+  grouping.gather(edit numbers, 7, number => number * number < total)
+  Console.print("{numbers}")
+}
+END
+
+stet check --fix
+stet prove --time-limit 100
+test "$(stet run)" = "[9, 7, 8, 3, 6, 2, 4]"

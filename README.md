@@ -61,8 +61,31 @@ These are nanoseconds for each item, on ten million shuffled Ints, on one core o
 bench/load/main.stet times a busy caller's task queues and editor lists, of 100 to a million numbers or records.
 
 ## What's proved and what's tested
-- **Proved:** the position that `rotate` and `rotate_with` return. The compiler also checks that neither allocates, and that `group`, `partition` and `gather` don't when they're given Texts and a test that doesn't allocate (proved.stet).
-- **Only tested:** where the items end up, and rules 1 to 5.
-  - Results, boundaries and calls of the test are compared with plain versions, on every short list, on long and generated ones, and with many sizes of scratch (tests/). A script checks the results for ten million items.
-  - Swaps are counted for rules 3 and 4 (moves.tests). A C program also runs the optimized code on read-only memory, where any write would kill it (test/hosts.sh).
-- **Checked at run time:** a class outside `0..classes`, or a position outside the slice, panics. The package's own indexes keep their guards wherever they aren't proved. A panic, including one in your test, may leave some of the items in the scratch.
+The claims are in grouping.stet and proved.stet, and the reasons for them are in proofs/.
+
+**Proved,** for slices and scratch of any size:
+- After `group`, each class's boundaries enclose exactly its items, in the order that they had. The same goes for the two sides of `partition`, and for the selection of `gather` and the items on each side of it.
+- The items and the result are the same with any scratch as with none.
+- If your test fails, no item is lost or duplicated, and each class is in order.
+- A call that succeeds has run your test as many times as there are items.
+- A slice that's already as it should be takes no swaps in `group`, `partition`, `gather` or `rotate`.
+- `rotate` and `rotate_with` exchange the two stretches, and return where the first starts now.
+- Every call ends, and none of the package's own guards fails.
+
+**Where the proofs stop:**
+- Generic code is proved for the types, tests and numbers of classes that this repository's programs use. Those include numbers, Texts and records, and 2, 3, 4, 5, 8, 16 and 256 classes. A test that fails, and the comparison of two scratches, are proved on Ints in 3 classes. That calls end without a panic is proved on Ints in 3 and 256 classes. Adding the package doesn't prove it again for yours.
+- Where the items end up is only proved for a test that answers from the item alone, and can't panic. A test that keeps state is only tested.
+- The counts only see the test's runs through `classify` and `ask`, and the swaps through `note_swap`.
+- Running out of stack isn't ruled out.
+
+`stet add` still reports about 85 guards and 5 loops, since it doesn't use these proofs. The guards stay in your program, and the last item under Proved covers them and the loops.
+
+**Checked by the compiler:** the rotations don't allocate, and nor do `group`, `partition` and `gather` when they're given Texts and a test that doesn't.
+
+**Only tested:**
+- That the test sees each item once, from the first to the last, that its failure is the one you get, and that the scratch keeps its values. These are compared with plain versions, as the results are, on every short list, on long and generated ones, and with many sizes of scratch (tests/). A script checks the results for ten million items.
+- That a grouped slice gets no write by any other route. A C program runs the optimized code on read-only numbers and records, where any write would kill it (test/hosts.sh).
+- Rule 4, and the numbers of swaps under Speed. moves.tests counts swaps, and test/writes.py counts every byte that the optimized code writes, on up to four million items. That script is skipped without valgrind.
+- The stack that rule 6 gives for up to ten million items, which test/hosts.sh measures. What further doublings add isn't checked.
+
+**Checked at run time:** a class outside `0..classes`, or a position outside the slice, panics. A panic, including one in your test, may leave some of the items in the scratch.

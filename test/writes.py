@@ -32,6 +32,11 @@ def cases():
         size = 1 << 18 + doublings
         yield "numbers", "group_many", "mixed", size, size // 4, 0, 1, 6.15 + doublings * 0.25
 
+    # One side is small, so a longer slice takes no more swaps for each item.
+    for shape in ["bursts_of_first", "bursts_of_last"]:
+        for size in [1 << 18, 1 << 22]:
+            yield "numbers", "partition", shape, size, 0, 0, 0.5, 2.25
+
     for kind in ["numbers", "tasks"]:
         yield kind, "group", "mixed", 16_384, 0, 0, 0.5, 1
         yield kind, "group", "grouped", 100_000, 1000, 0, 0, 0

@@ -10,6 +10,8 @@ static int64_t class_at(const char *shape, size_t at, size_t size, int classes) 
   if (!strcmp(shape, "mixed")) return random() % classes;
   if (!strcmp(shape, "alternating")) return at % classes;
   if (!strcmp(shape, "descending")) return classes - 1 - at * classes / size;
+  if (!strcmp(shape, "bursts_of_first")) return at % 32768 >= 40;
+  if (!strcmp(shape, "bursts_of_last")) return at % 32768 < 40;
   assert(!strcmp(shape, "grouped"));
   return at * classes / size;
 }

@@ -236,8 +236,9 @@ simd fn sweep_masks<T: Any, direction>(
   proof either_way_separates(items, old items, fronts, direction)
 }
 
-// The answers for the row that begins at `start`, which is empty at the end of the slice.
-type Row { start: Size, fronts: u64 }
+// The answers for the row that begins at `start`, which is empty at the end of the slice. If the
+// block before it carried the wrong side, `advice` is the other one.
+type Row { start: Size, fronts: u64, advice: Carry = :fewer }
 
 spec fn Row.end(self, size: Int) -> Int { min(@start + row_size, size) }
 
@@ -402,12 +403,11 @@ simd fn sweep_block<T: Any, E>(
   spec is_idle = is_known and old row.start == 0 and is_separated(old items, is_front)
   claim if succeeds and is_idle { row.start == items.size and note_swap never called }
 
-  carries_front = match carry {
+  choice = if carry is :fewer { row.advice } else { carry }
+  carries_front = match choice {
     :front => true
     :back => false
-
-    // Carrying the front takes one more rotation, so it has to be clearly fewer.
-    :fewer => row.fronts.count_ones() * 5 < row_size * 2
+    :fewer => is_front_cheaper(row.fronts.count_ones(), row_size)
   }
 
   start = row.start
@@ -557,5 +557,16 @@ simd fn sweep_block<T: Any, E>(
   }
 
   proof sides.separation_keeps_sides(items, was, start, split, row.start, is_front)
+  row.advice = advice_after(carries_front, split - start, row.start - start)
   split
+}
+
+// Carrying the front takes one more rotation, so it has to be clearly fewer.
+inline fn is_front_cheaper(fronts: Size, size: Size) -> Bool { fronts * 5 < size * 2 }
+
+// A block often ends at a burst of the items that it let pass, which makes those look like the
+// larger side. Going by that row alone, every block could choose wrongly.
+fn advice_after(carried_front: Bool, fronts: Size, size: Size) -> Carry {
+  if carried_front == is_front_cheaper(fronts, size) { return :fewer }
+  if carried_front { :back } else { :front }
 }

@@ -1,16 +1,25 @@
 #!/bin/sh
-# Calls the optimized package from C, which can watch its memory. Each program runs on numbers, and
-# then on records.
+# Calls the optimized package from C, which can watch its memory.
 set -e
 
-for kind in numbers tasks; do
-  out=dist/$kind
-  stet build --lib c hosts/c/$kind.stet --name items -o $out
+# check KIND SOURCE DEFINES PROGRAM...
+check() {
+  out=dist/$1
+  stet build --lib c $2 --name items -o $out
 
   # Binding symbols at the start keeps the dynamic linker's frames off the stack that's measured.
-  flags="-O1 -I$out -pthread -Wl,-z,now -D$(echo $kind | tr a-z A-Z)"
-  for program in protected stack; do
+  flags="-O1 -I$out -pthread -Wl,-z,now $3"
+  shift 3
+  for program in "$@"; do
     cc $flags hosts/c/$program.c $out/items_rt.c $out/libitems.a -o $out/$program
     $out/$program
   done
-done
+}
+
+check numbers hosts/c/numbers.stet -DNUMBERS protected stack
+check tasks hosts/c/tasks.stet -DTASKS protected stack
+
+# These are tasks of over a kilobyte. A program that's kept in hosts/ would take minutes to prove.
+mkdir -p tmp
+sed 's/title: Text }/title: Text, notes: [Int; 128] = [0; 128] }/' hosts/c/tasks.stet > tmp/large.stet
+check large tmp/large.stet "-DTASKS -DLARGE" stack

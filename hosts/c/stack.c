@@ -8,6 +8,16 @@
 
 enum { stack_size = 1 << 20, pattern = 0xa5, kilobyte = 1024 };
 
+// The compiler keeps items on the stack while it swaps them, which only shows with large ones.
+#ifdef LARGE
+_Static_assert(sizeof(Item) > kilobyte, "test/hosts.sh didn't make the tasks larger");
+static const size_t for_items = 80 * sizeof(Item);
+static const size_t sizes[] = {100, 16384, 20000, 300000};
+#else
+static const size_t for_items = 0;
+static const size_t sizes[] = {100, 16384, 20000, 1000000, 10000000};
+#endif
+
 typedef struct {
   void (*call)(Slice items, Slice scratch);
   Slice items, scratch;
@@ -51,10 +61,10 @@ static void check(const char *name, void (*call)(Slice, Slice), int classes, siz
   size_t scratch_sizes[] = {0, classes * 64, size / 8};
   for (int s = 0; s < 3; s++) {
     Run run = {call, shuffled(size, classes), shuffled(scratch_sizes[s], 1)};
-    size_t taken = stack_taken(run);
+    size_t taken = stack_taken(run), limit = kb * kilobyte + for_items;
     assert(taken > 0);
-    if (taken > kb * kilobyte) {
-      fprintf(stderr, "%s of %zu items took %zu bytes, over %d KB\n", name, size, taken, kb);
+    if (taken > limit) {
+      fprintf(stderr, "%s of %zu items took %zu bytes, over %zu\n", name, size, taken, limit);
       exit(1);
     }
 
@@ -64,8 +74,7 @@ static void check(const char *name, void (*call)(Slice, Slice), int classes, siz
 }
 
 int main(void) {
-  size_t sizes[] = {100, 16384, 20000, 1000000, 10000000};
-  for (int s = 0; s < 5; s++) {
+  for (size_t s = 0; s < sizeof sizes / sizeof *sizes; s++) {
     int kb = sizes[s] <= 100 ? 8 : 40;
     check("group", items_group, 3, sizes[s], kb);
     check("partition", items_partition, 2, sizes[s], kb);

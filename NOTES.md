@@ -12,7 +12,7 @@
 3. I get the same result whatever scratch I offer, including none, and nothing is allocated behind my back.
 4. My test runs exactly once for each item.
 5. If my array is already grouped, nothing is written to it.
-6. Gathering writes only between the position and the farthest selected item on each side, and takes at most 4 swaps for each item there, as long as at most 16,000 items are selected or the scratch has room for them all. Otherwise each doubling of the selection beyond 16,000 may add one more.
+6. Gathering writes only between the position and the farthest selected item on each side, and takes at most 4 swaps for each item there, as long as at most 16,000 items are selected or the scratch has room for them all. Otherwise each doubling of the selection beyond 16,000, or part of one, may add one more.
 
 ## Other rules
 - Scratch may be left unused, and a block is never cut down to fit it. `group` uses it for a block of up to 1,024 items that fits there, or for a longer block's buffer. `partition` and `gather` park the items that they carry there if it has room for them all, but on a slice of over 16,320 items it has to be at least that long.

@@ -37,6 +37,11 @@ def cases():
         for size in [1 << 18, 1 << 22]:
             yield "numbers", "partition", shape, size, 0, 0, 0.5, 2.25
 
+    # These come closest to rule 6's limits. The shape's name has the number of selected items.
+    yield "numbers", "gather", "spread_16000", 5_131_800, 0, 0, 2.9, 3.05
+    yield "numbers", "gather", "spread_16335", 5_239_300, 16_335, 0, 2.9, 3.05
+    yield "numbers", "gather", "spread_16335", 5_239_300, 0, 0, 2.9, 4.05
+
     for kind in ["numbers", "tasks"]:
         yield kind, "group", "mixed", 16_384, 0, 0, 0.5, 1
         yield kind, "group", "grouped", 100_000, 1000, 0, 0, 0

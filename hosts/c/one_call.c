@@ -6,12 +6,23 @@
 #include <stdlib.h>
 #include <string.h>
 
+// The worst that we know for a gather to the start. After a run of selected items come 320 more,
+// each past a gap that's just long enough to rotate past, and then the last few.
+static int64_t class_after_run(size_t at, size_t run, size_t size) {
+  if (at >= size - 15) return 1;
+  if (at <= run) return at > 0;
+  size_t period = run + 322, offset = at - run;
+  return offset % period == 0 && offset / period <= 320;
+}
+
 static int64_t class_at(const char *shape, size_t at, size_t size, int classes) {
   if (!strcmp(shape, "mixed")) return random() % classes;
   if (!strcmp(shape, "alternating")) return at % classes;
   if (!strcmp(shape, "descending")) return classes - 1 - at * classes / size;
   if (!strcmp(shape, "bursts_of_first")) return at % 32768 >= 40;
   if (!strcmp(shape, "bursts_of_last")) return at % 32768 < 40;
+  if (!strcmp(shape, "spread_16000")) return class_after_run(at, 15665, size);
+  if (!strcmp(shape, "spread_16335")) return class_after_run(at, 16000, size);
   assert(!strcmp(shape, "grouped"));
   return at * classes / size;
 }

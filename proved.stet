@@ -18,7 +18,8 @@ fn is_even(number: Int) -> Bool fails Refusal {
   number % 2 == 0
 }
 
-// Whatever scratch a call is offered, it returns and leaves the same as one that has none.
+// Whatever scratch a call is offered, it returns and leaves the same as one that has none, unless
+// the test fails.
 pub fn group_ignores_scratch(edit items: [Int], edit twins: [Int], edit scratch: [Int]) -> Bool
     fails Refusal {
   require items == twins
@@ -61,6 +62,8 @@ pub fn gather_ignores_scratch(
 // No item is lost or duplicated, whether or not the test fails.
 pub fn group_loses_nothing(edit items: [Int], edit scratch: [Int]) {
   claim is_permutation(items, old items)
+  claim never panics except ["deep recursion"]
+  claim terminates
 
   _bounds = grouping.group_with<Int, 3>(edit items, edit scratch, class_of) catch _ {
     proof stability.kept_items(items, old items, class_of)
@@ -69,6 +72,22 @@ pub fn group_loses_nothing(edit items: [Int], edit scratch: [Int]) {
 
   proof stability.grouping_keeps_classes(items, old items, _bounds, class_of)
   proof stability.kept_items(items, old items, class_of)
+}
+
+// In the comparisons above, a test that fails stops the first call, and never meets the scratch.
+pub fn partition_ends(edit items: [Int], edit scratch: [Int]) fails Refusal {
+  claim never panics except ["deep recursion"]
+  claim terminates
+
+  grouping.partition_with(edit items, edit scratch, is_even)
+}
+
+pub fn gather_ends(edit items: [Int], position: Int, edit scratch: [Int]) fails Refusal {
+  require 0 <= position <= items.size
+  claim never panics except ["deep recursion"]
+  claim terminates
+
+  grouping.gather_with(edit items, position, edit scratch, is_even)
 }
 
 // The most classes fill the tables, and are counted in another way.

@@ -84,7 +84,7 @@ The claims are in grouping.stet and proved.stet, and the reasons for them are in
 
 **Only tested:**
 - That the test sees each item once, from the first to the last, that its failure is the one you get, and that the scratch keeps its values. These are compared with plain versions, as the results are, on every short list, on long and generated ones, and with many sizes of scratch (tests/). A script checks the results for ten million items.
-- That a grouped slice gets no write by any other route. A C program runs the optimized code on read-only numbers and records, where any write would kill it (test/hosts.sh).
+- That a grouped slice takes no swaps when your test fails, and gets no write by any other route. A C program runs the optimized code on read-only numbers and records, where any write would kill it (test/hosts.sh).
 - Rule 4, and the numbers of swaps under Speed. moves.tests counts swaps, sweeping.tests counts blocks, and test/writes.py counts every byte that the optimized code writes, on up to five million items. That script is skipped without valgrind.
 - The stack that rule 6 gives for up to ten million items, which test/hosts.sh measures, and for records of a kilobyte on shorter lists. What further doublings add isn't checked.
 

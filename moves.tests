@@ -4,7 +4,7 @@
 
 import ./classes as by_class
 import ./grouping
-import ./tests/model { Item, Shape }
+import ./tests/model { GaveUp, Item, Shape }
 
 spec fn swaps() -> Int { note_swap.calls.size }
 
@@ -55,6 +55,37 @@ test "what's grouped already takes no swaps" (a: RunSize, b: RunSize, c: RunSize
     gather_within(0, edit gathered, a + b, edit scratch)
     expect scratch == model.scratch_of(scratch_size)
   }
+}
+
+fn class_until(last_id: Int, item: Item) -> Int {
+  if item.id == last_id { fail GaveUp { id: item.id } }
+  item.class
+}
+
+// A run of class 0 and then one of class 1 is already as it should be for all three calls.
+fn give_up_on_runs(first: Size, second: Size, last_id: Size, scratch_size: Size) {
+  require last_id < first + second <= 40_000, scratch_size <= 40_000
+  tested claim swaps() == 0
+
+  var items = runs([first, second], 2), scratch = model.scratch_of(scratch_size)
+  expect grouping.group_with<Item, 4>(edit items, edit scratch, item => {
+    class_until(last_id, item)
+  }) fails GaveUp { .. }
+
+  expect grouping.partition_with(edit items, edit scratch, item => {
+    class_until(last_id, item) == 0
+  }) fails GaveUp { .. }
+
+  expect grouping.gather_with(edit items, first + second / 2, edit scratch, item => {
+    class_until(last_id, item) == 1
+  }) fails GaveUp { .. }
+}
+
+// The proofs of no swaps are only about calls that succeed.
+test "it takes none if the test fails, either" {
+  (first, second) = (each(10, 20_000), each(100, 20_000))
+  size = first + second
+  give_up_on_runs(first, second, each(0, 70, size / 2, size - 1), each(0, 20_000))
 }
 
 fn check_rotation_swaps(left: Size, right: Size) {

@@ -29,6 +29,16 @@ test "selected letters come together at the position" {
   expect letters.utf8() == "acdBEGfh"
 }
 
+test "the form with no scratch also runs the test once for each item, in order" {
+  var items = model.sample(each(Shape.all), each(0, 1, 100, 17_000), 2), seen = List<Int>()
+  gather(edit items, each(0, items.size / 2, items.size), item => {
+    seen.push(item.id)
+    is_selected(item)
+  })
+
+  expect seen == model.ids(items.size)
+}
+
 test "gather agrees with the model on every list of up to 9 items, at every position" {
   for size in 0..=9 {
     for number in 0..1 << size {

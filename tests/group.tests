@@ -26,6 +26,16 @@ test "words are grouped by length, and an empty class has equal bounds" {
   expect words.join(",") == ",a,b,ccc,ddd"
 }
 
+test "the form with no scratch also runs the test once for each item, in order" {
+  var items = model.sample(each(Shape.all), each(0, 1, 100, 17_000), 3), seen = List<Int>()
+  group<Item, 3>(edit items, item => {
+    seen.push(item.id)
+    item.class
+  })
+
+  expect seen == model.ids(items.size)
+}
+
 test "group agrees with the model on every list of up to 7 items in 3 classes" {
   for size in 0..=7 {
     for number in 0..3.pow(size) { check_group<3>(model.nth_list(number, size, 3), [0, 3, 7]) }

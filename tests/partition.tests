@@ -25,6 +25,16 @@ test "the words that pass come first" {
   expect words.join(" ") == "pear plum Fig Date"
 }
 
+test "the form with no scratch also runs the test once for each item, in order" {
+  var items = model.sample(each(Shape.all), each(0, 1, 100, 17_000), 2), seen = List<Int>()
+  partition(edit items, item => {
+    seen.push(item.id)
+    item.class == 0
+  })
+
+  expect seen == model.ids(items.size)
+}
+
 test "partition agrees with the model on every list of up to 11 items" {
   for size in 0..=11 {
     for number in 0..1 << size { check_partition(model.nth_list(number, size, 2), [0, 3, 11]) }

@@ -42,7 +42,7 @@ Each call has a form that takes scratch: `group_with`, `partition_with`, `gather
 2. Your test runs exactly once for each item, from the first to the last, so it may count or keep state.
 3. If the slice is already as it should be, nothing is written to it or to the scratch.
 4. `gather` writes only between the position and the farthest selected item on each side. It takes at most 4 swaps for each item there, as long as 16,000 items or fewer are selected, or the scratch has room for them all. Otherwise each doubling of the selection beyond 16,000, or part of one, may add one more.
-5. If your test fails, the call stops with that failure. All the items are still there and each class is in order, but the work is only partly done.
+5. If your test fails, the call stops with that failure. All the items are still there and each class is in order, but the work is only partly done, and how much is done depends on the scratch.
 6. Nothing is allocated. The tables that a call needs are on the stack. On up to ten million items, a call takes at most 40 KB of it with 3 classes, or to partition or gather, and 100 KB with 256 classes. On 100 items that's 8 KB and 20 KB. Each further doubling of the slice adds about 0.3 KB, or 3 KB with 256 classes. Those figures are for numbers and small records. Items are held on the stack while they're swapped, so for larger ones allow another 80 times an item's size, in `rotate` too, or put them in a `Box`.
 
 ## Speed
@@ -65,7 +65,7 @@ The claims are in grouping.stet and proved.stet, and the reasons for them are in
 
 **Proved,** for slices and scratch of any size:
 - After `group`, each class's boundaries enclose exactly its items, in the order that they had. The same goes for the two sides of `partition`, and for the selection of `gather` and the items on each side of it.
-- The items and the result are the same with any scratch as with none.
+- Unless your test fails, the items and the result are the same with any scratch as with none.
 - If your test fails, no item is lost or duplicated, and each class is in order.
 - A call that succeeds has run your test as many times as there are items.
 - A slice that's already as it should be takes no swaps in `group`, `partition`, `gather` or `rotate`.
@@ -88,4 +88,4 @@ The claims are in grouping.stet and proved.stet, and the reasons for them are in
 - Rule 4, and the numbers of swaps under Speed. moves.tests counts swaps, sweeping.tests counts blocks, and test/writes.py counts every byte that the optimized code writes, on up to five million items. That script is skipped without valgrind.
 - The stack that rule 6 gives for up to ten million items, which test/hosts.sh measures, and for records of a kilobyte on shorter lists. What further doublings add isn't checked.
 
-**Checked at run time:** a class outside `0..classes`, or a position outside the slice, panics. A panic, including one in your test, may leave some of the items in the scratch.
+**Checked at run time:** a class outside `0..classes`, or a position outside the slice, panics. A panic, including one in your test, may leave a class out of order, or some of the items in the scratch. So if you need the slice afterward, have your test fail instead.

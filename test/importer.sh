@@ -29,3 +29,23 @@ END
 stet check --fix
 stet prove --time-limit 100
 test "$(stet run)" = "[9, 7, 8, 3, 6, 2, 4]"
+
+# A program whose own claim rests on the package does prove it again, and that has to go through.
+# slow/claims.sh does the same for every call.
+cat > src/main.stet <<'END'
+import local/grouping
+
+fn put_even_first(edit numbers: [Int]) -> Size {
+  claim result <= numbers.size
+
+  grouping.group<Int, 2>(edit numbers, number => number & 1)[1]
+}
+
+fn main() {
+  var numbers = Env.args().map(word => word.size)
+  Console.print("{put_even_first(edit numbers)}")
+}
+END
+
+stet check --fix
+stet prove --thorough

@@ -73,7 +73,7 @@ The claims are in grouping.stet and proved.stet, and the reasons for them are in
 - Every call ends, and none of the package's own guards fails.
 
 **Where the proofs stop:**
-- Generic code is proved for the types, tests and numbers of classes that this repository's programs use. Those include numbers, Texts and records, and 2, 3, 4, 5, 8, 16 and 256 classes. A test that fails, and the comparison of two scratches, are proved on Ints in 3 classes. That calls end without a panic is only proved on Ints, for `group` in 3 and 256 classes. Adding the package doesn't prove it again for yours.
+- Generic code is proved for the types, tests and numbers of classes that this repository's programs use. Those include numbers, Texts and records, and 2, 3, 4, 5, 8, 16 and 256 classes. A test that fails, and the comparison of two scratches, are proved on Ints in 3 classes. That calls end without a panic is only proved on Ints, for `group` in 3 and 256 classes. Adding the package doesn't prove it again for yours. If a claim of your own rests on a call, Stet does, which takes a few minutes the first time (slow/claims.sh tries each call). For `group`, that only goes through if your test can't panic, as by overflowing.
 - Where the items end up is only proved for a test that answers from the item alone, and can't panic. A test that keeps state is only tested.
 - The counts only see the test's runs through `classify` and `ask`, and the swaps through `note_swap`.
 - Running out of stack isn't ruled out.

@@ -43,7 +43,9 @@ simd fn sort_by_table<T: Any, classes, E>(
   class_of: fn(T) -> Int fails E,
 ) -> Bounds<classes> fails E {
   require known.size <= items.size <= places.size <= capacity, places.size % 64 == 0
-  proved require every class in known { class < classes }
+
+  // An importer's proofs can't follow a `proved require` about `known` through `with_table`.
+  require known.all(class => class < classes)
   proved require every place in places { place == 0 }
   spec is_known = are_labels(known, old items, class_of)
   claim if succeeds { classify.calls.size == items.size - known.size }

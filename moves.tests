@@ -88,13 +88,19 @@ test "it takes none if the test fails, either" {
   give_up_on_runs(first, second, each(0, 70, size / 2, size - 1), each(0, 20_000))
 }
 
+// Two long sides are cut down by Euclid's algorithm, and what's left of them is rotated first.
+fn short_side(left: Size, right: Size) -> Size {
+  shorter = min(left, right)
+  if shorter < 128 { shorter } else { short_side(shorter, max(left, right) % shorter) }
+}
+
 fn check_rotation_swaps(left: Size, right: Size) {
   var items = runs([left, right], 2)
-  shorter = min(left, right)
+  few = short_side(left, right)
 
   // A very short side is moved again for each chunk that it passes.
-  extra = if 2 <= shorter < 16 { shorter * (items.size / 512) } else { 0 }
-  rotate_within(if shorter == 0 { 0 } else { items.size + extra }, edit items, left)
+  extra = if 2 <= few < 16 { few * (items.size / 512) } else { 0 }
+  rotate_within(if min(left, right) == 0 { 0 } else { items.size + extra }, edit items, left)
 }
 
 test "a rotation takes one swap for each item, and none if a side is empty" (
@@ -108,6 +114,12 @@ test "so does a rotation past a few items" {
   few = each(1, 2, 15, 16, 127)
   check_rotation_swaps(few, 3000)
   check_rotation_swaps(3000, few)
+}
+
+test "so does one whose sides differ by a few items" {
+  (side, few) = (each(512, 3000), each(1, 2, 15, 16))
+  check_rotation_swaps(side, side + few)
+  check_rotation_swaps(2 * side + few, side)
 }
 
 test "a block takes one swap for each item, and two more to join a grouped prefix" {

@@ -1,12 +1,7 @@
 # Notes
 
 ## Open questions about the spec
-- Does "identical for every scratch size" cover a call whose test fails? We take it not to. Each class stays in order, but how far the grouping got depends on the scratch. Making that the same would mean finishing the work on exactly the items that were tested.
-- Must the slice survive a panic in the test, or a class that's out of range? We take it that it needn't: a class may be left out of order, or items in the scratch. A class that's out of range could be a failure instead, and leave the slice whole, but then every caller of `group` would have a failure to handle.
-- How small is a "small block"? We take up to 262,144 items with no scratch, dealt out through a buffer of at most 4,096. Longer blocks would save joins on a million items, but would leave little of the spec's joining by rotation.
-- How few are "a few classes"? We take from 1 to 256, and the number is fixed when the caller is built, so that nothing needs the heap.
-- How few are "few moves"? We take it to mean rule 6.
-- What is scratch space? We take it to be a slice of the same type as the items.
+None.
 
 ## Rules that must always hold
 1. No item is lost or duplicated, even if my test fails partway.
@@ -14,9 +9,17 @@
 3. Unless my test fails, I get the same result whatever scratch I offer, including none. Nothing is allocated behind my back.
 4. My test runs exactly once for each item.
 5. If my array is already grouped, nothing is written to it.
-6. Gathering writes only between the position and the farthest selected item on each side, and takes at most 4 swaps for each item there, as long as at most 16,000 items are selected or the scratch has room for them all. Otherwise each doubling of the selection beyond 16,000, or part of one, may add one more.
+6. Gathering writes only between the position and the farthest selected item on each side, and takes at most 4 swaps for each item there, as long as at most 16,000 items are selected or the scratch has room for them all. Otherwise each doubling of the selection beyond 16,000, or part of one, may add one more. Gathering rows and putting back keep the same limits, and don't read beyond that stretch either.
+7. Putting back after gathering rows gives me exactly the list that I had, and so does gathering rows after putting back, whatever scratch each is offered.
+8. A mark that I follow, either way, still points at the same item.
+9. A refused call changes nothing: no item, no scratch and no mark.
 
 ## Other rules
+- A block has at most 262,144 items when there's no scratch, and that shouldn't grow.
 - Scratch may be left unused, and a block is never cut down to fit it. `group` uses it for a block of up to 1,024 items that fits there, or for a longer block's buffer. `partition` and `gather` park the items that they carry there if it has room for them all, but on a slice of over 16,320 items it has to be at least that long.
 - `rotate_with` uses its scratch only if the shorter side fits there, and is at most a sixteenth of the slice.
 - A class with no items has two equal boundaries. If nothing is selected, `gather` returns an empty span at the position.
+- Gathering rows leaves the items, and returns the span, as `gather` does with a test that selects those rows. Putting back goes by place alone, so it works on any list that the move fits. If no item has to move, neither writes anything, and their time doesn't grow with the rest of the list.
+- A bad move is a failure, and only its first fault is reported. The position is checked first, then the rows from first to last (outside the list, else not above the row before), and then the marks from first to last.
+- Following takes any length that an Int holds. No position fits a negative one, so that's reported as a position outside the list.
+- Following a million marks with 100,000 selected rows takes under a second, however long the list.

@@ -7,6 +7,7 @@
 pub module
 
 import ./classes as by_class
+import ./drags
 import ./labels { classify }
 import ./moves { note_swap }
 import ./rotation
@@ -193,6 +194,41 @@ spec fn is_gathering<T: Exact, E>(
     and identical(now[..span.start], rejected(was[..position], is_selected))
     and identical(now[span.start..span.end], accepted(was, is_selected))
     and identical(now[span.end..], rejected(was[position..], is_selected))
+}
+
+// Why a move was refused: `position_outside`, or else `row_outside`, `row_not_ascending` or
+// `mark_outside` with the entry that's at fault.
+pub type MoveError = drags.MoveError
+
+// Like `gather`, for the items in these rows, which have to be strictly ascending. It doesn't read
+// or write beyond the position and the farthest of them on each side.
+//
+// A move that doesn't fit the list is refused, and nothing changes.
+pub fn gather_rows<T: Any>(edit items: [T], rows: [Int], position: Int) -> ignorable Span
+    fails MoveError {
+  gather_rows_with(edit items[0..], rows, position, edit items[..0])
+}
+
+// Like `gather_rows`, with scratch as for `gather_with`.
+pub fn gather_rows_with<T: Any>(
+  edit items: [T],
+  rows: [Int],
+  position: Int,
+  edit scratch: [T],
+) -> ignorable Span fails MoveError {
+  drags.check_move(items.size, rows, position)
+  (start, end) = drags.reach(rows, position)
+
+  // The test sees the items in order, so it can count them.
+  var row = start, found = 0
+  span = gather_with(edit items[start..end], position - start, edit scratch, _ => {
+    is_selected = rows.get(found) == row
+    found += Int(is_selected)
+    row += 1
+    is_selected
+  })
+
+  Span { start: start + span.start, end: start + span.end }
 }
 
 // Exchanges `items[..middle]` with `items[middle..]`, and returns where the first of those starts

@@ -73,3 +73,8 @@ pub data GaveUp { id: Int }
 pub fn keeps_each_class(before: [Item], after: [Item], classes: Size) -> Bool {
   after.size == before.size and grouped(after, classes) == grouped(before, classes)
 }
+
+// The rows of the items in class 1, which stands for the selected ones.
+pub fn selected_rows(items: [Item]) -> List<Int> {
+  ids(items.size).filter(row => items[row].class == 1)
+}

@@ -1,0 +1,105 @@
+// Moving rows by number. A numbered case is one that the feature's ticket gave.
+import grouping { MoveError, Span, gather_rows, gather_rows_with }
+import ./model { Item, Shape }
+
+fn letters() -> List<u8> { copy "ABCDEFG".bytes }
+
+fn check_letters(rows: [Int], position: Int, expected: Str, start: Size, end: Size) {
+  var items = letters()
+  expect gather_rows(edit items, rows, position) == Span { start, end }
+  expect items.utf8() == expected
+}
+
+test "case 1: one move serves for parallel columns" {
+  check_letters([0, 2, 6], 4, "BDACGEF", 2, 5)
+
+  var column = [10, 20, 30, 40, 50, 60, 70]
+  gather_rows(edit column, [0, 2, 6], 4)
+  expect column == [20, 40, 10, 30, 70, 50, 60]
+}
+
+test "case 3: rows go to either end" {
+  check_letters([1, 3], 7, "ACEFGBD", 5, 7)
+  check_letters([4, 6], 0, "EGABCDF", 0, 2)
+}
+
+test "case 4: rows that are at the position stay there, and no rows give an empty span" {
+  check_letters([2, 3, 4], each(2, 3, 5), "ABCDEFG", 2, 5)
+  check_letters([], 3, "ABCDEFG", 3, 3)
+}
+
+// Every call has to refuse this move on a list of 7, and change nothing.
+fn check_refusal(rows: [Int], position: Int, expected: MoveError) {
+  var items = letters(), scratch = copy "uvwxyz".bytes
+  expect gather_rows(edit items, rows, position) fails fault and fault == expected
+  expect gather_rows_with(edit items, rows, position, edit scratch) fails fault
+    and fault == expected
+  expect items == letters() and scratch.utf8() == "uvwxyz"
+}
+
+test "case 5: a bad move is refused" {
+  check_refusal([1, 7], 0, :row_outside(1))
+  check_refusal([3, -1], 0, :row_outside(1))
+  check_refusal([1, 4, 4, 9], 0, :row_not_ascending(2))
+  check_refusal([1, 7], 8, :position_outside)
+}
+
+test "so is one that's far out, descending, or has no rows" {
+  far = each(Int.min_value(), -1, 8, Int.max_value())
+  check_refusal([], far, :position_outside)
+  check_refusal([far], 7, :row_outside(0))
+  check_refusal([0, 2, 6, far], 4, :row_outside(3))
+  check_refusal([5, 2, far], 4, :row_not_ascending(1))
+}
+
+test "a refusal says what's wrong, and which entry" {
+  expect "{MoveError.position_outside}" == "the position is outside the list"
+  expect "{MoveError.row_outside(1)}" == "row entry 1 is outside the list"
+  expect "{MoveError.row_not_ascending(2)}" == "row entry 2 isn't above the row before"
+  expect "{MoveError.mark_outside(0)}" == "mark entry 0 is outside the list"
+}
+
+// Moves the items of class 1 by their rows, with each size of scratch, and compares that with a
+// plain version.
+fn check_move(before: [Item], position: Size, scratch_sizes: [Size]) {
+  rows = model.selected_rows(before)
+  left = before[..position].filter(item => item.class == 0)
+  right = before[position..].filter(item => item.class == 0)
+  gathered = left + rows.map(row => before[row]) + right
+  for scratch_size in scratch_sizes {
+    var items = copy before, scratch = model.scratch_of(scratch_size)
+    span = gather_rows_with(edit items, rows, position, edit scratch)
+    expect items == gathered
+    expect span == Span { start: left.size, end: left.size + rows.size }
+    expect model.is_intact(scratch)
+  }
+}
+
+test "every move on up to 9 items agrees with the model" {
+  for size in 0..=9 {
+    for number in 0..1 << size {
+      for position in 0..=size {
+        check_move(model.nth_list(number, size, 2), position, [0, 2, 9])
+      }
+    }
+  }
+}
+
+// Many of these select more rows on one side than can be moved in one block.
+test "moves on long lists agree with the model" {
+  set_time_limit(120s)
+  before = model.sample(each(Shape.all), 40_000, 2)
+  check_move(before, each(0, 12_345, 40_000), [0, 17_000, 40_000])
+}
+
+type SampleSize = Int where 0 <= it <= 3000
+
+test "generated moves agree with the model" (
+  shape: Shape,
+  left_size: SampleSize,
+  right_size: SampleSize,
+  scratch_size: SampleSize,
+  seed: u32,
+) {
+  check_move(model.sample(shape, left_size + right_size, 2, seed), left_size, [0, scratch_size])
+}

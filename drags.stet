@@ -33,3 +33,31 @@ pub fn reach(rows: [Int], position: Int) -> (Int, Int) {
   if rows.is_empty() { return (position, position) }
   (min(rows[0], position), max(rows[rows.size - 1] + 1, position))
 }
+
+// Fails with the first mark that's outside a list of this size.
+pub fn check_marks(size: Int, marks: [Int]) fails MoveError {
+  for entry, mark in marks {
+    if mark < 0 or mark >= size { fail :mark_outside(entry) }
+  }
+}
+
+// How many of the selected rows are before this gap.
+pub fn selected_before(rows: [Int], gap: Int) -> Size { rows.partition_point(row => row < gap) }
+
+// Where the item in `row` is after gathering, if the span starts at `start`.
+pub fn row_after(rows: [Int], start: Int, row: Int) -> Int {
+  passed = selected_before(rows, row)
+  if rows.get(passed) == row { return start + passed }
+
+  rank = row - passed
+  if rank < start { rank } else { rank + rows.size }
+}
+
+// The reverse of `row_after`.
+pub fn row_before(rows: [Int], start: Int, row: Int) -> Int {
+  if start <= row < start + rows.size { return rows[row - start] }
+
+  // A selected row has `rows[entry] - entry` unselected ones before it.
+  rank = if row < start { row } else { row - rows.size }
+  rank + rows.size.partition_point(entry => rows[entry] - entry <= rank)
+}

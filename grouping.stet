@@ -231,6 +231,25 @@ pub fn gather_rows_with<T: Any>(
   Span { start: start + span.start, end: start + span.end }
 }
 
+// Replaces each mark with the row that its item has after `gather_rows`, in a list of this size.
+// Marks can be in any order, and may repeat.
+//
+// If the move or a mark doesn't fit the list, the call is refused, and no mark changes.
+pub fn follow(edit marks: [Int], size: Int, rows: [Int], position: Int) fails MoveError {
+  drags.check_move(size, rows, position)
+  drags.check_marks(size, marks)
+  start = position - drags.selected_before(rows, position)
+  for edit mark in marks { mark = drags.row_after(rows, start, mark) }
+}
+
+// The reverse of `follow`, given the same move.
+pub fn follow_back(edit marks: [Int], size: Int, rows: [Int], position: Int) fails MoveError {
+  drags.check_move(size, rows, position)
+  drags.check_marks(size, marks)
+  start = position - drags.selected_before(rows, position)
+  for edit mark in marks { mark = drags.row_before(rows, start, mark) }
+}
+
 // Exchanges `items[..middle]` with `items[middle..]`, and returns where the first of those starts
 // now. If either is empty, nothing is written.
 pub fn rotate<T: Any>(edit items: [T], middle: Int) -> ignorable Size {

@@ -1,5 +1,5 @@
 // Moving rows by number. A numbered case is one that the feature's ticket gave.
-import grouping { MoveError, Span, gather_rows, gather_rows_with }
+import grouping { MoveError, Span, follow, follow_back, gather_rows, gather_rows_with }
 import ./model { Item, Shape }
 
 fn letters() -> List<u8> { copy "ABCDEFG".bytes }
@@ -16,6 +16,14 @@ test "case 1: one move serves for parallel columns" {
   var column = [10, 20, 30, 40, 50, 60, 70]
   gather_rows(edit column, [0, 2, 6], 4)
   expect column == [20, 40, 10, 30, 70, 50, 60]
+}
+
+test "case 2: marks follow their items, either way" {
+  var marks = [6, 0, 3, 3, 4, 1], every_row = [0, 1, 2, 3, 4, 5, 6]
+  follow(edit marks, 7, [0, 2, 6], 4)
+  expect marks == [4, 2, 1, 1, 5, 0]
+  follow_back(edit every_row, 7, [0, 2, 6], 4)
+  expect every_row == [1, 3, 0, 2, 6, 4, 5]
 }
 
 test "case 3: rows go to either end" {
@@ -35,6 +43,12 @@ fn check_refusal(rows: [Int], position: Int, expected: MoveError) {
   expect gather_rows_with(edit items, rows, position, edit scratch) fails fault
     and fault == expected
   expect items == letters() and scratch.utf8() == "uvwxyz"
+
+  // A fault in the move comes before one in the marks.
+  var marks = [0, 3, 7]
+  expect follow(edit marks, 7, rows, position) fails fault and fault == expected
+  expect follow_back(edit marks, 7, rows, position) fails fault and fault == expected
+  expect marks == [0, 3, 7]
 }
 
 test "case 5: a bad move is refused" {
@@ -50,6 +64,30 @@ test "so is one that's far out, descending, or has no rows" {
   check_refusal([far], 7, :row_outside(0))
   check_refusal([0, 2, 6, far], 4, :row_outside(3))
   check_refusal([5, 2, far], 4, :row_not_ascending(1))
+}
+
+test "case 6: a mark outside the list is refused, and no mark changes" {
+  bad = each(7, -1, Int.min_value(), Int.max_value())
+  var marks = [0, 6, bad, 9]
+  expect follow(edit marks, 7, [0, 2, 6], 4) fails :mark_outside(2)
+  expect follow_back(edit marks, 7, [0, 2, 6], 4) fails :mark_outside(2)
+  expect marks == [0, 6, bad, 9]
+}
+
+test "no mark fits an empty list, and no position fits a negative size" {
+  var marks = [0]
+  follow(edit marks[..0], 0, [], 0)
+  expect follow(edit marks, 0, [], 0) fails :mark_outside(0)
+  expect follow(edit marks[..0], each(-1, Int.min_value()), [], 0) fails :position_outside
+}
+
+test "marks follow in the longest list that an Int can count" {
+  size = Int.max_value()
+  var marks = [0, 1, size - 2, size - 1]
+  follow(edit marks, size, [0, size - 2], size)
+  expect marks == [size - 2, 0, size - 1, size - 3]
+  follow_back(edit marks, size, [0, size - 2], size)
+  expect marks == [0, 1, size - 2, size - 1]
 }
 
 test "a refusal says what's wrong, and which entry" {
@@ -73,6 +111,13 @@ fn check_move(before: [Item], position: Size, scratch_sizes: [Size]) {
     expect span == Span { start: left.size, end: left.size + rows.size }
     expect model.is_intact(scratch)
   }
+
+  // An item's id is the row that it had.
+  var marks = gathered.map(item => item.id)
+  follow(edit marks, before.size, rows, position)
+  expect marks == model.ids(before.size)
+  follow_back(edit marks, before.size, rows, position)
+  expect marks == gathered.map(item => item.id)
 }
 
 test "every move on up to 9 items agrees with the model" {

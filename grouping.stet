@@ -13,6 +13,7 @@ import ./moves { note_swap }
 import ./rotation
 import ./rows { ask }
 import ./sides { accepted, is_partition, is_separated, keeps_sides, rejected }
+import ./spreading
 import ./stability { is_grouping, is_in_order, keeps_classes }
 import ./sweeping
 
@@ -229,6 +230,22 @@ pub fn gather_rows_with<T: Any>(
   })
 
   Span { start: start + span.start, end: start + span.end }
+}
+
+// Undoes `gather_rows`, given the same move. The items in its span go to the rows, in order, and
+// the others fill the remaining rows, in order. It goes by place alone, so the items may have been
+// edited since. It reaches no further than `gather_rows`, and has the same limit on swaps.
+//
+// A move that doesn't fit the list is refused, and nothing changes.
+pub fn put_back<T: Any>(edit items: [T], rows: [Int], position: Int) fails MoveError {
+  put_back_with(edit items[0..], rows, position, edit items[..0])
+}
+
+// Like `put_back`, with scratch as for `gather_with`.
+pub fn put_back_with<T: Any>(edit items: [T], rows: [Int], position: Int, edit scratch: [T])
+    fails MoveError {
+  drags.check_move(items.size, rows, position)
+  spreading.put_back(edit items, edit scratch, rows, position)
 }
 
 // Replaces each mark with the row that its item has after `gather_rows`, in a list of this size.

@@ -638,11 +638,11 @@ inline fn mirror(edit destinations: [u16]) {
   }
 }
 
-inline fn index_of<direction>(size: Size, position: Place) -> Int {
+internal inline fn index_of<direction>(size: Size, position: Place) -> Int {
   if direction == forward { position } else { size - 1 - position }
 }
 
-inline fn stretch<T: Any, direction>(items: [T], start: Size, end: Size) -> edit [T] {
+internal inline fn stretch<T: Any, direction>(items: [T], start: Size, end: Size) -> edit [T] {
   if direction == forward { items[start..end] } else { items[items.size - end..items.size - start] }
 }
 

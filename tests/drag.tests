@@ -1,5 +1,7 @@
 // Moving rows by number. A numbered case is one that the feature's ticket gave.
-import grouping { MoveError, Span, follow, follow_back, gather_rows, gather_rows_with }
+import grouping {
+  MoveError, Span, follow, follow_back, gather_rows, gather_rows_with, put_back, put_back_with,
+}
 import ./model { Item, Shape }
 
 fn letters() -> List<u8> { copy "ABCDEFG".bytes }
@@ -8,6 +10,8 @@ fn check_letters(rows: [Int], position: Int, expected: Str, start: Size, end: Si
   var items = letters()
   expect gather_rows(edit items, rows, position) == Span { start, end }
   expect items.utf8() == expected
+  put_back(edit items, rows, position)
+  expect items == letters()
 }
 
 test "case 1: one move serves for parallel columns" {
@@ -16,6 +20,8 @@ test "case 1: one move serves for parallel columns" {
   var column = [10, 20, 30, 40, 50, 60, 70]
   gather_rows(edit column, [0, 2, 6], 4)
   expect column == [20, 40, 10, 30, 70, 50, 60]
+  put_back(edit column, [0, 2, 6], 4)
+  expect column == [10, 20, 30, 40, 50, 60, 70]
 }
 
 test "case 2: marks follow their items, either way" {
@@ -31,6 +37,12 @@ test "case 3: rows go to either end" {
   check_letters([4, 6], 0, "EGABCDF", 0, 2)
 }
 
+test "case 3: putting back goes by place alone" {
+  var items = letters()
+  put_back(edit items, [0, 3, 6], 2)
+  expect items.utf8() == "BAECFGD"
+}
+
 test "case 4: rows that are at the position stay there, and no rows give an empty span" {
   check_letters([2, 3, 4], each(2, 3, 5), "ABCDEFG", 2, 5)
   check_letters([], 3, "ABCDEFG", 3, 3)
@@ -42,6 +54,8 @@ fn check_refusal(rows: [Int], position: Int, expected: MoveError) {
   expect gather_rows(edit items, rows, position) fails fault and fault == expected
   expect gather_rows_with(edit items, rows, position, edit scratch) fails fault
     and fault == expected
+  expect put_back(edit items, rows, position) fails fault and fault == expected
+  expect put_back_with(edit items, rows, position, edit scratch) fails fault and fault == expected
   expect items == letters() and scratch.utf8() == "uvwxyz"
 
   // A fault in the move comes before one in the marks.
@@ -98,7 +112,8 @@ test "a refusal says what's wrong, and which entry" {
 }
 
 // Moves the items of class 1 by their rows, with each size of scratch, and compares that with a
-// plain version.
+// plain version. Each direction starts from the other's exact result, so they undo each other
+// whichever comes first, and whatever scratch each is offered.
 fn check_move(before: [Item], position: Size, scratch_sizes: [Size]) {
   rows = model.selected_rows(before)
   left = before[..position].filter(item => item.class == 0)
@@ -109,6 +124,10 @@ fn check_move(before: [Item], position: Size, scratch_sizes: [Size]) {
     span = gather_rows_with(edit items, rows, position, edit scratch)
     expect items == gathered
     expect span == Span { start: left.size, end: left.size + rows.size }
+    expect model.is_intact(scratch)
+
+    put_back_with(edit items, rows, position, edit scratch)
+    expect items == before
     expect model.is_intact(scratch)
   }
 

@@ -37,6 +37,26 @@ test "items that can't be copied" {
   expect tickets.map(ticket => ticket.number) == [4, 2, 5, 0, 1, 3]
 }
 
+test "rows of each of those kinds are gathered and put back" {
+  (rows, position) = ([0, 2, 5], 4)
+  var owned = labels(6), scratch = List.filled<Text>(each(0, 3), "spare")
+  var words: List<Str> = "a b c d e f".words().list()
+  var tickets = List.filled_by(6, number => Ticket { number })
+  grouping.gather_rows_with(edit owned, rows, position, edit scratch)
+  grouping.gather_rows(edit words, rows, position)
+  grouping.gather_rows(edit tickets, rows, position)
+  expect owned == [1, 3, 0, 2, 5, 4].map(row => labels(6)[row])
+  expect words.join(" ") == "b d a c f e"
+  expect tickets.map(ticket => ticket.number) == [1, 3, 0, 2, 5, 4]
+
+  grouping.put_back_with(edit owned, rows, position, edit scratch)
+  grouping.put_back(edit words, rows, position)
+  grouping.put_back(edit tickets, rows, position)
+  expect owned == labels(6) and scratch.all(label => label == "spare")
+  expect words.join(" ") == "a b c d e f"
+  expect tickets.map(ticket => ticket.number) == [0, 1, 2, 3, 4, 5]
+}
+
 test "one buffer can hold the items and, after them, the scratch" {
   var buffer = [1, 2, 3, 4, 0, 0, 0, 0]
   grouping.partition_with(edit buffer[..4], edit buffer[4..], number => number % 2 == 0)

@@ -658,7 +658,7 @@ inline fn slide_along<T: Any, direction>(edit items: [T], start: Size, size: Siz
   }
 }
 
-inline fn swap_along<T: Any, direction>(edit items: [T], one: Int, other: Int) {
+internal inline fn swap_along<T: Any, direction>(edit items: [T], one: Int, other: Int) {
   proved require 0 <= one < items.size, 0 <= other < items.size
   claim identical(along(items, direction), swapped(along(old items, direction), one, other))
 
@@ -666,7 +666,12 @@ inline fn swap_along<T: Any, direction>(edit items: [T], one: Int, other: Int) {
   moves.swap_at(edit items, i, j)
 }
 
-inline fn park<T: Any, direction>(edit items: [T], position: Int, edit scratch: [T], rank: Int) {
+internal inline fn park<T: Any, direction>(
+  edit items: [T],
+  position: Int,
+  edit scratch: [T],
+  rank: Int,
+) {
   proved require 0 <= position < items.size, 0 <= rank < scratch.size
   spec line = along(old items, direction)
   spec room = along(old scratch, direction)

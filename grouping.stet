@@ -221,11 +221,15 @@ pub fn gather_rows_with<T: Any>(
   (start, end) = drags.reach(rows, position)
 
   // The test sees the items in order, so it can count them.
-  var row = start, found = 0
+  var row = start, found = 0, next = rows.first() else end
   span = gather_with(edit items[start..end], position - start, edit scratch, _ => {
-    is_selected = rows.get(found) == row
-    found += Int(is_selected)
+    is_selected = row == next
     row += 1
+    if is_selected {
+      found += 1
+      next = rows.get(found) else end
+    }
+
     is_selected
   })
 

@@ -1,6 +1,8 @@
 // Works out what a move does to a list's row numbers, without the list. A move is the selected
 // rows and a position, both as they were before the drag.
 
+part proofs/drags
+
 // What's wrong with a move, or with the marks to follow. An entry counts from 0.
 pub type MoveError =
   | position_outside
@@ -19,8 +21,56 @@ MoveError is Shown {
   }
 }
 
+pub spec fn are_inside(size: Int, rows: [Int]) -> Bool {
+  every row in rows { 0 <= row < size }
+}
+
+pub spec fn fits(size: Int, rows: [Int], position: Int) -> Bool {
+  0 <= position <= size
+    and are_inside(size, rows)
+    and every entry in 1..rows.size { rows[entry - 1] < rows[entry] }
+}
+
+pub spec fn count_below(rows: [Int], gap: Int) -> Int {
+  opaque
+
+  claim 0 <= result <= rows.size
+
+  rows.count(row => row < gap)
+}
+
+pub spec fn span_start(rows: [Int], position: Int) -> Int { position - count_below(rows, position) }
+
+// Where gathering takes the item in `row`. The selected ones fill the span from `start`, in order,
+// and the others fill the remaining rows, in order.
+pub spec fn destination(rows: [Int], start: Int, row: Int) -> Int {
+  below = count_below(rows, row)
+  if rows.has(row) { return start + below }
+  if row - below < start { row - below } else { row - below + rows.size }
+}
+
+// Whether each row has the item from where gathering would take that row's.
+pub spec fn is_put_back<T: Exact>(now: [T], was: [T], rows: [Int], position: Int) -> Bool {
+  now.size == was.size and every row in 0..was.size {
+    from = destination(rows, span_start(rows, position), row)
+    0 <= from < was.size and identical(now[row], was[from])
+  }
+}
+
+// Whether gathering takes the item at each of the marks `from` to the same entry of `to`.
+pub spec fn are_followed(from: [Int], to: [Int], size: Int, rows: [Int], position: Int) -> Bool {
+  from.size == to.size
+    and are_inside(size, from)
+    and are_inside(size, to)
+    and every entry in 0..from.size {
+      to[entry] == destination(rows, span_start(rows, position), from[entry])
+    }
+}
+
 // Fails with the move's first fault, unless it fits a list of this size.
 pub fn check_move(size: Int, rows: [Int], position: Int) fails MoveError {
+  claim succeeds == fits(size, rows, position)
+
   if position < 0 or position > size { fail :position_outside }
   for entry, row in rows {
     if row < 0 or row >= size { fail :row_outside(entry) }
@@ -36,16 +86,28 @@ pub fn reach(rows: [Int], position: Int) -> (Int, Int) {
 
 // Fails with the first mark that's outside a list of this size.
 pub fn check_marks(size: Int, marks: [Int]) fails MoveError {
+  claim succeeds == are_inside(size, marks)
+
   for entry, mark in marks {
     if mark < 0 or mark >= size { fail :mark_outside(entry) }
   }
 }
 
 // How many of the selected rows are before this gap.
-pub fn selected_before(rows: [Int], gap: Int) -> Size { rows.partition_point(row => row < gap) }
+pub fn selected_before(rows: [Int], gap: Int) -> Size {
+  claim result <= rows.size
+  claim if are_ascending(rows) { result == count_below(rows, gap) }
+
+  proof if are_ascending(rows) { count_splits(rows, gap) }
+  rows.partition_point(row => row < gap)
+}
 
 // Where the item in `row` is after gathering, if the span starts at `start`.
-pub fn row_after(rows: [Int], start: Int, row: Int) -> Int {
+internal fn row_after(rows: [Int], start: Int, row: Int, size: ProofOnly<Int>) -> Int {
+  proved require has_span(size, rows, start), 0 <= row < size
+  claim 0 <= result < size and result == destination(rows, start, row)
+
+  proof count_splits(rows, row)
   passed = selected_before(rows, row)
   if rows.get(passed) == row { return start + passed }
 
@@ -54,10 +116,18 @@ pub fn row_after(rows: [Int], start: Int, row: Int) -> Int {
 }
 
 // The reverse of `row_after`.
-pub fn row_before(rows: [Int], start: Int, row: Int) -> Int {
-  if start <= row < start + rows.size { return rows[row - start] }
+internal fn row_before(rows: [Int], start: Int, row: Int, size: ProofOnly<Int>) -> Int {
+  proved require has_span(size, rows, start), 0 <= row < size
+  claim 0 <= result < size and row == destination(rows, start, result)
+
+  if start <= row < start + rows.size {
+    proof count_splits(rows, rows[row - start])
+    return rows[row - start]
+  }
 
   // A selected row has `rows[entry] - entry` unselected ones before it.
   rank = if row < start { row } else { row - rows.size }
-  rank + rows.size.partition_point(entry => rows[entry] - entry <= rank)
+  passed = rows.size.partition_point(entry => rows[entry] - entry <= rank)
+  proof count_splits(rows, rank + passed)
+  rank + passed
 }

@@ -7,7 +7,7 @@
 pub module
 
 import ./classes as by_class
-import ./drags
+import ./drags { are_followed, are_inside, fits, is_put_back }
 import ./labels { classify }
 import ./moves { note_swap }
 import ./rotation
@@ -207,6 +207,10 @@ pub type MoveError = drags.MoveError
 // A move that doesn't fit the list is refused, and nothing changes.
 pub fn gather_rows<T: Any>(edit items: [T], rows: [Int], position: Int) -> ignorable Span
     fails MoveError {
+  claim succeeds == fits(items.size, rows, position)
+  claim if fails { identical(items, old items) }
+  claim never allocates
+
   gather_rows_with(edit items[0..], rows, position, edit items[..0])
 }
 
@@ -217,6 +221,13 @@ pub fn gather_rows_with<T: Any>(
   position: Int,
   edit scratch: [T],
 ) -> ignorable Span fails MoveError {
+  claim succeeds == fits(items.size, rows, position)
+  claim if fails {
+    identical(items, old items) and identical(scratch, old scratch)
+  }
+
+  claim never allocates
+
   drags.check_move(items.size, rows, position)
   (start, end) = drags.reach(rows, position)
 
@@ -242,12 +253,30 @@ pub fn gather_rows_with<T: Any>(
 //
 // A move that doesn't fit the list is refused, and nothing changes.
 pub fn put_back<T: Any>(edit items: [T], rows: [Int], position: Int) fails MoveError {
+  claim succeeds == fits(items.size, rows, position)
+  claim if succeeds {
+    is_put_back(items, old items, rows, position)
+  } else {
+    identical(items, old items)
+  }
+
+  claim never allocates
+
   put_back_with(edit items[0..], rows, position, edit items[..0])
 }
 
 // Like `put_back`, with scratch as for `gather_with`.
 pub fn put_back_with<T: Any>(edit items: [T], rows: [Int], position: Int, edit scratch: [T])
     fails MoveError {
+  claim succeeds == fits(items.size, rows, position)
+  claim if succeeds {
+    is_put_back(items, old items, rows, position)
+  } else {
+    identical(items, old items) and identical(scratch, old scratch)
+  }
+
+  claim never allocates
+
   drags.check_move(items.size, rows, position)
   spreading.put_back(edit items, edit scratch, rows, position)
 }
@@ -257,18 +286,38 @@ pub fn put_back_with<T: Any>(edit items: [T], rows: [Int], position: Int, edit s
 //
 // If the move or a mark doesn't fit the list, the call is refused, and no mark changes.
 pub fn follow(edit marks: [Int], size: Int, rows: [Int], position: Int) fails MoveError {
+  claim succeeds == (fits(size, rows, position) and are_inside(size, old marks))
+  claim if succeeds {
+    are_followed(old marks, marks, size, rows, position)
+  } else {
+    marks == old marks
+  }
+
+  claim never allocates
+
   drags.check_move(size, rows, position)
   drags.check_marks(size, marks)
+  proof drags.span_is_inside(size, rows, position)
   start = position - drags.selected_before(rows, position)
-  for edit mark in marks { mark = drags.row_after(rows, start, mark) }
+  for edit mark in marks { mark = drags.row_after(rows, start, mark, proof_only(size)) }
 }
 
 // The reverse of `follow`, given the same move.
 pub fn follow_back(edit marks: [Int], size: Int, rows: [Int], position: Int) fails MoveError {
+  claim succeeds == (fits(size, rows, position) and are_inside(size, old marks))
+  claim if succeeds {
+    are_followed(marks, old marks, size, rows, position)
+  } else {
+    marks == old marks
+  }
+
+  claim never allocates
+
   drags.check_move(size, rows, position)
   drags.check_marks(size, marks)
+  proof drags.span_is_inside(size, rows, position)
   start = position - drags.selected_before(rows, position)
-  for edit mark in marks { mark = drags.row_before(rows, start, mark) }
+  for edit mark in marks { mark = drags.row_before(rows, start, mark, proof_only(size)) }
 }
 
 // Exchanges `items[..middle]` with `items[middle..]`, and returns where the first of those starts

@@ -3,6 +3,7 @@
 // A generic function is proved for the types and tests that it's given. The tests here answer from
 // a number's remainder, so some list makes them give any series of answers, and fail at any point.
 
+import ./drags
 import ./grouping
 import ./stability
 
@@ -106,6 +107,63 @@ pub fn rotate_there_and_back(edit items: [Int], middle: Int, edit scratch: [Int]
 
   moved_to = grouping.rotate(edit items, middle)
   grouping.rotate_with(edit items, moved_to, edit scratch)
+}
+
+// Whatever scratch putting back is offered, it leaves the same as with none.
+pub fn put_back_ignores_scratch(
+  edit items: [Int],
+  edit twins: [Int],
+  rows: [Int],
+  position: Int,
+  edit scratch: [Int],
+) fails grouping.MoveError {
+  require items == twins
+  claim items == twins
+  claim never panics except ["deep recursion"]
+  claim terminates
+
+  grouping.put_back(edit items, rows, position)
+  grouping.put_back_with(edit twins, rows, position, edit scratch)
+}
+
+// The items can be any numbers, so it's the same item and not just an equal one.
+pub fn undo_keeps_marks_on_items(edit items: [Int], edit marks: [Int], rows: [Int], position: Int)
+    fails grouping.MoveError {
+  claim if succeeds {
+    every entry in 0..marks.size { items[marks[entry]] == (old items)[(old marks)[entry]] }
+  }
+
+  grouping.follow_back(edit marks, items.size, rows, position)
+  grouping.put_back(edit items, rows, position)
+}
+
+pub fn follow_there_and_back(edit marks: [Int], size: Int, rows: [Int], position: Int)
+    fails grouping.MoveError {
+  claim marks == old marks
+  claim never panics
+  claim terminates
+
+  grouping.follow(edit marks, size, rows, position)
+  grouping.follow_back(edit marks, size, rows, position)
+  proof drags.span_is_inside(size, rows, position)
+  prove every entry in 0..marks.size { marks[entry] == (old marks)[entry] } by {
+    drags.destinations_differ(
+      rows,
+      drags.span_start(rows, position),
+      marks[entry],
+      (old marks)[entry],
+    )
+  }
+}
+
+pub fn follow_back_and_there(edit marks: [Int], size: Int, rows: [Int], position: Int)
+    fails grouping.MoveError {
+  claim marks == old marks
+  claim never panics
+  claim terminates
+
+  grouping.follow_back(edit marks, size, rows, position)
+  grouping.follow(edit marks, size, rows, position)
 }
 
 // A caller's test may allocate, so the functions that take one can't claim that they never do.

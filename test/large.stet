@@ -21,7 +21,45 @@ fn check(name: Str, stretch: [Int], low: Int, high: Int, belongs: fn(Int) -> Boo
 
 fn numbers() -> List<Int> { List.filled_by(size, number => number) }
 
+// The ticket's case 7.
+fn drag_a_few_places() {
+  var items = numbers()
+  (rows, position) = ([5_000_000, 5_000_002, 5_000_006], 5_000_010)
+  span = grouping.gather_rows(edit items, rows, position)
+  if (span.start, span.end) != (5_000_007, 5_000_010) { panic("case 7 has a wrong span") }
+  if items[5_000_000..5_000_010].map(n => n - 5_000_000) != [1, 3, 4, 5, 7, 8, 9, 0, 2, 6] {
+    panic("case 7 has a wrong order")
+  }
+
+  // These would take minutes if each went over the whole list.
+  start = Clock.monotonic()
+  for _ in 0..10_000 {
+    grouping.put_back(edit items, rows, position)
+    grouping.gather_rows(edit items, rows, position)
+  }
+
+  if Clock.monotonic() - start > 5s { panic("short drags are slow") }
+  grouping.put_back(edit items, rows, position)
+  check("put_back", items, 0, size, _ => true)
+}
+
+fn follow_a_million_marks() {
+  length = 1 << 60
+  rows = List.filled_by(100_000, entry => entry << 40)
+  before = List.filled_by(1_000_000, entry => (entry * 7919 % 1_000_000) << 37)
+  var marks = copy before
+  start = Clock.monotonic()
+  grouping.follow(edit marks, length, rows, 1 << 55)
+  halfway = Clock.monotonic()
+  grouping.follow_back(edit marks, length, rows, 1 << 55)
+  if max(halfway - start, Clock.monotonic() - halfway) > 1s { panic("following is slow") }
+  if marks != before { panic("following back misplaced a mark") }
+}
+
 fn main() {
+  drag_a_few_places()
+  follow_a_million_marks()
+  rows = numbers().filter(n => class_of(n) == 0)
   for scratch_size in [0, 2000, size] {
     var scratch = List.filled(scratch_size, -1), items = numbers()
     bounds = grouping.group_with<Int, classes>(edit items, edit scratch, class_of)
@@ -39,6 +77,15 @@ fn main() {
     check("gather", items[..span.start], 0, size / 3, n => class_of(n) != 0)
     check("gather", items[span.start..span.end], 0, size, n => class_of(n) == 0)
     check("gather", items[span.end..], size / 3, size, n => class_of(n) != 0)
+
+    // Putting back starts from the result of `gather`, which gathering rows then has to match.
+    gathered = copy items
+    grouping.put_back_with(edit items, rows, size / 3, edit scratch)
+    check("put_back", items, 0, size, _ => true)
+    if grouping.gather_rows_with(edit items, rows, size / 3, edit scratch) != span
+        or items != gathered {
+      panic("gather_rows differs from gather")
+    }
 
     items = numbers()
     moved_to = grouping.rotate_with(edit items, 1_234_567, edit scratch)

@@ -42,6 +42,15 @@ def cases():
     yield "numbers", "gather", "spread_16335", 5_239_300, 16_335, 0, 2.9, 3.05
     yield "numbers", "gather", "spread_16335", 5_239_300, 0, 0, 2.9, 4.05
 
+    # Moving rows has the same limits. In a crowded end, each level of putting back moves nearly all
+    # the items. These have 16,000 selected rows, and then 16 times as many.
+    for call in ["gather_rows", "put_back"]:
+        yield "numbers", call, "spread_16000", 5_131_800, 0, 0, 1, 3.05
+        yield "numbers", call, "crowded_end", 16 * 16_016, 0, 0, 0.5, 2
+        yield "numbers", call, "crowded_end", 256 * 16_016, 256_000, 0, 0.5, 2
+        yield "numbers", call, "crowded_end", 256 * 16_016, 0, 0, 0.5, 2 + 4
+        yield "tasks", call, "alternating", 512_000, 0, 512_000, 0.5, 1.5 + 4 / 2
+
     for kind in ["numbers", "tasks"]:
         yield kind, "group", "mixed", 16_384, 0, 0, 0.5, 1
         yield kind, "group", "grouped", 100_000, 1000, 0, 0, 0

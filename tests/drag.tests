@@ -1,4 +1,5 @@
-// Moving rows by number. A numbered case is one that the feature's ticket gave.
+// Moving rows by number. A numbered case is one that the feature's ticket gave. Case 7 is in
+// test/large.stet and hosts/c/protected.c.
 import grouping {
   MoveError, Span, follow, follow_back, gather_rows, gather_rows_with, put_back, put_back_with,
 }
@@ -86,6 +87,20 @@ test "case 6: a mark outside the list is refused, and no mark changes" {
   expect follow(edit marks, 7, [0, 2, 6], 4) fails :mark_outside(2)
   expect follow_back(edit marks, 7, [0, 2, 6], 4) fails :mark_outside(2)
   expect marks == [0, 6, bad, 9]
+}
+
+test "case 8: every tenth row of a million, with no scratch" {
+  set_time_limit(120s)
+  (size, position) = (1_000_000, 500_000)
+  rows = List.filled_by(size / 10, entry => entry * 10)
+  before: List<Int> = [0, 1, 499_999, 500_000, 500_001, 999_990]
+  var items = model.ids(size), marks = copy before
+  expect gather_rows(edit items, rows, position) == Span { start: 450_000, end: 550_000 }
+  follow(edit marks, size, rows, position)
+  expect marks == [450_000, 0, 449_999, 500_000, 550_000, 549_999]
+  expect marks.map(mark => items[mark]) == before
+  put_back(edit items, rows, position)
+  expect items == model.ids(size)
 }
 
 test "no mark fits an empty list, and no position fits a negative size" {

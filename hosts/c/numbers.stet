@@ -20,3 +20,22 @@ export fn rotate(edit numbers: [Int], middle: Int, edit scratch: [Int]) {
 export fn group_many(edit numbers: [Int], edit scratch: [Int]) {
   grouping.group_with<Int, 256>(edit numbers, edit scratch, number => number)
 }
+
+// Gathers rows or puts them back, and returns false if the move is refused.
+export fn drag(
+  is_undo: Bool,
+  edit numbers: [Int],
+  rows: [Int],
+  position: Int,
+  edit scratch: [Int],
+) -> Bool {
+  if is_undo {
+    grouping.put_back_with(edit numbers, rows, position, edit scratch) catch _ { return false }
+  } else {
+    _ = grouping.gather_rows_with(edit numbers, rows, position, edit scratch) catch _ {
+      return false
+    }
+  }
+
+  true
+}

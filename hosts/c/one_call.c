@@ -23,6 +23,7 @@ static int64_t class_at(const char *shape, size_t at, size_t size, int classes) 
   if (!strcmp(shape, "bursts_of_last")) return at % 32768 < 40;
   if (!strcmp(shape, "spread_16000")) return class_after_run(at, 15665, size);
   if (!strcmp(shape, "spread_16335")) return class_after_run(at, 16000, size);
+  if (!strcmp(shape, "crowded_end")) return at >= size - size / 16 && at % 1000 != 0;
   assert(!strcmp(shape, "grouped"));
   return at * classes / size;
 }
@@ -39,12 +40,15 @@ int main(int count, char **args) {
   }
 
   Slice items = {all, size}, scratch = {all + size, scratch_size};
+  items_IntSlice rows = selected_rows(items);
   if (!strcmp(call, "group")) items_group(items, scratch);
 #ifndef TASKS
   else if (!strcmp(call, "group_many")) items_group_many(items, scratch);
 #endif
   else if (!strcmp(call, "partition")) items_partition(items, scratch);
   else if (!strcmp(call, "gather")) items_gather(items, position, scratch);
+  else if (!strcmp(call, "gather_rows")) assert(items_drag(false, items, rows, position, scratch));
+  else if (!strcmp(call, "put_back")) assert(items_drag(true, items, rows, position, scratch));
   else if (!strcmp(call, "rotate")) items_rotate(items, position, scratch);
   else abort();
 }

@@ -40,6 +40,13 @@ static void grouped_arrays_are_not_written(size_t size, size_t scratch_size) {
       items_gather(gathered, first, scratch);
       items_gather(gathered, (first + second) / 2, scratch);
       items_gather(gathered, second, scratch);
+
+      items_IntSlice rows = selected_rows(gathered);
+      for (int is_undo = 0; is_undo <= 1; is_undo++) {
+        assert(items_drag(is_undo, gathered, rows, first, scratch));
+        assert(items_drag(is_undo, gathered, rows, (first + second) / 2, scratch));
+        assert(items_drag(is_undo, gathered, rows, second, scratch));
+      }
     }
   }
 }
@@ -58,6 +65,51 @@ static void gather_stays_within_reach(size_t pages, size_t spacing, size_t scrat
   items_gather((Slice){all.data + 7, size - 7}, size / 2, zeros(scratch_size));
   assert(class_of(all.data[start]) == 0 && class_of(all.data[end - 1]) == 0);
   assert(class_of(all.data[7 + size / 2]) == 1);
+}
+
+// Makes a stretch unreadable too. A slice of tasks is read on its way in from C, so it can't be.
+static void hide(Slice slice, size_t start, size_t end) {
+#ifdef TASKS
+  protect(slice, start, end);
+#else
+  assert(mprotect(slice.data + start, sizeof(Item) * (end - start), PROT_NONE) == 0);
+#endif
+}
+
+// As above, but the items beyond the reach can't be read, and the position may be at either end.
+static void drags_stay_within_reach(size_t pages, size_t spacing, size_t scratch_size) {
+  size_t page = sysconf(_SC_PAGESIZE) / 8, start = 2 * page, end = pages * page;
+  Slice all = zeros(end + 2 * page), scratch = zeros(scratch_size);
+  for (size_t i = start; i < end; i += spacing) all.data[i] = item_of(1);
+  all.data[end - 1] = item_of(1);
+  Slice slice = {all.data + 7, all.size - 7};
+  items_IntSlice rows = selected_rows(slice);
+  hide(all, 0, start);
+  hide(all, end, all.size);
+
+  size_t positions[] = {start - 7, all.size / 2, end - 7};
+  for (int p = 0; p < 3; p++) {
+    assert(items_drag(false, slice, rows, positions[p], scratch));
+    assert(class_of(all.data[p == 0 ? end - 1 : start]) == 0);
+    assert(items_drag(true, slice, rows, positions[p], scratch));
+    for (size_t i = 0; i < rows.size; i++) assert(class_of(slice.data[rows.data[i]]) == 1);
+  }
+}
+
+// The ticket's case 7 starts or ends at the edge of a page, with the rest of the list hidden.
+static void short_drag_leaves_a_long_list_alone(bool is_at_start) {
+  size_t page = sysconf(_SC_PAGESIZE) / 8, start = (5000000 / page + 1) * page;
+  Slice all = zeros(10000000 + 2 * page), none = zeros(0);
+  Slice slice = {all.data + start + (is_at_start ? 0 : page - 10) - 5000000, 10000000};
+  int64_t rows[] = {5000000, 5000002, 5000006};
+  for (int i = 0; i < 3; i++) slice.data[rows[i]] = item_of(1);
+  hide(all, 0, start);
+  hide(all, start + page, all.size);
+
+  assert(items_drag(false, slice, (items_IntSlice){rows, 3}, 5000010, none));
+  for (int i = 0; i < 10; i++) assert(class_of(slice.data[5000000 + i]) == (i >= 7));
+  assert(items_drag(true, slice, (items_IntSlice){rows, 3}, 5000010, none));
+  for (int i = 0; i < 3; i++) assert(class_of(slice.data[rows[i]]) == 1);
 }
 
 // The bad class comes in the grouped prefix, in a small block or in a paged one.
@@ -79,11 +131,17 @@ int main(void) {
     // Sides of this length are swept as the test sees them.
     gather_stays_within_reach(200, 2, scratch_sizes[s]);
     gather_stays_within_reach(200, 777, scratch_sizes[s]);
+    drags_stay_within_reach(3, 100, scratch_sizes[s]);
+    drags_stay_within_reach(200, 2, scratch_sizes[s]);
+    drags_stay_within_reach(200, 777, scratch_sizes[s]);
     bad_class_panics(3, 0, scratch_sizes[s]);
     bad_class_panics(-1, 100, scratch_sizes[s]);
     bad_class_panics(256, 9999, scratch_sizes[s]);
     bad_class_panics(3, 19999, scratch_sizes[s]);
   }
+
+  short_drag_leaves_a_long_list_alone(true);
+  short_drag_leaves_a_long_list_alone(false);
 
   Slice four = zeros(4), none = zeros(0);
   assert(items_TRY(NULL, items_gather(four, 5, none)) != items_RETURNED);

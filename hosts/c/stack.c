@@ -28,6 +28,14 @@ static void gather_to_start(Slice items, Slice scratch) { items_gather(items, 0,
 static void gather_to_end(Slice items, Slice scratch) { items_gather(items, items.size, scratch); }
 static void rotate(Slice items, Slice scratch) { items_rotate(items, items.size / 3, scratch); }
 
+// These are found beforehand, so that `malloc` isn't measured.
+static items_IntSlice rows;
+
+static void drag_and_undo(Slice items, Slice scratch) {
+  assert(items_drag(false, items, rows, items.size / 3, scratch));
+  assert(items_drag(true, items, rows, items.size / 3, scratch));
+}
+
 static void *start(void *argument) {
   Run *run = argument;
   run->top = __builtin_frame_address(0);
@@ -61,6 +69,7 @@ static void check(const char *name, void (*call)(Slice, Slice), int classes, siz
   size_t scratch_sizes[] = {0, classes * 64, size / 8};
   for (int s = 0; s < 3; s++) {
     Run run = {call, shuffled(size, classes), shuffled(scratch_sizes[s], 1)};
+    rows = selected_rows(run.items);
     size_t taken = stack_taken(run), limit = kb * kilobyte + for_items;
     assert(taken > 0);
     if (taken > limit) {
@@ -70,6 +79,7 @@ static void check(const char *name, void (*call)(Slice, Slice), int classes, siz
 
     free(run.items.data);
     free(run.scratch.data);
+    free((void *)rows.data);
   }
 }
 
@@ -80,6 +90,7 @@ int main(void) {
     check("partition", items_partition, 2, sizes[s], kb);
     check("gather to the start", gather_to_start, 2, sizes[s], kb);
     check("gather to the end", gather_to_end, 2, sizes[s], kb);
+    check("gather rows and put back", drag_and_undo, 2, sizes[s], kb);
     check("rotate", rotate, 2, sizes[s], 1);
 #ifndef TASKS
     check("group in 256 classes", items_group_many, 256, sizes[s], sizes[s] <= 100 ? 20 : 100);

@@ -21,3 +21,20 @@ export fn gather(edit tasks: [Task], position: Int, edit scratch: [Task]) {
 export fn rotate(edit tasks: [Task], middle: Int, edit _scratch: [Task]) {
   grouping.rotate(edit tasks, middle)
 }
+
+// Gathers rows or puts them back, and returns false if the move is refused.
+export fn drag(
+  is_undo: Bool,
+  edit tasks: [Task],
+  rows: [Int],
+  position: Int,
+  edit scratch: [Task],
+) -> Bool {
+  if is_undo {
+    grouping.put_back_with(edit tasks, rows, position, edit scratch) catch _ { return false }
+  } else {
+    _ = grouping.gather_rows_with(edit tasks, rows, position, edit scratch) catch _ { return false }
+  }
+
+  true
+}

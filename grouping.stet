@@ -7,7 +7,7 @@
 pub module
 
 import ./classes as by_class
-import ./drags { are_followed, are_inside, fits, is_put_back }
+import ./drags { are_followed, are_inside, fits, is_put_back, span_start }
 import ./labels { classify }
 import ./moves { note_swap }
 import ./rotation
@@ -208,7 +208,12 @@ pub type MoveError = drags.MoveError
 pub fn gather_rows<T: Any>(edit items: [T], rows: [Int], position: Int) -> ignorable Span
     fails MoveError {
   claim succeeds == fits(items.size, rows, position)
-  claim if fails { identical(items, old items) }
+  claim if succeeds {
+    is_span_of(result, items.size, rows, position)
+  } else {
+    identical(items, old items)
+  }
+
   claim never allocates
 
   gather_rows_with(edit items[0..], rows, position, edit items[..0])
@@ -222,7 +227,9 @@ pub fn gather_rows_with<T: Any>(
   edit scratch: [T],
 ) -> ignorable Span fails MoveError {
   claim succeeds == fits(items.size, rows, position)
-  claim if fails {
+  claim if succeeds {
+    is_span_of(result, items.size, rows, position)
+  } else {
     identical(items, old items) and identical(scratch, old scratch)
   }
 
@@ -233,7 +240,7 @@ pub fn gather_rows_with<T: Any>(
 
   // The test sees the items in order, so it can count them.
   var row = start, found = 0, next = rows.first() else end
-  span = gather_with(edit items[start..end], position - start, edit scratch, _ => {
+  gather_with(edit items[start..end], position - start, edit scratch, _ => {
     is_selected = row == next
     row += 1
     if is_selected {
@@ -244,7 +251,15 @@ pub fn gather_rows_with<T: Any>(
     is_selected
   })
 
-  Span { start: start + span.start, end: start + span.end }
+  proof drags.span_is_inside(items.size, rows, position)
+  first = position - drags.selected_before(rows, position)
+  Span { start: first, end: first + rows.size }
+}
+
+spec fn is_span_of(span: Span, size: Int, rows: [Int], position: Int) -> Bool {
+  span.start == span_start(rows, position)
+    and span.end == span.start + rows.size
+    and span.end <= size
 }
 
 // Undoes `gather_rows`, given the same move. The items in its span go to the rows, in order, and

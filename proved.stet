@@ -126,6 +126,15 @@ pub fn put_back_ignores_scratch(
   grouping.put_back_with(edit twins, rows, position, edit scratch)
 }
 
+// The prover can't see that the two counters in `gather_rows_with` stop at the list's size.
+pub fn gather_rows_ends(edit items: [Int], rows: [Int], position: Int, edit scratch: [Int])
+    fails grouping.MoveError {
+  claim never panics except ["deep recursion", grouping.gather_rows_with]
+  claim terminates
+
+  grouping.gather_rows_with(edit items, rows, position, edit scratch)
+}
+
 // The items can be any numbers, so it's the same item and not just an equal one.
 pub fn undo_keeps_marks_on_items(edit items: [Int], edit marks: [Int], rows: [Int], position: Int)
     fails grouping.MoveError {

@@ -49,6 +49,25 @@ fn rotate(edit keys: [Int], edit scratch: [Int]) -> Size {
   grouping.rotate_with(edit keys, moved_to, edit scratch)
 }
 
+fn drag(edit rows: [Row], selected: [Int], edit scratch: [Row]) -> Size fails grouping.MoveError {
+  claim if succeeds { result <= rows.size } else { identical(rows, old rows) }
+  claim never panics except ["deep recursion", grouping.gather_rows_with]
+
+  grouping.gather_rows(edit rows, selected, 0)
+  grouping.gather_rows_with(edit rows, selected, 0, edit scratch).end
+}
+
+fn undo(edit rows: [Row], edit marks: [Int], selected: [Int], edit scratch: [Row])
+    fails grouping.MoveError {
+  claim if succeeds { every mark in marks { 0 <= mark < rows.size } }
+  claim never panics except ["deep recursion"]
+
+  grouping.follow(edit marks, rows.size, selected, 0)
+  grouping.put_back(edit rows, selected, 0)
+  grouping.put_back_with(edit rows, selected, 0, edit scratch)
+  grouping.follow_back(edit marks, rows.size, selected, 0)
+}
+
 fn main() {
   var rows = Env.args().map(word => Row { key: word.size, title: "{word.size}" })
   var keys = rows.map(row => row.key), spare_rows = copy rows, spare_keys = copy keys
@@ -56,6 +75,8 @@ fn main() {
   Console.print("{partition(edit rows, edit spare_rows)}")
   Console.print("{gather(edit rows, edit spare_rows)}")
   Console.print("{rotate(edit keys, edit spare_keys)}")
+  Console.print("{drag(edit rows, keys, edit spare_rows)}")
+  undo(edit rows, edit spare_keys, keys, edit spare_rows)
 }
 END
 

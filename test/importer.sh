@@ -23,12 +23,21 @@ fn main() {
 
   grouping.gather(edit numbers, 7, number => number * number < total)
   Console.print("{numbers}")
+
+  var marks = [0, 6]
+  grouping.gather_rows(edit numbers, [0, 2], 7)
+  grouping.follow(edit marks, 7, [0, 2], 7)
+  grouping.put_back(edit numbers, [0, 2], 7)
+  grouping.follow_back(edit marks, 7, [0, 2], 8) catch fault {
+    if fault is :position_outside { Console.print("{numbers} {marks} {fault}") }
+  }
 }
 END
 
 stet check --fix
 stet prove --time-limit 100
-test "$(stet run)" = "[9, 7, 8, 3, 6, 2, 4]"
+test "$(stet run)" = "[9, 7, 8, 3, 6, 2, 4]
+[9, 7, 8, 3, 6, 2, 4] [5, 4] the position is outside the list"
 
 # A program whose own claim rests on the package does prove it again, and that has to go through.
 # slow/claims.sh does the same for every call.

@@ -21,21 +21,35 @@ fn tidy_queue() {
   }
 }
 
+fn show_playlist(label: Str, songs: [Text], minutes: [Int], cursor: Int) {
+  Console.print("{label}: {songs.join(" ")}")
+  Console.print("  the cursor is on row {cursor}: {songs[cursor]}, {minutes[cursor]} minutes")
+}
+
 fn edit_playlist() {
   var songs: List<Text> = ["Air", "Bolero", "Canon", "Danse", "Elegy", "Fugue", "Gigue"]
+  var minutes = [5, 15, 6, 7, 8, 4, 3], cursor = [6]
 
-  // The test sees the items in order, so it can count them to find the rows that are selected.
-  selected_rows = Set.of([0, 2, 6])
-  var row = -1
-  span = grouping.gather(edit songs, 4, _ => {
-    row += 1
-    selected_rows.has(row)
-  })
+  // This is all that undo needs, and it serves for both columns.
+  (rows, position) = ([0, 2, 6], 4)
+  span = grouping.gather_rows(edit songs, rows, position)
+  grouping.gather_rows(edit minutes, rows, position)
+  grouping.follow(edit cursor, songs.size, rows, position)
+  show_playlist("dragged to rows {span.start} to {span.end - 1}", songs, minutes, cursor[0])
 
-  Console.print("dragged to rows {span.start} to {span.end - 1}: {songs.join(" ")}")
+  grouping.put_back(edit songs, rows, position)
+  grouping.put_back(edit minutes, rows, position)
+  grouping.follow_back(edit cursor, songs.size, rows, position)
+  show_playlist("undone", songs, minutes, cursor[0])
 
-  grouping.rotate(edit songs[..span.end], span.start)
-  Console.print("moved to the top: {songs.join(" ")}")
+  // With the last song gone, the same move is stale.
+  _ = songs.pop()
+  _ = grouping.gather_rows(edit songs, rows, position) catch fault {
+    Console.print("can't redo: {fault}")
+  }
+
+  grouping.rotate(edit songs, 4)
+  Console.print("last two moved to the top: {songs.join(" ")}")
 }
 
 fn main() {

@@ -1,5 +1,5 @@
 # grouping
-A Stet package that groups, partitions, gathers and rotates the items of a slice in place, and keeps them in order. It uses scratch space if you offer some, and works with none.
+A Stet package that groups, partitions, gathers and rotates the items of a slice in place, and keeps them in order. It also moves rows by number, with undo and marks that follow. It uses scratch space if you offer some, and works with none.
 
 Add it with `stet add PATH_TO_THIS_FOLDER local/grouping`.
 
@@ -37,13 +37,60 @@ To work on part of a list, pass that part, as in `edit rows[10..20]`. Positions 
 
 Each call has a form that takes scratch: `group_with`, `partition_with`, `gather_with` and `rotate_with`. The scratch comes just before the test, or last if there's no test. The first three only swap with it, so it keeps its values, in some order. `rotate_with` overwrites it, and is only for plain items such as numbers, since a rotation by swaps gains nothing from scratch.
 
+## Moving rows by number
+A *move* is the selected rows, counted from 0 and strictly ascending, and a position, which is a gap from 0 to the list's size. Both describe the list as it was before the drag. They're all that you keep for undo, and they serve for any number of parallel columns.
+
+```stet
+import local/grouping
+
+fn main() {
+  var songs = ["A", "B", "C", "D", "E", "F", "G"], cursor = [6]
+
+  // Drag three rows to the gap before row 4.
+  (rows, position) = ([0, 2, 6], 4)
+  span = grouping.gather_rows(edit songs, rows, position)
+  grouping.follow(edit cursor, songs.size, rows, position)
+  Console.print("{songs.join(" ")} {span.start} {span.end} {cursor}")  // B D A C G E F 2 5 [4]
+
+  // Undo it.
+  grouping.put_back(edit songs, rows, position)
+  grouping.follow_back(edit cursor, songs.size, rows, position)
+  Console.print("{songs.join(" ")} {cursor}")  // A B C D E F G [6]
+
+  // A stale move is refused, and changes nothing.
+  grouping.put_back(edit songs, [1, 7], 0) catch fault {
+    Console.print("{fault}")  // row entry 1 is outside the list
+  }
+}
+```
+
+| Call | What it does | Returns |
+|-|-|-|
+| `gather_rows(edit items, rows, position)` | The same as `gather` with a test that selects those rows | The `Span` that they now fill |
+| `put_back(edit items, rows, position)` | Undoes that. It goes by place alone, so the items may have been edited since | |
+| `follow(edit marks, size, rows, position)` | Replaces each mark with the row that its item has after gathering. Marks can be in any order, and may repeat | |
+| `follow_back(edit marks, size, rows, position)` | The reverse | |
+
+`gather_rows_with` and `put_back_with` take scratch last, which keeps its values, in some order.
+
+A move that doesn't fit fails with a `MoveError`, which is its first fault. The checks come in this order, and an entry counts from 0.
+
+| Checked | Failure |
+|-|-|
+| The position | `:position_outside` |
+| Each row, from first to last | `:row_outside(entry)`, or else `:row_not_ascending(entry)` |
+| Each mark, from first to last | `:mark_outside(entry)` |
+
 ## What you can rely on
 1. Items of one class keep their order, and the result is the same for every size of scratch.
 2. Your test runs exactly once for each item, from the first to the last, so it may count or keep state.
 3. If the slice is already as it should be, nothing is written to it or to the scratch.
 4. `gather` writes only between the position and the farthest selected item on each side. It takes at most 4 swaps for each item there, as long as 16,000 items or fewer are selected, or the scratch has room for them all. Otherwise each doubling of the selection beyond 16,000, or part of one, may add one more.
 5. If your test fails, the call stops with that failure. All the items are still there and each class is in order, but the work is only partly done, and how much is done depends on the scratch.
-6. Nothing is allocated. The tables that a call needs are on the stack. On up to ten million items, a call takes at most 40 KB of it with 3 classes, or to partition or gather, and 100 KB with 256 classes. On 100 items that's 8 KB and 20 KB. Each further doubling of the slice adds about 0.3 KB, or 3 KB with 256 classes. Those figures are for numbers and small records. Items are held on the stack while they're swapped, so for larger ones allow another 80 times an item's size, in `rotate` too, or put them in a `Box`.
+6. Nothing is allocated. The tables that a call needs are on the stack. On up to ten million items, a call takes at most 40 KB of it with 3 classes, or to partition, gather or put back, and 100 KB with 256 classes. On 100 items that's 8 KB and 20 KB. Each further doubling of the slice adds about 0.3 KB, or 3 KB with 256 classes. Those figures are for numbers and small records. Items are held on the stack while they're swapped, so for larger ones allow another 80 times an item's size, in `rotate` too, or put them in a `Box`.
+7. `gather_rows` and `put_back` undo each other exactly, in either order and with any scratch, and a mark that you follow either way stays on its item.
+8. They keep rule 4's limits, and don't read beyond that stretch either, so their time doesn't grow with the rest of the list. If no item has to move, they write nothing.
+9. A refused move changes no item, no scratch and no mark.
 
 ## Speed
 `group` skips a prefix that's grouped already, groups the rest a block at a time, and joins neighboring blocks by rotation. Up to 16,384 items take a counting sort. A longer block is dealt out through a buffer of one page for each class, and with no scratch it holds up to 262,144 items. So `group` then takes O(n log n) swaps. On a shuffled list, that's about 3 for each item with 3 classes, and under one more for each doubling beyond a block. With 256 classes a block holds 65,536 items, and it's about 6, and 4 more. More scratch makes for longer blocks, and with n/1,024 items for each class, a slice of up to 2^32 items is one block. With 3 classes that stays at 3 swaps for each item. But the items that start in the buffer are still joined from small blocks, so with 256 classes each doubling adds about a quarter of a swap. `partition` and `gather` only count the items of one side toward a block. So with no scratch, `gather` takes O(n) when few items are selected, and `partition` does when either side is small: it has at most two blocks, and one more for each 8,000 items on the smaller side.
@@ -58,6 +105,8 @@ These are nanoseconds for each item, on ten million shuffled Ints, on one core o
 | `gather`, 0.1% selected | 8.9 | 1.2 | 1.6 | 1.2 |
 | `rotate` by 1 | 3.6 | 0.6 | 0.7 | 0.6 |
 
+Dragging three rows a few places takes about 0.1 microseconds in a list of any length, and so does putting them back. `gather_rows` runs `gather` on the stretch that the move reaches. `put_back` carries the rows back as a queue, 16,384 at a time or as many as the scratch holds, and splits a larger selection by rotation. Following takes a binary search for each mark, so a million marks with 100,000 selected rows take under 0.1 s.
+
 bench/load/main.stet times a busy caller's task queues and editor lists, of 100 to a million numbers or records.
 
 ## What's proved and what's tested
@@ -70,22 +119,28 @@ The claims are in grouping.stet and proved.stet, and the reasons for them are in
 - A call that succeeds has run your test as many times as there are items.
 - A slice that's already as it should be takes no swaps in `group`, `partition`, `gather` or `rotate`.
 - `rotate` and `rotate_with` exchange the two stretches, and return where the first starts now.
-- Every call ends, and none of the package's own guards fails.
+- The calls that take a move refuse exactly those moves and marks that don't fit, and then change nothing.
+- `put_back` sends the span's items to the selected rows and the others to the remaining rows, each in order, whatever the scratch. `gather_rows` returns that span. Where it leaves the items is only tested.
+- `follow` takes the selected rows to that span and the others to the remaining rows, each in order, and it and `follow_back` undo each other. A mark that's followed back is on the same item after `put_back`.
+- Every call ends, and none of the package's own guards fails, apart from those written in `gather_rows_with` itself, which are only tested.
 
 **Where the proofs stop:**
-- Generic code is proved for the types, tests and numbers of classes that this repository's programs use. Those include numbers, Texts and records, and 2, 3, 4, 5, 8, 16 and 256 classes. A test that fails, and the comparison of two scratches, are proved on Ints in 3 classes. That calls end without a panic is only proved on Ints, for `group` in 3 and 256 classes. Adding the package doesn't prove it again for yours. If a claim of your own rests on a call, Stet does, which takes a few minutes the first time (slow/claims.sh tries each call). For `group`, that only goes through if your test can't panic, as by overflowing.
+- Generic code is proved for the types, tests and numbers of classes that this repository's programs use. Those include numbers, Texts and records, and 2, 3, 4, 5, 8, 16 and 256 classes. A test that fails, and the comparison of two scratches, are proved on Ints in 3 classes. That calls end without a panic is only proved on Ints, for `group` in 3 and 256 classes. Adding the package doesn't prove it again for yours. If a claim of your own rests on a call, Stet does, which takes a few minutes the first time (slow/claims.sh tries each call). For `group`, that only goes through if your test can't panic, as by overflowing. To claim that `gather_rows` never panics, add `grouping.gather_rows_with` to the `except` list.
 - Where the items end up is only proved for a test that answers from the item alone, and can't panic. A test that keeps state is only tested.
 - The counts only see the test's runs through `classify` and `ask`, and the swaps through `note_swap`.
 - Running out of stack isn't ruled out.
 
-`stet add` still reports about 85 guards and 5 loops, since it doesn't use these proofs. The guards stay in your program. The last item under Proved covers them and the loops, but only for those Ints and numbers of classes.
+`stet add` still reports about 120 guards and 6 loops, since it doesn't use these proofs. The guards stay in your program. The last item under Proved covers them and the loops, but only for those Ints and numbers of classes.
 
-**Checked by the compiler:** the rotations don't allocate, and nor do `group`, `partition` and `gather` when they're given Texts and a test that doesn't.
+**Checked by the compiler:** the rotations and the calls that take a move don't allocate, and nor do `group`, `partition` and `gather` when they're given Texts and a test that doesn't.
 
 **Only tested:**
 - That the test sees each item once, from the first to the last, that its failure is the one you get, and that the scratch keeps its values. These are compared with plain versions, as the results are, on every short list, on long and generated ones, and with many sizes of scratch (tests/). A script checks the results for ten million items.
 - That a grouped slice takes no swaps when your test fails, and gets no write by any other route. A C program runs the optimized code on read-only numbers and records, where any write would kill it (test/hosts.sh).
 - Rule 4, and the numbers of swaps under Speed. moves.tests counts swaps, sweeping.tests counts blocks, and test/writes.py counts every byte that the optimized code writes, on up to five million items. That script is skipped without valgrind.
+- Where `gather_rows` leaves the items, since it gives `gather` a test that counts. So rule 7 is only tested where it rests on that. tests/drag.tests compares both directions and the marks with a plain version, on every move of up to 9 items and on long and generated ones, and test/large.stet compares `gather_rows` with `gather` on ten million.
+- Which fault a refusal reports, and that moving rows keeps the scratch's values (tests/drag.tests).
+- Rule 8. The swaps and bytes are counted as for rule 4, test/hosts.sh makes the rest of the list unreadable, and test/large.stet times short drags and following.
 - The stack that rule 6 gives for up to ten million items, which test/hosts.sh measures, and for records of a kilobyte on shorter lists. What further doublings add isn't checked.
 
-**Checked at run time:** a class outside `0..classes`, or a position outside the slice, panics. A panic, including one in your test, may leave a class out of order, or some of the items in the scratch. So if you need the slice afterward, have your test fail instead.
+**Checked at run time:** a class outside `0..classes`, or a position outside the slice in `gather` or `rotate`, panics. A panic, including one in your test, may leave a class out of order, or some of the items in the scratch. So if you need the slice afterward, have your test fail instead.

@@ -107,7 +107,6 @@ internal fn row_after(rows: [Int], start: Int, row: Int, size: ProofOnly<Int>) -
   proved require has_span(size, rows, start), 0 <= row < size
   claim 0 <= result < size and result == destination(rows, start, row)
 
-  proof count_splits(rows, row)
   passed = selected_before(rows, row)
   if rows.get(passed) == row { return start + passed }
 

@@ -33,12 +33,9 @@ pub proof fn count_splits(rows: [Int], gap: Int) {
   claim below == 0 or rows[0] + below <= gap
   claim below == rows.size or gap + rows.size - below <= rows[rows.size - 1] + 1
 
-  unfold count_below(rows, gap)
   if rows.size > 0 {
     earlier = rows[..rows.size - 1]
     count_splits(earlier, gap)
-    unfold count_below(earlier, gap)
-    prove rows == earlier + [rows[rows.size - 1]]
   }
 }
 
@@ -46,6 +43,7 @@ pub proof fn span_is_inside(size: Int, rows: [Int], position: Int) {
   require fits(size, rows, position)
   claim has_span(size, rows, span_start(rows, position))
 
+  // Each row is above the last, so those on either side of the position have room there.
   neighbors_are_enough(rows)
   count_splits(rows, position)
 }

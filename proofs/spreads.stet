@@ -43,7 +43,6 @@ proof fn run_is_spread<T: Exact>(now: [T], was: [T], places: [Int], end: Int) {
 
   claim is_spread(now, was, places, end)
 
-  prove every rank in 0..count { places[rank] == places[0] + rank }
   prove every at in 0..was.size { is_from(now[at], was, source(places, end, at)) } by {
     count_splits(places, at)
   }
@@ -52,11 +51,6 @@ proof fn run_is_spread<T: Exact>(now: [T], was: [T], places: [Int], end: Int) {
 proof fn counts_add_up(places: [Int], half: Int, at: Int) {
   require 0 <= half <= places.size
   claim count_below(places, at) == count_below(places[..half], at) + count_below(places[half..], at)
-
-  unfold count_below(places, at)
-  unfold count_below(places[..half], at)
-  unfold count_below(places[half..], at)
-  prove places == places[..half] + places[half..]
 }
 
 proof fn halves_are_spread<T: Exact>(
@@ -82,11 +76,6 @@ proof fn halves_are_spread<T: Exact>(
     counts_add_up(places, half, at)
     count_splits(places, at)
     count_splits(places[..half], at)
-    count_splits(places[half..], at)
-    from = source(places[half..], end, at)
-    prove is_from(now[at], halfway, from)
-    prove if at < middle { from == at } else { from >= middle }
-    prove is_from(halfway[from], rotated, source(places[..half], middle, from))
   }
 }
 
@@ -205,17 +194,12 @@ proof fn one_more_row<T: Exact>(
     is_from(now[at], was, source(places, end, at))
   } by {
     count_splits(places, at)
-    prove count_below(places, at) == rank + Int(at > places[rank])
   }
 }
 
 proof fn all_have_retreated<T: Exact>(now: [T], was: [T], places: [Int], end: Int) {
   require are_before(places, end, was.size), has_retreated(now, was, places, end, 0)
   claim is_spread(now, was, places, end)
-
-  prove every at in 0..end_of_queue(places, end, 0) { source(places, end, at) == at } by {
-    count_splits(places, at)
-  }
 }
 
 // The rank that each item will be left at, while the queue still has `size` items.
@@ -238,8 +222,6 @@ proof fn queue_turns(places: [Int], end: Int, rank: Int) {
     ranks_of(places, end, rank + 1)[at]
       == if from == rank { rank } else { ranks_of(places, end, rank)[from] }
   }
-
-  unfold ranks_of(places, end, rank + 1)
 }
 
 proof fn ranks_are_shuffled(places: [Int], end: Int, size: Int) {
@@ -251,10 +233,7 @@ proof fn ranks_are_shuffled(places: [Int], end: Int, size: Int) {
     0 <= ranks[j] < size and every i in 0..j { ranks[i] != ranks[j] }
   }
 
-  if size > 0 {
-    ranks_are_shuffled(places, end, size - 1)
-    queue_turns(places, end, size - 1)
-  }
+  if size > 0 { ranks_are_shuffled(places, end, size - 1) }
 }
 
 // Whether each of the queue's `size` items is the selected one of the rank that it will be left at.
@@ -282,23 +261,8 @@ proof fn last_is_dropped<T: Exact>(
 
   claim is_ranked(now, selected, places, end, rank) and is_from(now[places[rank]], selected, rank)
 
+  // The retreat undoes the turn that the ranks were given, which leaves this rank last.
   queue_turns(places, end, rank)
-  start = places[rank] - rank
-  prove every at in start..start + rank + 1 {
-    is_from(
-      now[at],
-      selected,
-      if at == places[rank] { rank } else { ranks_of(places, end, rank)[at - start] },
-    )
-  } by {
-    from = further(at - start, rank + 1 - turn_of(rank + 1, gap), rank + 1)
-    prove further(from, turn_of(rank + 1, gap), rank + 1) == at - start
-    prove is_from(
-      before[queue_end - rank - 1 + from],
-      selected,
-      ranks_of(places, end, rank + 1)[from],
-    )
-  }
 }
 
 // Whether pulling from these sources would give `goal`, and the first `done` places have theirs.

@@ -89,7 +89,7 @@ A move that doesn't fit fails with a `MoveError`, which is its first fault. The 
 5. If your test fails, the call stops with that failure. All the items are still there and each class is in order, but the work is only partly done, and how much is done depends on the scratch.
 6. Nothing is allocated. The tables that a call needs are on the stack. On up to ten million items, a call takes at most 40 KB of it with 3 classes, or to partition, gather or put back, and 100 KB with 256 classes. On 100 items that's 8 KB and 20 KB. Each further doubling of the slice adds about 0.3 KB, or 3 KB with 256 classes. Those figures are for numbers and small records. Items are held on the stack while they're swapped, so for larger ones allow another 80 times an item's size, in `rotate` too, or put them in a `Box`.
 7. `gather_rows` and `put_back` undo each other exactly, in either order and with any scratch, and a mark that you follow either way stays on its item.
-8. They keep rule 4's limits, and don't read beyond that stretch either, so their time doesn't grow with the rest of the list. If no item has to move, they write nothing.
+8. `gather_rows` and `put_back` keep rule 4's limits, and don't read beyond that stretch either, so their time doesn't grow with the rest of the list. If no item has to move, they write nothing.
 9. A refused move changes no item, no scratch and no mark.
 
 ## Speed

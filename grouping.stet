@@ -10,6 +10,7 @@ import ./classes as by_class
 import ./drags { are_followed, are_inside, fits, is_put_back, span_start }
 import ./labels { classify }
 import ./moves { note_swap }
+import ./recording
 import ./rotation
 import ./rows { ask }
 import ./sides { accepted, is_partition, is_separated, keeps_sides, rejected }
@@ -333,6 +334,45 @@ pub fn follow_back(edit marks: [Int], size: Int, rows: [Int], position: Int) fai
   proof drags.span_is_inside(size, rows, position)
   start = position - drags.selected_before(rows, position)
   for edit mark in marks { mark = drags.row_before(rows, start, mark, proof_only(size)) }
+}
+
+// More items were selected than the record has room for. `selected` counts them all.
+pub data RecordTooSmall { selected: Size }
+
+RecordTooSmall is Shown {
+  fn text(self) -> Text {
+    "the record needs room for {@selected.with_noun("row", "rows")}"
+  }
+}
+
+// Like `gather`, but also writes the selected rows at the start of the record, as many as the span
+// is long. With the position, they're a move for `put_back`, `follow` or `gather_rows`.
+//
+// It refuses a position outside the list before it runs the test, and a record that's too small
+// afterward. Then, or if the test fails, no item changes, but the record may hold any numbers.
+pub fn gather_recording<T: Any, E>(
+  edit items: [T],
+  position: Int,
+  edit record: [Int],
+  is_selected: fn(T) -> Bool fails E,
+) -> ignorable Span fails MoveError | RecordTooSmall | E {
+  gather_recording_with(edit items[0..], position, edit record, edit items[..0], is_selected)
+}
+
+// Like `gather_recording`, with scratch as for `gather_with`.
+pub fn gather_recording_with<T: Any, E>(
+  edit items: [T],
+  position: Int,
+  edit record: [Int],
+  edit scratch: [T],
+  is_selected: fn(T) -> Bool fails E,
+) -> ignorable Span fails MoveError | RecordTooSmall | E {
+  drags.check_move(items.size, [], position)
+
+  // Recording as `gather` goes would save a pass, but items would have moved before a refusal.
+  selected = recording.record_rows(items, edit record, is_selected)
+  if selected > record.size { fail RecordTooSmall { selected } }
+  gather_rows_with(edit items, record[..selected], position, edit scratch)
 }
 
 // Exchanges `items[..middle]` with `items[middle..]`, and returns where the first of those starts

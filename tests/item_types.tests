@@ -57,6 +57,20 @@ test "rows of each of those kinds are gathered and put back" {
   expect tickets.map(ticket => ticket.number) == [0, 1, 2, 3, 4, 5]
 }
 
+test "a gather records the rows of each of those kinds" {
+  var owned = labels(6), scratch = List.filled<Text>(each(0, 3), "spare")
+  var words: List<Str> = "a b c d e f".words().list()
+  var tickets = List.filled_by(6, number => Ticket { number })
+  var record = [-1; 3]
+  grouping.gather_recording_with(edit owned, 0, edit record, edit scratch, label => label.has('5'))
+  expect owned == [5, 0, 1, 2, 3, 4].map(row => labels(6)[row]) and record == [5, -1, -1]
+  expect scratch.all(label => label == "spare")
+  grouping.gather_recording(edit words, 6, edit record, word => word < "c")
+  expect words.join(" ") == "c d e f a b" and record == [0, 1, -1]
+  grouping.gather_recording(edit tickets, 0, edit record, ticket => ticket.number % 2 == 1)
+  expect tickets.map(ticket => ticket.number) == [1, 3, 5, 0, 2, 4] and record == [1, 3, 5]
+}
+
 test "one buffer can hold the items and, after them, the scratch" {
   var buffer = [1, 2, 3, 4, 0, 0, 0, 0]
   grouping.partition_with(edit buffer[..4], edit buffer[4..], number => number % 2 == 0)

@@ -321,3 +321,40 @@ test "each doubling of the rows beyond that takes at most one more swap for each
   before = model.items_of(if position == 0 { classes.reversed() } else { classes })
   check_drags(4 + doublings, before, position, 0)
 }
+
+fn record_within(start: Int, end: Int, edit items: [Item], position: Size, scratch_size: Size) {
+  tested claim took_at_most(4 * (end - start), items)
+  tested claim before note_swap<Item>(left, right) {
+    is_within(left, start, end) and is_within(right, start, end)
+  }
+
+  var scratch = model.scratch_of(scratch_size), record = List.filled(items.size, -1)
+  grouping.gather_recording_with(
+    edit items,
+    position,
+    edit record,
+    edit scratch,
+    item => item.class == 1,
+  )
+}
+
+fn check_recording(before: [Item], position: Size, scratch_size: Size) {
+  (start, end) = reach(before, position)
+  var items = copy before
+  record_within(start, end, edit items, position, scratch_size)
+}
+
+test "a recording gather takes at most 4 swaps for each item in reach, and none beyond it" (
+  sizes: ShortRuns,
+  place: u8,
+  scratch_size: u8,
+) {
+  before = runs(sizes.map(size => Size(size)), 2)
+  check_recording(before, before.size * place / 255, scratch_size)
+}
+
+test "it does so for 16,000 rows, and for more if the scratch has room for them" {
+  selected = each(16_000, 18_000)
+  before = model.items_of(List.filled_by(2 * selected, at => at % 2))
+  check_recording(before, each(0, before.size), if selected > 16_000 { selected } else { 0 })
+}

@@ -88,6 +88,18 @@ fn main() {
     }
 
     items = numbers()
+    var record = List.filled(rows.size + 1, -1)
+    recorded = grouping.gather_recording_with(
+      edit items,
+      size / 3,
+      edit record,
+      edit scratch,
+      n => class_of(n) == 0,
+    )
+    if recorded != span or items != gathered { panic("gather_recording differs from gather") }
+    if record != rows + [-1] { panic("gather_recording recorded wrong rows") }
+
+    items = numbers()
     moved_to = grouping.rotate_with(edit items, 1_234_567, edit scratch)
     check("rotate", items[..moved_to], 1_234_567, size, _ => true)
     check("rotate", items[moved_to..], 0, 1_234_567, _ => true)

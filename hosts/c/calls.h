@@ -37,3 +37,8 @@ static inline items_IntSlice selected_rows(Slice slice) {
 
   return (items_IntSlice){rows, count};
 }
+
+// Offers a list of rows as a record, which then has exactly the room that those rows need.
+static inline items_MutableIntSlice as_record(items_IntSlice rows) {
+  return (items_MutableIntSlice){(int64_t *)rows.data, rows.size};
+}

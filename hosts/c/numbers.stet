@@ -39,3 +39,23 @@ export fn drag(
 
   true
 }
+
+// Gathers and records the rows, and returns false if that's refused.
+export fn record(
+  edit numbers: [Int],
+  position: Int,
+  edit rows: [Int],
+  edit scratch: [Int],
+) -> Bool {
+  _ = grouping.gather_recording_with(
+    edit numbers,
+    position,
+    edit rows,
+    edit scratch,
+    number => number == 1,
+  ) catch _ {
+    return false
+  }
+
+  true
+}

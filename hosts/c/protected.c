@@ -42,6 +42,9 @@ static void grouped_arrays_are_not_written(size_t size, size_t scratch_size) {
       items_gather(gathered, second, scratch);
 
       items_IntSlice rows = selected_rows(gathered);
+      assert(items_record(gathered, first, as_record(rows), scratch));
+      assert(items_record(gathered, (first + second) / 2, as_record(rows), scratch));
+      assert(items_record(gathered, second, as_record(rows), scratch));
       for (int is_undo = 0; is_undo <= 1; is_undo++) {
         assert(items_drag(is_undo, gathered, rows, first, scratch));
         assert(items_drag(is_undo, gathered, rows, (first + second) / 2, scratch));
@@ -65,6 +68,15 @@ static void gather_stays_within_reach(size_t pages, size_t spacing, size_t scrat
   items_gather((Slice){all.data + 7, size - 7}, size / 2, zeros(scratch_size));
   assert(class_of(all.data[start]) == 0 && class_of(all.data[end - 1]) == 0);
   assert(class_of(all.data[7 + size / 2]) == 1);
+}
+
+// Every other item is selected, so they would have to move if the record weren't one entry short.
+static void refused_recording_writes_no_item(size_t size, size_t scratch_size) {
+  Slice slice = zeros(size), scratch = protect(zeros(scratch_size), 0, scratch_size);
+  for (size_t i = 0; i < size; i += 2) slice.data[i] = item_of(1);
+  items_MutableIntSlice record = as_record(selected_rows(slice));
+  record.size--;
+  assert(!items_record(protect(slice, 0, size), size / 2, record, scratch));
 }
 
 // Makes a stretch unreadable too. A slice of tasks is read on its way in from C, so it can't be.
@@ -134,6 +146,8 @@ int main(void) {
     drags_stay_within_reach(3, 100, scratch_sizes[s]);
     drags_stay_within_reach(200, 2, scratch_sizes[s]);
     drags_stay_within_reach(200, 777, scratch_sizes[s]);
+    refused_recording_writes_no_item(200, scratch_sizes[s]);
+    refused_recording_writes_no_item(100001, scratch_sizes[s]);
     bad_class_panics(3, 0, scratch_sizes[s]);
     bad_class_panics(-1, 100, scratch_sizes[s]);
     bad_class_panics(256, 9999, scratch_sizes[s]);

@@ -36,6 +36,10 @@ static void drag_and_undo(Slice items, Slice scratch) {
   assert(items_drag(true, items, rows, items.size / 3, scratch));
 }
 
+static void record(Slice items, Slice scratch) {
+  assert(items_record(items, items.size / 3, as_record(rows), scratch));
+}
+
 static void *start(void *argument) {
   Run *run = argument;
   run->top = __builtin_frame_address(0);
@@ -91,6 +95,7 @@ int main(void) {
     check("gather to the start", gather_to_start, 2, sizes[s], kb);
     check("gather to the end", gather_to_end, 2, sizes[s], kb);
     check("gather rows and put back", drag_and_undo, 2, sizes[s], kb);
+    check("gather and record", record, 2, sizes[s], kb);
     check("rotate", rotate, 2, sizes[s], 1);
 #ifndef TASKS
     check("group in 256 classes", items_group_many, 256, sizes[s], sizes[s] <= 100 ? 20 : 100);

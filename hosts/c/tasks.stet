@@ -38,3 +38,23 @@ export fn drag(
 
   true
 }
+
+// Gathers and records the rows, and returns false if that's refused.
+export fn record(
+  edit tasks: [Task],
+  position: Int,
+  edit rows: [Int],
+  edit scratch: [Task],
+) -> Bool {
+  _ = grouping.gather_recording_with(
+    edit tasks,
+    position,
+    edit rows,
+    edit scratch,
+    task => task.class == 1,
+  ) catch _ {
+    return false
+  }
+
+  true
+}

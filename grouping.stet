@@ -10,10 +10,10 @@ import ./classes as by_class
 import ./drags { are_followed, are_inside, fits, is_put_back, span_start }
 import ./labels { classify }
 import ./moves { note_swap }
-import ./recording
+import ./recording { are_selected }
 import ./rotation
 import ./rows { ask }
-import ./sides { accepted, is_partition, is_separated, keeps_sides, rejected }
+import ./sides { accepted, are_answered, is_partition, is_separated, keeps_sides, rejected }
 import ./spreading
 import ./stability { is_grouping, is_in_order, keeps_classes }
 import ./sweeping
@@ -356,6 +356,22 @@ pub fn gather_recording<T: Any, E>(
   edit record: [Int],
   is_selected: fn(T) -> Bool fails E,
 ) -> ignorable Span fails MoveError | RecordTooSmall | E {
+  spec selected = accepted(old items, is_selected).size
+  spec is_counted = 0 <= position <= items.size and are_answered(old items, is_selected)
+  claim succeeds == (is_counted and selected <= record.size)
+  claim if position < 0 or position > items.size { fails MoveError.position_outside }
+  claim if is_counted and fails {
+    fails RecordTooSmall { selected: needed } and needed == selected
+  }
+
+  claim if succeeds {
+    are_selected(record[..selected], old items, is_selected)
+      and record[selected..] == (old record)[selected..]
+      and is_span_of(result, items.size, record[..selected], position)
+  } else {
+    identical(items, old items)
+  }
+
   gather_recording_with(edit items[0..], position, edit record, edit items[..0], is_selected)
 }
 
@@ -367,12 +383,28 @@ pub fn gather_recording_with<T: Any, E>(
   edit scratch: [T],
   is_selected: fn(T) -> Bool fails E,
 ) -> ignorable Span fails MoveError | RecordTooSmall | E {
+  spec selected = accepted(old items, is_selected).size
+  spec is_counted = 0 <= position <= items.size and are_answered(old items, is_selected)
+  claim succeeds == (is_counted and selected <= record.size)
+  claim if position < 0 or position > items.size { fails MoveError.position_outside }
+  claim if is_counted and fails {
+    fails RecordTooSmall { selected: needed } and needed == selected
+  }
+
+  claim if succeeds {
+    are_selected(record[..selected], old items, is_selected)
+      and record[selected..] == (old record)[selected..]
+      and is_span_of(result, items.size, record[..selected], position)
+  } else {
+    identical(items, old items) and identical(scratch, old scratch)
+  }
+
   drags.check_move(items.size, [], position)
 
   // Recording as `gather` goes would save a pass, but items would have moved before a refusal.
-  selected = recording.record_rows(items, edit record, is_selected)
-  if selected > record.size { fail RecordTooSmall { selected } }
-  gather_rows_with(edit items, record[..selected], position, edit scratch)
+  count = recording.record_rows(items, edit record, is_selected)
+  if count > record.size { fail RecordTooSmall { selected: count } }
+  gather_rows_with(edit items, record[..count], position, edit scratch)
 }
 
 // Exchanges `items[..middle]` with `items[middle..]`, and returns where the first of those starts

@@ -135,6 +135,19 @@ pub fn gather_rows_ends(edit items: [Int], rows: [Int], position: Int, edit scra
   grouping.gather_rows_with(edit items, rows, position, edit scratch)
 }
 
+pub fn gather_recording_ends(
+  edit items: [Int],
+  position: Int,
+  edit record: [Int],
+  edit scratch: [Int],
+) fails grouping.MoveError | grouping.RecordTooSmall | Refusal {
+  claim never panics except ["deep recursion", grouping.gather_rows_with]
+  claim terminates
+
+  grouping.gather_recording_with(edit items, position, edit record, edit scratch, is_even)
+  grouping.gather_recording(edit items, position, edit record, is_even)
+}
+
 // The items can be any numbers, so it's the same item and not just an equal one.
 pub fn undo_keeps_marks_on_items(edit items: [Int], edit marks: [Int], rows: [Int], position: Int)
     fails grouping.MoveError {
@@ -193,4 +206,11 @@ pub fn gather_empty_words(edit words: [Text]) {
   claim never allocates
 
   grouping.gather(edit words, words.size / 2, word => word.is_empty())
+}
+
+pub fn record_empty_words(edit words: [Text], edit record: [Int])
+    fails grouping.MoveError | grouping.RecordTooSmall {
+  claim never allocates
+
+  grouping.gather_recording(edit words, words.size / 2, edit record, word => word.is_empty())
 }

@@ -1,6 +1,18 @@
 // Turns a caller's test into a move's rows, without moving any item.
 
+import ./drags { fits }
 import ./rows { ask }
+import ./sides { accepted, are_answered, front, side_of }
+
+// Whether these are exactly the rows whose items pass the test, in ascending order.
+pub spec fn are_selected<T: Exact, E>(
+  rows: [Int],
+  items: [T],
+  is_selected: fn(T) -> Bool fails E,
+) -> Bool {
+  fits(items.size, rows, 0)
+    and every row in 0..items.size { rows.has(row) == (side_of(items[row], is_selected) == front) }
+}
 
 // Writes the rows that pass the test at the start of the record, as far as it has room. Returns how
 // many passed in all.
@@ -9,8 +21,24 @@ pub fn record_rows<T: Any, E>(
   edit record: [Int],
   is_selected: fn(T) -> Bool fails E,
 ) -> Size fails E {
+  claim if succeeds { ask.calls.size == items.size }
+  claim succeeds == are_answered(items, is_selected)
+  claim if succeeds { result == accepted(items, is_selected).size }
+  claim if succeeds and result <= record.size {
+    are_selected(record[..result], items, is_selected)
+      and record[result..] == (old record)[result..]
+  }
+
   var selected: Size = 0
   for row, item in items {
+    invariant ask.calls.size == row and selected <= row
+    invariant are_answered(items[..row], is_selected)
+    invariant selected == accepted(items[..row], is_selected).size
+    invariant if selected <= record.size {
+      are_selected(record[..selected], items[..row], is_selected)
+        and record[selected..] == (old record)[selected..]
+    }
+
     if not ask(item, is_selected) { continue }
     if selected < record.size { record[selected] = row }
     selected += 1

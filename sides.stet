@@ -28,6 +28,11 @@ pub spec fn rejected<T: Exact, E>(items: [T], is_front: fn(T) -> Bool fails E) -
   of_side(items, back, is_front)
 }
 
+// Whether the test answers for every item, and fails on none.
+pub spec fn are_answered<T: Exact, E>(items: [T], is_front: fn(T) -> Bool fails E) -> Bool {
+  every item in items { side_of(item, is_front) != unanswered }
+}
+
 pub spec fn is_partition<T: Exact, E>(
   now: [T],
   was: [T],

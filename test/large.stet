@@ -97,7 +97,7 @@ fn main() {
       n => class_of(n) == 0,
     )
     if recorded != span or items != gathered { panic("gather_recording differs from gather") }
-    if record != rows + [-1] { panic("gather_recording recorded wrong rows") }
+    if record[..rows.size] != rows or record[rows.size] != -1 { panic("the record is wrong") }
 
     items = numbers()
     moved_to = grouping.rotate_with(edit items, 1_234_567, edit scratch)

@@ -68,6 +68,19 @@ fn undo(edit rows: [Row], edit marks: [Int], selected: [Int], edit scratch: [Row
   grouping.follow_back(edit marks, rows.size, selected, 0)
 }
 
+fn record(edit rows: [Row], edit selected: [Int], edit scratch: [Row]) -> Size
+    fails grouping.MoveError | grouping.RecordTooSmall {
+  claim if succeeds { result <= selected.size }
+  claim never panics except ["deep recursion", grouping.gather_rows_with]
+
+  grouping.gather_recording(edit rows, 0, edit selected, row => row.key > 3)
+  span = grouping.gather_recording_with(edit rows, 0, edit selected, edit scratch, row => {
+    row.title.is_empty()
+  })
+
+  span.end - span.start
+}
+
 fn main() {
   var rows = Env.args().map(word => Row { key: word.size, title: "{word.size}" })
   var keys = rows.map(row => row.key), spare_rows = copy rows, spare_keys = copy keys
@@ -77,6 +90,7 @@ fn main() {
   Console.print("{rotate(edit keys, edit spare_keys)}")
   Console.print("{drag(edit rows, keys, edit spare_rows)}")
   undo(edit rows, edit spare_keys, keys, edit spare_rows)
+  Console.print("{record(edit rows, edit spare_keys, edit spare_rows)}")
 }
 END
 

@@ -31,13 +31,23 @@ fn main() {
   grouping.follow_back(edit marks, 7, [0, 2], 8) catch fault {
     if fault is :position_outside { Console.print("{numbers} {marks} {fault}") }
   }
+
+  var record = [-1; 3]
+  grouping.gather_recording(edit numbers, 0, edit record, number => number * number < 10)
+  _ = grouping.gather_recording(edit numbers, 0, edit record[2..], number => {
+    total += number
+    total > 60
+  }) catch grouping.RecordTooSmall { selected } {
+    Console.print("{numbers} {record[..2]} {selected}")
+  }
 }
 END
 
 stet check --fix
 stet prove --time-limit 100
 test "$(stet run)" = "[9, 7, 8, 3, 6, 2, 4]
-[9, 7, 8, 3, 6, 2, 4] [5, 4] the position is outside the list"
+[9, 7, 8, 3, 6, 2, 4] [5, 4] the position is outside the list
+[3, 2, 9, 7, 8, 6, 4] [3, 5] 3"
 
 # A program whose own claim rests on the package does prove it again, and that has to go through.
 # slow/claims.sh does the same for every call.

@@ -1,5 +1,5 @@
 # grouping
-A Stet package that groups, partitions, gathers and rotates the items of a slice in place, and keeps them in order. It also moves rows by number, with undo and marks that follow. It uses scratch space if you offer some, and works with none.
+A Stet package that groups, partitions, gathers and rotates the items of a slice in place, and keeps them in order. It also moves rows, chosen by number or by a test, with undo and marks that follow. It uses scratch space if you offer some, and works with none.
 
 Add it with `stet add PATH_TO_THIS_FOLDER local/grouping`.
 
@@ -81,6 +81,44 @@ A move that doesn't fit fails with a `MoveError`, which is its first fault. The 
 | Each row, from first to last | `:row_outside(entry)`, or else `:row_not_ascending(entry)` |
 | Each mark, from first to last | `:mark_outside(entry)` |
 
+## Recording a gather
+`gather_recording(edit items, position, edit record, is_selected)` leaves the items, and returns the span, as `gather` does. It also writes the selected rows at the start of the *record*, which is room for row numbers. They're ascending, and as they were before the call, so with the position they're a move. There are as many as the span is long, and the rest of the record is left alone.
+
+```stet
+import local/grouping
+
+fn main() {
+  var numbers = [7, 2, 9, 4, 3, 8, 6], names = ["A", "B", "C", "D", "E", "F", "G"]
+  var record = [-1; 5]
+
+  // Pull the odd numbers to the front, and keep their names in step.
+  span = grouping.gather_recording(edit numbers, 0, edit record, n => n % 2 == 1)
+  rows = record[..span.end - span.start]
+  grouping.gather_rows(edit names, rows, 0)
+  Console.print("{numbers} {rows}")  // [7, 9, 3, 2, 4, 8, 6] [0, 2, 4]
+  Console.print(names.join(" "))  // A C E B D F G
+
+  // Undo it.
+  grouping.put_back(edit numbers, rows, 0)
+  grouping.put_back(edit names, rows, 0)
+
+  // Six rows don't fit in this record, so no item moves.
+  _ = grouping.gather_recording(edit numbers, 0, edit record, n => n > 2) catch fault {
+    if fault is grouping.RecordTooSmall { selected } { Console.print("{selected}") }  // 6
+  }
+}
+```
+
+`gather_recording_with` takes scratch just before the test, as `gather_with` does. The checks come in this order.
+
+| Checked | Failure |
+|-|-|
+| The position, before your test is run | The `MoveError` `:position_outside` |
+| Each item, from first to last | Your test's own |
+| The record's room | `RecordTooSmall { selected }`, with how many were selected in all |
+
+After any of those, the items and the scratch are as they were, but the record may hold any numbers. So if you're keeping earlier rows for undo, offer other room. A record as long as the list is never too small.
+
 ## What you can rely on
 1. Items of one class keep their order, and the result is the same for every size of scratch.
 2. Your test runs exactly once for each item, from the first to the last, so it may count or keep state.
@@ -91,6 +129,7 @@ A move that doesn't fit fails with a `MoveError`, which is its first fault. The 
 7. `gather_rows` and `put_back` undo each other exactly, in either order and with any scratch, and a mark that you follow either way stays on its item.
 8. `gather_rows` and `put_back` keep rule 4's limits, and don't read beyond that stretch either, so their time doesn't grow with the rest of the list. If no item has to move, they write nothing.
 9. A refused move changes no item, no scratch and no mark.
+10. When `gather_recording` succeeds, the list and the span are exactly what `gather` gives with the same test, and putting back the recorded rows at the same position restores the list. It keeps rule 4's limits, and takes no more stack than rule 6 gives for a gather. If it fails, it changes no item and no scratch.
 
 ## Speed
 `group` skips a prefix that's grouped already, groups the rest a block at a time, and joins neighboring blocks by rotation. Up to 16,384 items take a counting sort. A longer block is dealt out through a buffer of one page for each class, and with no scratch it holds up to 262,144 items. So `group` then takes O(n log n) swaps. On a shuffled list, that's about 3 for each item with 3 classes, and under one more for each doubling beyond a block. With 256 classes a block holds 65,536 items, and it's about 6, and 4 more. More scratch makes for longer blocks, and with n/1,024 items for each class, a slice of up to 2^32 items is one block. With 3 classes that stays at 3 swaps for each item. But the items that start in the buffer are still joined from small blocks, so with 256 classes each doubling adds about a quarter of a swap. `partition` and `gather` only count the items of one side toward a block. So with no scratch, `gather` takes O(n) when few items are selected, and `partition` does when either side is small: it has at most two blocks, and one more for each 8,000 items on the smaller side.
@@ -107,10 +146,12 @@ These are nanoseconds for each item, on ten million shuffled Ints, on one core o
 
 Dragging three rows a few places takes about 0.1 microseconds in a list of any length, and so does putting them back. `gather_rows` runs `gather` on the stretch that the move reaches. `put_back` carries the rows back as a queue, 16,384 at a time or as many as the scratch holds, and splits a larger selection by rotation. Following takes a binary search for each mark, so a million marks with 100,000 selected rows take under 0.1 s.
 
+`gather_recording` runs your test on the whole list, and then calls `gather_rows`. On ten million Ints, that takes up to about three times as long as `gather`.
+
 bench/load/main.stet times a busy caller's task queues and editor lists, of 100 to a million numbers or records.
 
 ## What's proved and what's tested
-The claims are in grouping.stet and proved.stet, and the reasons for them are in proofs/.
+The claims are in grouping.stet, recording.stet and proved.stet, and the reasons for them are in proofs/.
 
 **Proved,** for slices and scratch of any size:
 - After `group`, each class's boundaries enclose exactly its items, in the order that they had. The same goes for the two sides of `partition`, and for the selection of `gather` and the items on each side of it.
@@ -122,24 +163,27 @@ The claims are in grouping.stet and proved.stet, and the reasons for them are in
 - The calls that take a move refuse exactly those moves and marks that don't fit, and then change nothing.
 - `put_back` sends the span's items to the selected rows and the others to the remaining rows, each in order, whatever the scratch. `gather_rows` returns that span. Where it leaves the items is only tested.
 - `follow` takes the selected rows to that span and the others to the remaining rows, each in order, and it and `follow_back` undo each other. A mark that's followed back is on the same item after `put_back`.
+- `gather_recording` succeeds exactly when the position fits, your test fails on no item and the record has room. It then records exactly the selected rows, in ascending order, leaves the rest of the record alone, and returns that move's span. Where it leaves the items is only tested.
+- Otherwise it changes no item and no scratch. A bad position is reported as that, and a record that's too small with the number selected.
 - Every call ends, and none of the package's own guards fails, apart from those written in `gather_rows_with` itself, which are only tested.
 
 **Where the proofs stop:**
-- Generic code is proved for the types, tests and numbers of classes that this repository's programs use. Those include numbers, Texts and records, and 2, 3, 4, 5, 8, 16 and 256 classes. A test that fails, and the comparison of two scratches, are proved on Ints in 3 classes. That calls end without a panic is only proved on Ints, for `group` in 3 and 256 classes. Adding the package doesn't prove it again for yours. If a claim of your own rests on a call, Stet does, which takes a few minutes the first time (slow/claims.sh tries each call). For `group`, that only goes through if your test can't panic, as by overflowing. To claim that `gather_rows` never panics, add `grouping.gather_rows_with` to the `except` list.
-- Where the items end up is only proved for a test that answers from the item alone, and can't panic. A test that keeps state is only tested.
-- The counts only see the test's runs through `classify` and `ask`, and the swaps through `note_swap`.
+- Generic code is proved for the types, tests and numbers of classes that this repository's programs use. Those include numbers, Texts and records, and 2, 3, 4, 5, 8, 16 and 256 classes. A test that fails, and the comparison of two scratches, are proved on Ints in 3 classes. That calls end without a panic is only proved on Ints, for `group` in 3 and 256 classes. Adding the package doesn't prove it again for yours. If a claim of your own rests on a call, Stet does, which takes a few minutes the first time (slow/claims.sh tries each call). For `group`, that only goes through if your test can't panic, as by overflowing. To claim that `gather_rows` or `gather_recording` never panics, add `grouping.gather_rows_with` to the `except` list.
+- Where the items end up, and what's recorded, is only proved for a test that answers from the item alone, and can't panic. A test that keeps state is only tested.
+- The counts only see the test's runs through `classify` and `ask`, and the swaps through `note_swap`. For `gather_recording`, the count is only of the pass that records the rows.
 - Running out of stack isn't ruled out.
 
 `stet add` still reports about 120 guards and 6 loops, since it doesn't use these proofs. The guards stay in your program. The last item under Proved covers them and the loops, but only for those Ints and numbers of classes.
 
-**Checked by the compiler:** the rotations and the calls that take a move don't allocate, and nor do `group`, `partition` and `gather` when they're given Texts and a test that doesn't.
+**Checked by the compiler:** the rotations and the calls that take a move don't allocate, and nor do `group`, `partition`, `gather` and `gather_recording` when they're given Texts and a test that doesn't.
 
 **Only tested:**
 - That the test sees each item once, from the first to the last, that its failure is the one you get, and that the scratch keeps its values. These are compared with plain versions, as the results are, on every short list, on long and generated ones, and with many sizes of scratch (tests/). A script checks the results for ten million items.
 - That a grouped slice takes no swaps when your test fails, and gets no write by any other route. A C program runs the optimized code on read-only numbers and records, where any write would kill it (test/hosts.sh).
 - Rule 4, and the numbers of swaps under Speed. moves.tests counts swaps, sweeping.tests counts blocks, and test/writes.py counts every byte that the optimized code writes, on up to five million items. That script is skipped without valgrind.
 - Where `gather_rows` leaves the items, since it gives `gather` a test that counts. So rule 7 is only tested where it rests on that. tests/drag.tests compares both directions and the marks with a plain version, on every move of up to 9 items and on long and generated ones, and test/large.stet compares `gather_rows` with `gather` on ten million.
-- Which fault a refusal reports, and that moving rows keeps the scratch's values (tests/drag.tests).
+- That `gather_recording` leaves the items as `gather` does, with the same span, and that putting back restores them, since it rests on `gather_rows`. tests/recording.tests checks both on every selection of up to 8 items and on long and generated ones, and that a bad position is refused before your test is run. test/large.stet compares it with `gather` on ten million, moves.tests counts its swaps, and test/hosts.sh measures its stack and runs it on read-only items.
+- Which fault a refused move reports, and that moving rows keeps the scratch's values (tests/drag.tests).
 - Rule 8. The swaps and bytes are counted as for rule 4, test/hosts.sh makes the rest of the list unreadable, and test/large.stet times short drags and following.
 - The stack that rule 6 gives for up to ten million items, which test/hosts.sh measures, and for records of a kilobyte on shorter lists. What further doublings add isn't checked.
 

@@ -16,10 +16,18 @@ check() {
   done
 }
 
-check numbers hosts/c/numbers.stet -DNUMBERS protected stack
-check tasks hosts/c/tasks.stet -DTASKS protected stack
-
 # These are tasks of over a kilobyte. A program that's kept in hosts/ would take minutes to prove.
 mkdir -p tmp
 sed 's/title: Text }/title: Text, notes: [Int; 128] = [0; 128] }/' hosts/c/tasks.stet > tmp/large.stet
-check large tmp/large.stet "-DTASKS -DLARGE" stack
+
+# One after another, these would take over a minute.
+check numbers hosts/c/numbers.stet -DNUMBERS protected stack &
+numbers=$!
+check tasks hosts/c/tasks.stet -DTASKS protected stack &
+tasks=$!
+check large tmp/large.stet "-DTASKS -DLARGE" stack &
+large=$!
+
+status=0
+for job in $numbers $tasks $large; do wait $job || status=1; done
+exit $status

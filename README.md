@@ -153,27 +153,36 @@ bench/load/main.stet times a busy caller's task queues and editor lists, of 100 
 ## What's proved and what's tested
 The claims are in grouping.stet, recording.stet and proved.stet, and the reasons for them are in proofs/.
 
-**Proved,** for slices and scratch of any size:
+**Proved,** for slices and scratch of any size, within the limits that follow. A call's `_with` form is included.
+
+For `group`, `partition` and `gather`:
 - After `group`, each class's boundaries enclose exactly its items, in the order that they had. The same goes for the two sides of `partition`, and for the selection of `gather` and the items on each side of it.
 - Unless your test fails, the items and the result are the same with any scratch as with none.
 - If your test fails, no item is lost or duplicated, and each class is in order.
-- A call that succeeds has run your test as many times as there are items.
-- A slice that's already as it should be takes no swaps in `group`, `partition`, `gather` or `rotate`.
-- `rotate` and `rotate_with` exchange the two stretches, and return where the first starts now.
-- The calls that take a move refuse exactly those moves and marks that don't fit, and then change nothing.
-- `put_back` sends the span's items to the selected rows and the others to the remaining rows, each in order, whatever the scratch. `gather_rows` returns that span. Where it leaves the items is only tested.
-- `follow` takes the selected rows to that span and the others to the remaining rows, each in order, and it and `follow_back` undo each other. A mark that's followed back is on the same item after `put_back`.
-- `gather_recording` succeeds exactly when the position fits, your test fails on no item and the record has room. It then records exactly the selected rows, in ascending order, leaves the rest of the record alone, and returns that move's span. Where it leaves the items is only tested.
-- Otherwise it changes no item and no scratch. A bad position is reported as that, and a record that's too small with the number selected.
-- Every call ends, and none of the package's own guards fails, apart from those written in `gather_rows_with` itself, which are only tested.
+- A call that succeeds has run your test as many times as there are items, and has made no swaps if the slice was already as it should be.
+
+For rotating:
+- `rotate` exchanges the two stretches, and returns where the first starts now. With no scratch, it makes no swaps if either is empty.
+
+For moving rows:
+- A move or a mark is refused exactly when it doesn't fit the list, and then nothing changes.
+- `gather_rows` returns the span that the selected rows should fill.
+- `put_back` sends that span's items to the selected rows and the others to the remaining rows, each in order, whatever the scratch.
+- `follow` takes marks on the selected rows to that span and the others to the remaining rows, each in order, and it and `follow_back` undo each other. A mark that's followed back is on the same item after `put_back`.
+- `gather_recording` succeeds exactly when the position fits, your test fails on no item and the record has room. It then records exactly the selected rows, in ascending order, leaves the rest of the record alone, and returns that move's span.
+- If `gather_recording` fails, it changes no item and no scratch. A bad position is reported as that, and a record that's too small with the number selected.
+
+For all calls:
+- They end, and the package doesn't panic if you give it valid classes and positions. The exception is the few lines of `gather_rows_with` itself, which `gather_rows` and `gather_recording` run too. That those can't panic is only tested.
 
 **Where the proofs stop:**
-- Generic code is proved for the types, tests and numbers of classes that this repository's programs use. Those include numbers, Texts and records, and 2, 3, 4, 5, 8, 16 and 256 classes. A test that fails, and the comparison of two scratches, are proved on Ints in 3 classes. That calls end without a panic is only proved on Ints, for `group` in 3 and 256 classes. Adding the package doesn't prove it again for yours. If a claim of your own rests on a call, Stet does, which takes a few minutes the first time (slow/claims.sh tries each call). For `group`, that only goes through if your test can't panic, as by overflowing. To claim that `gather_rows` or `gather_recording` never panics, add `grouping.gather_rows_with` to the `except` list.
+- Nothing is proved about the items after `gather_rows` or `gather_recording` succeeds: not their order, nor that none is lost, nor that scratch makes no difference. So it's only tested that `put_back` undoes those calls, and that `follow` keeps a mark on its item (rules 7 and 10).
 - Where the items end up, and what's recorded, is only proved for a test that answers from the item alone, and can't panic. A test that keeps state is only tested.
-- The counts only see the test's runs through `classify` and `ask`, and the swaps through `note_swap`. For `gather_recording`, the count is only of the pass that records the rows.
+- The proofs are for the types, tests and numbers of classes that this repository's programs use. Those include numbers, Texts and records, and 2, 3, 4, 5, 8, 16 and 256 classes. What happens when a test fails, and the comparison of two scratches, are proved on Ints, for `group` in 3 classes. That calls end without a panic is only proved on Ints, for `group` in 3 and 256 classes.
+- Runs of your test and swaps are counted in the helpers that make them (`classify`, `ask` and `note_swap`). That nothing bypasses those is only tested.
 - Running out of stack isn't ruled out.
 
-`stet add` still reports about 120 guards and 6 loops, since it doesn't use these proofs. The guards stay in your program. The last item under Proved covers them and the loops, but only for those Ints and numbers of classes.
+**In your own program,** adding the package doesn't prove it again for your types and tests. So `stet add` reports about 120 guards and 6 loops as unproved, and the guards stay in your program. If a claim of your own rests on a call, Stet does prove that call again, which takes a few minutes the first time (slow/claims.sh tries each call). For `group`, that only goes through if your test can't panic, as by overflowing. To claim that `gather_rows` or `gather_recording` never panics, add `grouping.gather_rows_with` to the `except` list.
 
 **Checked by the compiler:** the rotations and the calls that take a move don't allocate, and nor do `group`, `partition`, `gather` and `gather_recording` when they're given Texts and a test that doesn't.
 
@@ -181,8 +190,8 @@ The claims are in grouping.stet, recording.stet and proved.stet, and the reasons
 - That the test sees each item once, from the first to the last, that its failure is the one you get, and that the scratch keeps its values. These are compared with plain versions, as the results are, on every short list, on long and generated ones, and with many sizes of scratch (tests/). A script checks the results for ten million items.
 - That a grouped slice takes no swaps when your test fails, and gets no write by any other route. A C program runs the optimized code on read-only numbers and records, where any write would kill it (test/hosts.sh).
 - Rule 4, and the numbers of swaps under Speed. moves.tests counts swaps, sweeping.tests counts blocks, and test/writes.py counts every byte that the optimized code writes, on up to five million items. That script is skipped without valgrind.
-- Where `gather_rows` leaves the items, since it gives `gather` a test that counts. So rule 7 is only tested where it rests on that. tests/drag.tests compares both directions and the marks with a plain version, on every move of up to 9 items and on long and generated ones, and test/large.stet compares `gather_rows` with `gather` on ten million.
-- That `gather_recording` leaves the items as `gather` does, with the same span, and that putting back restores them, since it rests on `gather_rows`. tests/recording.tests checks both on every selection of up to 8 items and on long and generated ones, and that a bad position is refused before your test is run. test/large.stet compares it with `gather` on ten million, moves.tests counts its swaps, and test/hosts.sh measures its stack and runs it on read-only items.
+- Where `gather_rows` leaves the items, and so the rest of rule 7. tests/drag.tests compares both directions and the marks with a plain version, on every move of up to 9 items and on long and generated ones, and test/large.stet compares `gather_rows` with `gather` on ten million.
+- That `gather_recording` leaves the items as `gather` does, with the same span, that putting back restores them, and that it runs your test once for each item. tests/recording.tests checks those on every selection of up to 8 items and on long and generated ones, and that a bad position is refused before your test is run. test/large.stet compares it with `gather` on ten million, moves.tests counts its swaps, and test/hosts.sh measures its stack and runs it on read-only items.
 - Which fault a refused move reports, and that moving rows keeps the scratch's values (tests/drag.tests).
 - Rule 8. The swaps and bytes are counted as for rule 4, test/hosts.sh makes the rest of the list unreadable, and test/large.stet times short drags and following.
 - The stack that rule 6 gives for up to ten million items, which test/hosts.sh measures, and for records of a kilobyte on shorter lists. What further doublings add isn't checked.

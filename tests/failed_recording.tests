@@ -1,0 +1,93 @@
+// What a recording gather leaves in the record when it fails, and what that does to an undo that
+// was kept there. A numbered case is one that the bug's ticket gave.
+import grouping {
+  MoveError, RecordTooSmall, Span, follow, gather_recording, gather_recording_with, put_back,
+}
+import ./model { GaveUp }
+
+// Gathering the odd numbers of the first list at position 0 gives the second, and records the rows.
+const first_list = [7, 2, 9, 4, 3, 8, 6]
+const gathered = [7, 9, 3, 2, 4, 8, 6]
+const kept_rows = [0, 2, 4]
+
+// Gathers the numbers above `limit` in the second list, with a test that gives up on `fatal`. The
+// call has to leave the list and the scratch alone if it fails.
+fn gather_above(limit: Int, position: Int, edit record: [Int], fatal: Int? = none) -> List<Int> {
+  scratch_size = each(0, 1, 7)
+  var numbers = copy gathered[..], scratch = model.ids(scratch_size)
+  gather_recording_with(edit numbers, position, edit record, edit scratch, number => {
+    if number == fatal { fail GaveUp { id: number } }
+    number > limit
+  }) catch failure {
+    expect numbers == gathered and scratch == model.ids(scratch_size)
+    fail failure
+  }
+
+  numbers
+}
+
+fn check_undo_is_refused(rows: [Int]) {
+  var numbers = gathered, marks = [1]
+  expect put_back(edit numbers, rows, 0) fails :row_outside(0)
+  expect follow(edit marks, numbers.size, rows, 0) fails :row_outside(0)
+  expect numbers == gathered and marks == [1]
+}
+
+fn check_undo_works(rows: [Int]) {
+  var numbers = gathered
+  put_back(edit numbers, rows, 0)
+  expect rows == kept_rows and numbers == first_list
+}
+
+test "case 1: after a record is refused as too small, so is the undo that it held" {
+  var record = kept_rows
+  expect gather_above(2, 0, edit record) fails RecordTooSmall { selected: 6 }
+  expect record == [-1, -1, -1]
+  check_undo_is_refused(record)
+}
+
+test "case 2: so it is if the test fails after it has selected an item" {
+  var record = kept_rows
+  expect gather_above(8, 0, edit record, fatal: 2) fails GaveUp { id: 2 }
+  expect record == [-1, 2, 4]
+  check_undo_is_refused(record)
+}
+
+test "case 3: a test that fails before it selects any leaves the undo" {
+  var record = kept_rows
+  expect gather_above(9, 0, edit record, fatal: 2) fails GaveUp { id: 2 }
+  check_undo_works(record)
+}
+
+test "case 4: a position outside the list leaves the undo" {
+  var record = kept_rows
+  expect gather_above(2, each(8, -1), edit record) fails MoveError.position_outside
+  check_undo_works(record)
+}
+
+test "case 5: a failure leaves the rest of a long record alone" {
+  var record = [99; 7]
+  expect gather_above(2, 0, edit record, fatal: 8) fails GaveUp { id: 8 }
+  expect record == [-1, -1, -1, -1, 99, 99, 99]
+}
+
+test "case 5: with no failure, the same call records its rows" {
+  var numbers = gathered, record = [99; 7], scratch = model.ids(each(0, 1, 7))
+  span = gather_recording_with(edit numbers, 0, edit record, edit scratch, number => number > 2)
+  expect numbers == [7, 9, 3, 4, 8, 6, 2] and span == Span { start: 0, end: 6 }
+  expect record == [0, 1, 2, 4, 5, 6, 99]
+}
+
+test "case 6: a record that's one entry short for every tenth row of a million" {
+  set_time_limit(120s)
+  var numbers = model.ids(1_000_000), record = model.ids(99_999)
+  expect gather_recording(
+    edit numbers,
+    500_000,
+    edit record,
+    number => number % 10 == 0,
+  ) fails RecordTooSmall { selected: 100_000 }
+
+  expect record == List.filled(99_999, -1)
+  expect numbers == model.ids(1_000_000)
+}

@@ -10,7 +10,7 @@ import ./classes as by_class
 import ./drags { are_followed, are_inside, fits, is_put_back, span_start }
 import ./labels { classify }
 import ./moves { note_swap }
-import ./recording { are_selected }
+import ./recording { are_selected, is_struck_out }
 import ./rotation
 import ./rows { ask }
 import ./sides { accepted, are_answered, is_partition, is_separated, keeps_sides, rejected }
@@ -359,7 +359,12 @@ pub fn gather_recording<T: Any, E>(
   spec selected = accepted(old items, is_selected).size
   spec is_counted = 0 <= position <= items.size and are_answered(old items, is_selected)
   claim succeeds == (is_counted and selected <= record.size)
-  claim if position < 0 or position > items.size { fails MoveError.position_outside }
+  claim if position < 0 or position > items.size {
+    fails MoveError.position_outside and record == old record
+  } else if fails {
+    is_struck_out(record, old record, sides.count_until_failure(old items, is_selected))
+  }
+
   claim if is_counted and fails {
     fails RecordTooSmall { selected: needed } and needed == selected
   }
@@ -386,7 +391,12 @@ pub fn gather_recording_with<T: Any, E>(
   spec selected = accepted(old items, is_selected).size
   spec is_counted = 0 <= position <= items.size and are_answered(old items, is_selected)
   claim succeeds == (is_counted and selected <= record.size)
-  claim if position < 0 or position > items.size { fails MoveError.position_outside }
+  claim if position < 0 or position > items.size {
+    fails MoveError.position_outside and record == old record
+  } else if fails {
+    is_struck_out(record, old record, sides.count_until_failure(old items, is_selected))
+  }
+
   claim if is_counted and fails {
     fails RecordTooSmall { selected: needed } and needed == selected
   }

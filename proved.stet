@@ -148,6 +148,28 @@ pub fn gather_recording_ends(
   grouping.gather_recording(edit items, position, edit record, is_even)
 }
 
+// A failed recording gather leaves no new row number. So rows that were kept in any stretch of the
+// record are just as they were, or else no longer fit the list, which gets a move refused.
+pub fn failure_keeps_or_refuses_undo(
+  edit items: [Int],
+  position: Int,
+  edit record: [Int],
+  edit scratch: [Int],
+  kept: grouping.Span,
+  kept_position: Int,
+) fails grouping.MoveError | grouping.RecordTooSmall | Refusal {
+  require kept.start <= kept.end <= record.size
+  claim if fails {
+    every entry in 0..record.size { record[entry] == (old record)[entry] or record[entry] < 0 }
+  }
+
+  claim if fails and drags.fits(items.size, record[kept.start..kept.end], kept_position) {
+    record[kept.start..kept.end] == (old record)[kept.start..kept.end]
+  }
+
+  grouping.gather_recording_with(edit items, position, edit record, edit scratch, is_even)
+}
+
 // The items can be any numbers, so it's the same item and not just an equal one.
 pub fn undo_keeps_marks_on_items(edit items: [Int], edit marks: [Int], rows: [Int], position: Int)
     fails grouping.MoveError {

@@ -14,6 +14,14 @@ pub spec fn are_selected<T: Exact, E>(
     and every row in 0..items.size { rows.has(row) == (side_of(items[row], is_selected) == front) }
 }
 
+// Whether the record now starts with `count` entries of -1, as far as it has room, and the rest was
+// left alone.
+pub spec fn is_struck_out(now: [Int], was: [Int], count: Int) -> Bool {
+  now.size == was.size and every entry in 0..was.size {
+    now[entry] == if entry < count { -1 } else { was[entry] }
+  }
+}
+
 // Writes the rows that pass the test at the start of the record, as far as it has room. Returns how
 // many passed in all.
 pub fn record_rows<T: Any, E>(

@@ -33,6 +33,12 @@ pub spec fn are_answered<T: Exact, E>(items: [T], is_front: fn(T) -> Bool fails 
   every item in items { side_of(item, is_front) != unanswered }
 }
 
+// How many items pass the test before it first fails, or in all if it never does.
+pub spec fn count_until_failure<T: Exact, E>(items: [T], is_front: fn(T) -> Bool fails E) -> Int {
+  end = items.find_where(item => side_of(item, is_front) == unanswered) else items.size
+  accepted(items[..end], is_front).size
+}
+
 pub spec fn is_partition<T: Exact, E>(
   now: [T],
   was: [T],

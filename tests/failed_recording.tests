@@ -3,7 +3,7 @@
 import grouping {
   MoveError, RecordTooSmall, Span, follow, gather_recording, gather_recording_with, put_back,
 }
-import ./model { GaveUp }
+import ./model { GaveUp, Item, Shape }
 
 // Gathering the odd numbers of the first list at position 0 gives the second, and records the rows.
 const first_list = [7, 2, 9, 4, 3, 8, 6]
@@ -90,4 +90,56 @@ test "case 6: a record that's one entry short for every tenth row of a million" 
 
   expect record == List.filled(99_999, -1)
   expect numbers == model.ids(1_000_000)
+}
+
+// Offers a record that holds the rows of an earlier gather, with a test that gives up on the item
+// `fatal_id` if there is one. If the call fails, the record has to start with a -1 for each item
+// that the test selected, and the earlier rows have to be intact or refused.
+fn check_failure(before: [Item], position: Int, kept: [Int], fatal_id: Int, scratch_size: Size) {
+  var items = copy before, record = copy kept, scratch = model.scratch_of(scratch_size)
+  var seen = List<Int>(), selected = 0
+  _ = gather_recording_with(edit items, position, edit record, edit scratch, item => {
+    seen.push(item.id)
+    if item.id == fatal_id { fail GaveUp { id: item.id } }
+    selected += item.class
+    item.class == 1
+  }) catch _ {
+    expect record == List.filled_by(kept.size, at => if at < selected { -1 } else { kept[at] })
+    expect seen == model.ids(seen.size)
+    expect items == before and scratch == model.scratch_of(scratch_size)
+    if record != kept { expect put_back(edit items, record, 0) fails :row_outside(0) }
+    return
+  }
+
+  expect 0 <= position <= before.size and fatal_id >= before.size and selected <= kept.size
+}
+
+test "every way to fail on up to 5 items, with every earlier move's rows in the record" {
+  for size in 0..=5 {
+    for earlier in 0..1 << size {
+      kept = model.selected_rows(model.nth_list(earlier, size, 2))
+      for number in 0..1 << size {
+        before = model.nth_list(number, size, 2)
+        for position in [-1, 0, size, size + 1] {
+          for fatal_id in 0..=size { check_failure(before, position, kept, fatal_id, 2) }
+        }
+      }
+    }
+  }
+}
+
+type SampleSize = Int where 0 <= it <= 3000
+
+test "generated failures leave earlier rows intact or refused" (
+  shape: Shape,
+  earlier_shape: Shape,
+  size: SampleSize,
+  position: SampleSize,
+  fatal_id: SampleSize,
+  scratch_size: SampleSize,
+  seed: u32,
+) {
+  kept = model.selected_rows(model.sample(earlier_shape, size, 2, seed +% 1))
+  before = model.sample(shape, size, 2, seed)
+  check_failure(before, position % (size + 2), kept, fatal_id, scratch_size)
 }

@@ -12,9 +12,10 @@ None.
 6. Gathering writes only between the position and the farthest selected item on each side, and takes at most 4 swaps for each item there, as long as at most 16,000 items are selected or the scratch has room for them all. Otherwise each doubling of the selection beyond 16,000, or part of one, may add one more. Gathering rows and putting back keep the same limits, and don't read beyond that stretch either. A recording gather keeps the limits on writes and swaps.
 7. Putting back after gathering rows gives me exactly the list that I had, and so does gathering rows after putting back, whatever scratch each is offered.
 8. A mark that I follow, either way, still points at the same item.
-9. A refused call changes nothing: no item, no scratch and no mark. Only a record may hold any numbers afterward.
+9. A refused call changes nothing: no item, no scratch and no mark. Only a record may change, as rule 12 says.
 10. When a recording gather succeeds, the list and the span are exactly what gathering gives me with the same test.
 11. Putting back the recorded rows, at the same position, gives me exactly the list that I had.
+12. A recording gather that fails leaves no new row number in my record. So any rows that I kept there are either just as they were, or refused as a move. It changes no item and no scratch, runs my test at most once for each item, and allocates nothing.
 
 ## Other rules
 - A block has at most 262,144 items when there's no scratch, and that shouldn't grow.
@@ -27,4 +28,3 @@ None.
 - Following a million marks with 100,000 selected rows takes under a second, however long the list.
 - A recording gather writes the selected rows at the start of the record, ascending and as they were before the call, and leaves the rest of the record alone. It does so even if no item has to move.
 - It refuses a position outside the list before it runs the test, with the same failure as for a move. It refuses a record that's too small only once the test has seen every item, and says how many were selected in all. So if the test fails on any item, that's the failure, however small the record.
-- No item moves until the test has seen them all, so a test that fails in a recording gather changes no item and no scratch either.

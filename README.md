@@ -98,14 +98,16 @@ fn main() {
   Console.print("{numbers} {rows}")  // [7, 9, 3, 2, 4, 8, 6] [0, 2, 4]
   Console.print(names.join(" "))  // A C E B D F G
 
-  // Undo it.
-  grouping.put_back(edit numbers, rows, 0)
-  grouping.put_back(edit names, rows, 0)
-
-  // Six rows don't fit in this record, so no item moves.
-  _ = grouping.gather_recording(edit numbers, 0, edit record, n => n > 2) catch fault {
+  // The next gather gets other room, to keep that undo. Six rows don't fit there, so no item moves.
+  var next_record = [-1; 5]
+  _ = grouping.gather_recording(edit numbers, 0, edit next_record, n => n > 2) catch fault {
     if fault is grouping.RecordTooSmall { selected } { Console.print("{selected}") }  // 6
   }
+
+  // Undo the first gather.
+  grouping.put_back(edit numbers, rows, 0)
+  grouping.put_back(edit names, rows, 0)
+  Console.print("{numbers}")  // [7, 2, 9, 4, 3, 8, 6]
 }
 ```
 
@@ -117,7 +119,9 @@ fn main() {
 | Each item, from first to last | Your test's own |
 | The record's room | `RecordTooSmall { selected }`, with how many were selected in all |
 
-After any of those, the items and the scratch are as they were, but the record may hold any numbers. So if you're keeping earlier rows for undo, offer other room. A record as long as the list is never too small.
+After any of those, the items and the scratch are as they were. The record starts with a -1 for each item that your test had selected by then, as far as it has room, and the rest of it is left alone. So a position outside the list leaves the whole record as it was, and one that's too small is all -1. A record as long as the list is never too small.
+
+Rows that you kept in the record are then either just as they were, or refused as a move, since -1 is outside any list. That tells you when an undo is gone, but doesn't save it. So if you need to keep an earlier undo, offer other room.
 
 ## What you can rely on
 1. Items of one class keep their order, and the result is the same for every size of scratch.
@@ -129,7 +133,7 @@ After any of those, the items and the scratch are as they were, but the record m
 7. `gather_rows` and `put_back` undo each other exactly, in either order and with any scratch, and a mark that you follow either way stays on its item.
 8. `gather_rows` and `put_back` keep rule 4's limits, and don't read beyond that stretch either, so their time doesn't grow with the rest of the list. If no item has to move, they write nothing.
 9. A refused move changes no item, no scratch and no mark.
-10. When `gather_recording` succeeds, the list and the span are exactly what `gather` gives with the same test, and putting back the recorded rows at the same position restores the list. It keeps rule 4's limits, and takes no more stack than rule 6 gives for a gather. If it fails, it changes no item and no scratch.
+10. When `gather_recording` succeeds, the list and the span are exactly what `gather` gives with the same test, and putting back the recorded rows at the same position restores the list. It keeps rule 4's limits, and takes no more stack than rule 6 gives for a gather. If it fails, it changes no item and no scratch, and leaves no new row number in the record.
 
 ## Speed
 `group` skips a prefix that's grouped already, groups the rest a block at a time, and joins neighboring blocks by rotation. Up to 16,384 items take a counting sort. A longer block is dealt out through a buffer of one page for each class, and with no scratch it holds up to 262,144 items. So `group` then takes O(n log n) swaps. On a shuffled list, that's about 3 for each item with 3 classes, and under one more for each doubling beyond a block. With 256 classes a block holds 65,536 items, and it's about 6, and 4 more. More scratch makes for longer blocks, and with n/1,024 items for each class, a slice of up to 2^32 items is one block. With 3 classes that stays at 3 swaps for each item. But the items that start in the buffer are still joined from small blocks, so with 256 classes each doubling adds about a quarter of a swap. `partition` and `gather` only count the items of one side toward a block. So with no scratch, `gather` takes O(n) when few items are selected, and `partition` does when either side is small: it has at most two blocks, and one more for each 8,000 items on the smaller side.
@@ -171,6 +175,7 @@ For moving rows:
 - `follow` takes marks on the selected rows to that span and the others to the remaining rows, each in order, and it and `follow_back` undo each other. A mark that's followed back is on the same item after `put_back`.
 - `gather_recording` succeeds exactly when the position fits, your test fails on no item and the record has room. It then records exactly the selected rows, in ascending order, leaves the rest of the record alone, and returns that move's span.
 - If `gather_recording` fails, it changes no item and no scratch. A bad position is reported as that, and a record that's too small with the number selected.
+- A failure leaves a -1 at the start of the record for each item that was selected by then, as far as it has room, and leaves the rest alone. So rows that were kept anywhere in it are as they were, or no longer fit the list.
 
 For all calls:
 - They end, and the package doesn't panic if you give it valid classes and positions. The exception is the few lines of `gather_rows_with` itself, which `gather_rows` and `gather_recording` run too. That those can't panic is only tested.
@@ -192,8 +197,9 @@ For all calls:
 - Rule 4, and the numbers of swaps under Speed. moves.tests counts swaps, sweeping.tests counts blocks, and test/writes.py counts every byte that the optimized code writes, on up to five million items. That script is skipped without valgrind.
 - Where `gather_rows` leaves the items, and so the rest of rule 7. tests/drag.tests compares both directions and the marks with a plain version, on every move of up to 9 items and on long and generated ones, and test/large.stet compares `gather_rows` with `gather` on ten million.
 - That `gather_recording` leaves the items as `gather` does, with the same span, that putting back restores them, and that it runs your test once for each item. tests/recording.tests checks those on every selection of up to 8 items and on long and generated ones, and that a bad position is refused before your test is run. test/large.stet compares it with `gather` on ten million, moves.tests counts its swaps, and test/hosts.sh measures its stack and runs it on read-only items.
+- That a failed `gather_recording` has run your test at most once for each item, and what it leaves in the record if your test keeps state. tests/failed_recording.tests tries every failure on up to 5 items, and generated ones.
 - Which fault a refused move reports, and that moving rows keeps the scratch's values (tests/drag.tests).
 - Rule 8. The swaps and bytes are counted as for rule 4, test/hosts.sh makes the rest of the list unreadable, and test/large.stet times short drags and following.
 - The stack that rule 6 gives for up to ten million items, which test/hosts.sh measures, and for records of a kilobyte on shorter lists. What further doublings add isn't checked.
 
-**Checked at run time:** a class outside `0..classes`, or a position outside the slice in `gather` or `rotate`, panics. A panic, including one in your test, may leave a class out of order, or some of the items in the scratch. So if you need the slice afterward, have your test fail instead.
+**Checked at run time:** a class outside `0..classes`, or a position outside the slice in `gather` or `rotate`, panics. A panic, including one in your test, may leave a class out of order, some of the items in the scratch, or new row numbers in a record. So if you need the slice or the record afterward, have your test fail instead.

@@ -349,7 +349,9 @@ RecordTooSmall is Shown {
 // is long. With the position, they're a move for `put_back`, `follow` or `gather_rows`.
 //
 // It refuses a position outside the list before it runs the test, and a record that's too small
-// afterward. Then, or if the test fails, no item changes, but the record may hold any numbers.
+// afterward. Then, or if the test fails, no item changes. The record starts with a -1 for each item
+// that was selected by then, as far as it has room, and the rest of it is left alone. So rows that
+// were kept there are either as they were, or refused as a move.
 pub fn gather_recording<T: Any, E>(
   edit items: [T],
   position: Int,

@@ -2,7 +2,7 @@
 
 import ./drags { fits }
 import ./rows { ask }
-import ./sides { accepted, are_answered, front, side_of }
+import ./sides { accepted, are_answered, count_until_failure, front, side_of }
 
 // Whether these are exactly the rows whose items pass the test, in ascending order.
 pub spec fn are_selected<T: Exact, E>(
@@ -24,6 +24,9 @@ pub spec fn is_struck_out(now: [Int], was: [Int], count: Int) -> Bool {
 
 // Writes the rows that pass the test at the start of the record, as far as it has room. Returns how
 // many passed in all.
+//
+// If the test fails or the room runs out, each row that was written becomes -1. Those rows aren't
+// the caller's move, but could pass for one.
 pub fn record_rows<T: Any, E>(
   items: [T],
   edit record: [Int],
@@ -35,6 +38,8 @@ pub fn record_rows<T: Any, E>(
   claim if succeeds and result <= record.size {
     are_selected(record[..result], items, is_selected)
       and record[result..] == (old record)[result..]
+  } else {
+    is_struck_out(record, old record, count_until_failure(items, is_selected))
   }
 
   var selected: Size = 0
@@ -47,10 +52,16 @@ pub fn record_rows<T: Any, E>(
         and record[selected..] == (old record)[selected..]
     }
 
-    if not ask(item, is_selected) { continue }
+    passes = ask(item, is_selected) catch failure {
+      record[..min(selected, record.size)].fill(-1)
+      fail failure
+    }
+
+    if not passes { continue }
     if selected < record.size { record[selected] = row }
     selected += 1
   }
 
+  if selected > record.size { record.fill(-1) }
   selected
 }

@@ -57,7 +57,7 @@ fn main() {
   grouping.follow_back(edit cursor, songs.size, rows, position)
   Console.print("{songs.join(" ")} {cursor}")  // A B C D E F G [6]
 
-  // A stale move is refused, and changes nothing.
+  // A move that doesn't fit the list is refused, and changes nothing.
   grouping.put_back(edit songs, [1, 7], 0) catch fault {
     Console.print("{fault}")  // row entry 1 is outside the list
   }
@@ -67,11 +67,13 @@ fn main() {
 | Call | What it does | Returns |
 |-|-|-|
 | `gather_rows(edit items, rows, position)` | The same as `gather` with a test that selects those rows | The `Span` that they now fill |
-| `put_back(edit items, rows, position)` | Undoes that. It goes by place alone, so the items may have been edited since | |
+| `put_back(edit items, rows, position)` | Undoes that. It goes by place alone, so the items may have been edited since, each in its row | |
 | `follow(edit marks, size, rows, position)` | Replaces each mark with the row that its item has after gathering. Marks can be in any order, and may repeat | |
 | `follow_back(edit marks, size, rows, position)` | The reverse | |
 
 `gather_rows_with` and `put_back_with` take scratch last, which keeps its values, in some order.
+
+**Only a move that doesn't fit the list is refused,** since a move can't show that the list has changed. Once rows have been inserted, removed or reordered, an old move that still fits is applied by place. So undo those changes first, or drop the move. Above, inserting X at the front before putting back would give D X A B G E C F, with no failure.
 
 A move that doesn't fit fails with a `MoveError`, which is its first fault. The checks come in this order, and an entry counts from 0.
 

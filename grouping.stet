@@ -267,7 +267,8 @@ spec fn is_span_of(span: Span, size: Int, rows: [Int], position: Int) -> Bool {
 // the others fill the remaining rows, in order. It goes by place alone, so the items may have been
 // edited since. It reaches no further than `gather_rows`, and has the same limit on swaps.
 //
-// A move that doesn't fit the list is refused, and nothing changes.
+// Only a move that doesn't fit the list is refused, and then nothing changes. If rows have been
+// inserted, removed or reordered since, undo that first, or drop the move.
 pub fn put_back<T: Any>(edit items: [T], rows: [Int], position: Int) fails MoveError {
   claim succeeds == fits(items.size, rows, position)
   claim if succeeds {

@@ -42,7 +42,7 @@ fn edit_playlist() {
   grouping.follow_back(edit cursor, songs.size, rows, position)
   show_playlist("undone", songs, minutes, cursor[0])
 
-  // With the last song gone, the same move is stale.
+  // With the last song gone, the same move no longer fits. If it still did, it would go by place.
   _ = songs.pop()
   _ = grouping.gather_rows(edit songs, rows, position) catch fault {
     Console.print("can't redo: {fault}")

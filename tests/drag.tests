@@ -44,6 +44,19 @@ test "case 3: putting back goes by place alone" {
   expect items.utf8() == "BAECFGD"
 }
 
+test "an old move is applied by place if it still fits, and only refused if it doesn't" {
+  var items = letters()
+  gather_rows(edit items, [0, 2, 6], 4)
+  var shortened = copy items[..5]
+  expect put_back(edit shortened, [0, 2, 6], 4) fails :row_outside(2)
+  expect shortened.utf8() == "BDACG"
+
+  items.insert(0, 'X')
+  expect items.utf8() == "XBDACGEF"
+  put_back(edit items, [0, 2, 6], 4)
+  expect items.utf8() == "DXABGECF"
+}
+
 test "case 4: rows that are at the position stay there, and no rows give an empty span" {
   check_letters([2, 3, 4], each(2, 3, 5), "ABCDEFG", 2, 5)
   check_letters([], 3, "ABCDEFG", 3, 3)

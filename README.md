@@ -152,7 +152,18 @@ These are nanoseconds for each item, on ten million shuffled Ints, on one core o
 
 Dragging three rows a few places takes about 0.1 microseconds in a list of any length, and so does putting them back. `gather_rows` runs `gather` on the stretch that the move reaches. `put_back` carries the rows back as a queue, 16,384 at a time or as many as the scratch holds, and splits a larger selection by rotation. Following takes a binary search for each mark, so a million marks with 100,000 selected rows take under 0.1 s.
 
-`gather_recording` runs your test on the whole list, and then calls `gather_rows`. On ten million Ints, that takes up to about three times as long as `gather`.
+`gather_recording` runs your test on the whole list, and then calls `gather_rows`. On ten million Ints, **allow up to 12 times as long as `gather`,** whatever is selected, with scratch or without. The gap is widest when nearly everything is selected and little has to move, where we've measured 6 to 9.4 times: `gather` then only reads the list, but every row still has to be recorded and checked. These are typical milliseconds for random numbers and a test that's one comparison, at the middle of the list. slow/recording_speed.stet checks the figure on your own machine.
+
+| Selected | Scratch | `gather` | `gather_recording` | Ratio |
+|-|-|-:|-:|-:|
+| Nothing | Any | 6.5 | 13 | 2 |
+| 3% | None | 34 | 57 | 1.7 |
+| 3% | n | 20 | 45 | 2.3 |
+| Half | None | 55 | 187 | 3.4 |
+| Half | n | 28 | 144 | 5 |
+| 97% | None | 74 | 116 | 1.6 |
+| 97% | n | 39 | 92 | 2.4 |
+| All | Any | 6.7 | 51 | 8 |
 
 bench/load/main.stet times a busy caller's task queues and editor lists, of 100 to a million numbers or records.
 

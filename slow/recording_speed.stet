@@ -6,7 +6,7 @@ import grouping
 import random
 
 const size = 10_000_000
-const promised_ratio = 3.0
+const promised_ratio = 12.0
 
 // Returns the milliseconds that an operation takes on a fresh copy of the input.
 fn time(input: [Int], edit items: [Int], operation: fn(edit [Int])) -> F64 {

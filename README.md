@@ -202,7 +202,7 @@ For all calls:
 
 **In your own program,** adding the package doesn't prove it again for your types and tests. So `stet add` reports about 120 guards and 6 loops as unproved, and the guards stay in your program. If a claim of your own rests on a call, Stet does prove that call again, which takes a few minutes the first time (slow/claims.sh tries each call). For `group`, that only goes through if your test can't panic, as by overflowing. To claim that `gather_rows` or `gather_recording` never panics, add `grouping.gather_rows_with` to the `except` list.
 
-**Checked by the compiler:** the rotations and the calls that take a move don't allocate, and nor do `group`, `partition`, `gather` and `gather_recording` when they're given Texts and a test that doesn't.
+**Checked by the compiler:** the rotations and the calls that take a move don't allocate, and nor do `group`, `partition`, `gather` and `gather_recording` when they're given Texts and a test that doesn't. Nor does `gather_recording` on Ints with a test that can fail.
 
 **Only tested:**
 - That the test sees each item once, from the first to the last, that its failure is the one you get, and that the scratch keeps its values. These are compared with plain versions, as the results are, on every short list, on long and generated ones, and with many sizes of scratch (tests/). A script checks the results for ten million items.

@@ -167,6 +167,8 @@ pub fn failure_keeps_or_refuses_undo(
     record[kept.start..kept.end] == (old record)[kept.start..kept.end]
   }
 
+  claim never allocates
+
   grouping.gather_recording_with(edit items, position, edit record, edit scratch, is_even)
 }
 

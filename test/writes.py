@@ -37,7 +37,8 @@ def cases():
         for size in [1 << 18, 1 << 22]:
             yield "numbers", "partition", shape, size, 0, 0, 0.5, 2.25
 
-    # These come closest to rule 6's limits. The shape's name has the number of selected items.
+    # These come closest to the README's limit on a gather's swaps. The shape's name has the number
+    # of selected items.
     yield "numbers", "gather", "spread_16000", 5_131_800, 0, 0, 2.9, 3.05
     yield "numbers", "gather", "spread_16335", 5_239_300, 16_335, 0, 2.9, 3.05
     yield "numbers", "gather", "spread_16335", 5_239_300, 0, 0, 2.9, 4.05
@@ -57,7 +58,7 @@ def cases():
         for middle, most in [(1, 1), (15, 1.03), (100, 1), (33_333, 1)]:
             yield kind, "rotate", "mixed", 100_000, 0, middle, 0.5, most
 
-        # Every other item is selected. These are all within rule 6 in NOTES.md.
+        # Every other item is selected. These are all within the limit on a gather's swaps.
         for position in [0, 32_000]:
             yield kind, "gather", "alternating", 32_000, 0, position, 0.5, 1.5
         yield kind, "gather", "alternating", 512_000, 256_000, 0, 0.5, 2

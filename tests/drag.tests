@@ -33,6 +33,21 @@ test "case 2: marks follow their items, either way" {
   expect every_row == [1, 3, 0, 2, 6, 4, 5]
 }
 
+test "two moves are undone in reverse order, and so are their marks" {
+  var items = letters(), marks = [1, 6]
+  gather_rows(edit items, [0, 2, 6], 4)
+  follow(edit marks, items.size, [0, 2, 6], 4)
+  expect gather_rows(edit items, [0, 5], 7) == Span { start: 5, end: 7 }
+  follow(edit marks, items.size, [0, 5], 7)
+  expect items.utf8() == "DACGFBE" and marks == [5, 3]
+
+  put_back(edit items, [0, 5], 7)
+  follow_back(edit marks, items.size, [0, 5], 7)
+  put_back(edit items, [0, 2, 6], 4)
+  follow_back(edit marks, items.size, [0, 2, 6], 4)
+  expect items == letters() and marks == [1, 6]
+}
+
 test "case 3: rows go to either end" {
   check_letters([1, 3], 7, "ACEFGBD", 5, 7)
   check_letters([4, 6], 0, "EGABCDF", 0, 2)

@@ -78,6 +78,18 @@ test "case 5: with no failure, the same call records its rows" {
   expect record == [0, 1, 2, 4, 5, 6, 99]
 }
 
+test "in one log of undos, a refusal leaves the rows that an earlier stretch holds" {
+  var numbers = first_list, log = [99; 7]
+  gather_recording(edit numbers, 0, edit log[..3], number => number % 2 == 1)
+  expect gather_recording(edit numbers, 0, edit log[3..6], n => n > 2) fails RecordTooSmall {
+    selected: 6,
+  }
+
+  expect log == [0, 2, 4, -1, -1, -1, 99]
+  put_back(edit numbers, log[..3], 0)
+  expect numbers == first_list
+}
+
 test "case 6: a record that's one entry short for every tenth row of a million" {
   set_time_limit(120s)
   var numbers = model.ids(1_000_000), record = model.ids(99_999)

@@ -26,6 +26,14 @@ test "words are grouped by length, and an empty class has equal bounds" {
   expect words.join(",") == ",a,b,ccc,ddd"
 }
 
+test "grouping by the last digit and then by the first sorts the numbers" {
+  var numbers = [23, 11, 22, 13, 21, 12]
+  expect group<Int, 4>(edit numbers, number => number % 10) == [0, 0, 2, 4, 6]
+  expect numbers == [11, 21, 22, 12, 23, 13]
+  expect group<Int, 3>(edit numbers, number => number / 10) == [0, 0, 3, 6]
+  expect numbers == [11, 12, 13, 21, 22, 23]
+}
+
 test "the form with no scratch also runs the test once for each item, in order" {
   var items = model.sample(each(Shape.all), each(0, 1, 100, 17_000), 3), seen = List<Int>()
   group<Item, 3>(edit items, item => {

@@ -25,6 +25,16 @@ test "the words that pass come first" {
   expect words.join(" ") == "pear plum Fig Date"
 }
 
+test "partition's test may itself partition another list" {
+  var numbers = [12, 35, 48, 71, 60]
+  passed = partition(edit numbers, number => {
+    var digits = [number / 10, number % 10]
+    partition(edit digits, digit => digit % 2 == 0) > 0
+  })
+
+  expect numbers == [12, 48, 60, 35, 71] and passed == 3
+}
+
 test "the form with no scratch also runs the test once for each item, in order" {
   var items = model.sample(each(Shape.all), each(0, 1, 100, 17_000), 2), seen = List<Int>()
   partition(edit items, item => {

@@ -49,6 +49,16 @@ test "case 4: selecting nothing needs no room, and records nothing" {
   expect record == [-1]
 }
 
+test "on part of a list, the span and the recorded rows count from the part's start" {
+  var numbers = [9, 8, 7, 2, 5, 4, 3, 1, 0], record = blank_record(3)
+  span = gather_recording(edit numbers[2..7], 5, edit record, number => number % 2 == 0)
+  expect numbers == [9, 8, 7, 5, 3, 2, 4, 1, 0] and span == Span { start: 3, end: 5 }
+  expect record == [1, 3, -1]
+
+  put_back(edit numbers[2..7], [1, 3], 5)
+  expect numbers == [9, 8, 7, 2, 5, 4, 3, 1, 0]
+}
+
 fn is_in_middle(letter: u8) -> Bool { letter is 'C'..='E' }
 
 test "case 5: rows that needn't move are recorded too" {

@@ -207,9 +207,9 @@ For all calls:
 **Only tested:**
 - That the test sees each item once, from the first to the last, that its failure is the one you get, and that the scratch keeps its values. These are compared with plain versions, as the results are, on every short list, on long and generated ones, and with many sizes of scratch (tests/). A script checks the results for ten million items.
 - That a grouped slice takes no swaps when your test fails, and gets no write by any other route. A C program runs the optimized code on read-only numbers and records, where any write would kill it (test/hosts.sh).
-- Rule 4, and the numbers of swaps under Speed. moves.tests counts swaps, sweeping.tests counts blocks, and test/writes.py counts every byte that the optimized code writes, on up to five million items. That script is skipped without valgrind.
+- Rule 4, and the numbers of swaps under Speed. swaps.tests counts swaps, sweeping.tests counts blocks, and test/writes.py counts every byte that the optimized code writes, on up to five million items. That script is skipped without valgrind.
 - Where `gather_rows` leaves the items, and so the rest of rule 7. tests/drag.tests compares both directions and the marks with a plain version, on every move of up to 9 items and on long and generated ones, and test/large.stet compares `gather_rows` with `gather` on ten million.
-- That `gather_recording` leaves the items as `gather` does, with the same span, that putting back restores them, and that it runs your test once for each item. tests/recording.tests checks those on every selection of up to 8 items and on long and generated ones, and that a bad position is refused before your test is run. test/large.stet compares it with `gather` on ten million, moves.tests counts its swaps, and test/hosts.sh measures its stack and runs it on read-only items.
+- That `gather_recording` leaves the items as `gather` does, with the same span, that putting back restores them, and that it runs your test once for each item. tests/recording.tests checks those on every selection of up to 8 items and on long and generated ones, and that a bad position is refused before your test is run. test/large.stet compares it with `gather` on ten million, swaps.tests counts its swaps, and test/hosts.sh measures its stack and runs it on read-only items.
 - That a failed `gather_recording` has run your test at most once for each item, and what it leaves in the record if your test keeps state. tests/failed_recording.tests tries every failure on up to 5 items, and generated ones.
 - Which fault a refused move reports, and that moving rows keeps the scratch's values (tests/drag.tests).
 - Rule 8. The swaps and bytes are counted as for rule 4, test/hosts.sh makes the rest of the list unreadable, and test/large.stet times short drags and following.

@@ -2,11 +2,11 @@
 
 import ./joining { Bounds, unlimited_height }
 import ./labels { batch_size, classify }
-import ./moves { note_swap }
 import ./pages { PageSize, max_pages }
 import ./permuting
 import ./sorting
 import ./stability { are_bounds, are_labels, is_grouping, is_in_order, keeps_classes }
+import ./swaps { note_swap }
 
 // A class is kept in a byte.
 pub const max_classes = 256

@@ -9,13 +9,13 @@ pub module
 import ./classes as by_class
 import ./drags { are_followed, are_inside, fits, is_put_back, span_start }
 import ./labels { classify }
-import ./moves { note_swap }
 import ./recording { are_selected, is_struck_out }
 import ./rotation
 import ./rows { ask }
 import ./sides { accepted, are_answered, is_partition, is_separated, keeps_sides, rejected }
 import ./spreading
 import ./stability { is_grouping, is_in_order, keeps_classes }
+import ./swaps { note_swap }
 import ./sweeping
 
 // Puts the items of class 0 first, then those of class 1, and so on, and keeps each class in order.

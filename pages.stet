@@ -14,10 +14,10 @@ part proofs/dealing, proofs/collecting
 import ./fetching { Place, step_size }
 import ./joining { Bounds, is_interleaved }
 import ./labels { batch_size, classify }
-import ./moves
 import ./permuting { is_shuffle, leads_to, misplaced, swapped }
 import ./sorting { count_below, count_in, sorted_place }
 import ./stability { are_bounds, is_grouping, keeps_classes, label, of_class }
+import ./swaps
 
 // A block has at most this many pages, since there's a table of them on the stack.
 pub const max_pages = 4096
@@ -157,7 +157,7 @@ fn deal_and_collect<T: Any, classes, ring_size, E>(
 
   pages.open_first_pages()
   if ring_size == 0 {
-    moves.exchange(edit items[..head_size], edit scratch[..head_size])
+    swaps.exchange(edit items[..head_size], edit scratch[..head_size])
   }
 
   spec undealt = items
@@ -332,7 +332,7 @@ inline fn swap_batch<T: Any>(edit items: [T], start: Size, slots: [Int; batch_si
 
         prove slots[..k + 1] == slots[..k] + [slots[k]]
         proof one_more_swap(old items, start, slots[..k], slots[k])
-        moves.swap_at(edit items, start + k, slots[k])
+        swaps.swap_at(edit items, start + k, slots[k])
       }
     }
   } else {
@@ -341,7 +341,7 @@ inline fn swap_batch<T: Any>(edit items: [T], start: Size, slots: [Int; batch_si
 
       prove slots[..k + 1] == slots[..k] + [slots[k]]
       proof one_more_swap(old items, start, slots[..k], slots[k])
-      moves.swap_at(edit items, start + k, slots[k])
+      swaps.swap_at(edit items, start + k, slots[k])
     }
   }
 }
@@ -515,7 +515,7 @@ fn Pages.restore_head<classes, ring_size, T: Any>(
     (start, end) = (leftovers[class], leftovers[class + 1])
     distance = class * page_size - start
     if distance > 0 {
-      moves.slide_down(edit items[start..end + distance], distance)
+      swaps.slide_down(edit items[start..end + distance], distance)
       if ring_size > 0 { repeat_ranks(edit @ranks[start..end + distance], distance) }
     }
 
@@ -539,7 +539,7 @@ fn Pages.restore_head<classes, ring_size, T: Any>(
 
   spec packed = items
   if ring_size == 0 {
-    moves.exchange(edit items[leftover_size..], edit scratch[..head_size])
+    swaps.exchange(edit items[leftover_size..], edit scratch[..head_size])
   } else {
     spec ranks = @ranks
     proof ranks_shuffle(ranks, leftovers, page_size)
@@ -653,7 +653,7 @@ inline fn permute_pages<T: Any>(edit items: [T], edit destinations: [u16], page_
       next = replace(edit destinations[to], to)
       proof pages_are_apart(at, to, page_size)
       proof pages_are_apart(to, count, page_size)
-      moves.exchange_at(edit items, at * page_size, to * page_size, page_size, next * page_size)
+      swaps.exchange_at(edit items, at * page_size, to * page_size, page_size, next * page_size)
       proof exchange_swaps_pages(items, before, page_size, count, at, to)
       to = next
     }

@@ -2,7 +2,7 @@
 
 part proofs/shuffles
 
-import ./moves { note_swap }
+import ./swaps { note_swap }
 
 // The most items that are rearranged at once. Their destinations are kept on the stack.
 pub const capacity = 16_384
@@ -63,10 +63,10 @@ internal fn permute<T: Any>(edit items: [T], edit destinations: [u16], edit scra
       invariant every i in 0..at { identical(scratch[destinations[i]], (old items)[i]) }
       invariant every i in at..items.size { identical(items[i], (old items)[i]) }
 
-      moves.swap_pair(edit scratch[destinations[at]], edit items[at])
+      swaps.swap_pair(edit scratch[destinations[at]], edit items[at])
     }
 
-    moves.exchange(edit items, edit scratch[..items.size])
+    swaps.exchange(edit items, edit scratch[..items.size])
   } else if items.size < shortest_in_pairs {
     follow_cycles(edit items, edit destinations)
   } else {
@@ -102,7 +102,7 @@ fn follow_cycles<T: Any>(edit items: [T], edit destinations: [u16]) {
 
       proof sending_home(items, current, goal, at)
       spec current = swapped(current, at, to)
-      moves.swap_at(edit items, at, to)
+      swaps.swap_at(edit items, at, to)
       to = replace(edit destinations[to], to)
     }
   }
@@ -143,8 +143,8 @@ fn follow_cycles_in_pairs<T: Any>(edit items: [T], edit destinations: [u16]) {
       (first_next, second_next) = (destinations[first_to], destinations[second_to])
       destinations[first_to] = first_to
       destinations[second_to] = second_to
-      moves.swap_at(edit items, first, first_to)
-      moves.swap_at(edit items, second, second_to)
+      swaps.swap_at(edit items, first, first_to)
+      swaps.swap_at(edit items, second, second_to)
       (first_to, second_to) = (first_next, second_next)
     }
 
@@ -154,7 +154,7 @@ fn follow_cycles_in_pairs<T: Any>(edit items: [T], edit destinations: [u16]) {
     if first_to == second or second_to == first {
       proof swapping_keeps_goal(items, current, goal, first, second)
       spec current = swapped(current, first, second)
-      moves.swap_at(edit items, first, second)
+      swaps.swap_at(edit items, first, second)
       (first_to, second_to) = (second_to, first_to)
     }
 

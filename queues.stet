@@ -10,11 +10,11 @@
 part proofs/carrying
 
 import ./fetching { Place }
-import ./moves { note_swap }
 import ./permuting { is_shuffle, leads_to, swapped }
 import ./rings { is_ring_size, rank_at }
 import ./rotation { further, is_rotated_within, shortest_slide }
 import ./rows { bits_of, is_one_run, ones_below, row_size, run_starts, starts_run }
+import ./swaps { note_swap }
 import ./tallies {
   can_sweep, is_marked, is_swept, is_tally, marked_items, swept_place, tally_of_row,
 }
@@ -564,7 +564,7 @@ inline fn unpark<T: Any, direction>(edit items: [T], start: Size, end: Size, edi
     )
   }
 
-  moves.exchange(
+  swaps.exchange(
     edit stretch<T, direction>(edit items, start, end),
     edit stretch<T, direction>(edit scratch, 0, end - start),
   )
@@ -652,9 +652,9 @@ inline fn slide_along<T: Any, direction>(edit items: [T], start: Size, size: Siz
   claim has_slid(along(items, direction), along(old items, direction), start, size, end)
 
   if direction == forward {
-    moves.slide_down(edit stretch<T, direction>(edit items, start, end), size)
+    swaps.slide_down(edit stretch<T, direction>(edit items, start, end), size)
   } else {
-    moves.slide_up(edit stretch<T, direction>(edit items, start, end), size)
+    swaps.slide_up(edit stretch<T, direction>(edit items, start, end), size)
   }
 }
 
@@ -663,7 +663,7 @@ internal inline fn swap_along<T: Any, direction>(edit items: [T], one: Int, othe
   claim identical(along(items, direction), swapped(along(old items, direction), one, other))
 
   (i, j) = (index_of<direction>(items.size, one), index_of<direction>(items.size, other))
-  moves.swap_at(edit items, i, j)
+  swaps.swap_at(edit items, i, j)
 }
 
 internal inline fn park<T: Any, direction>(
@@ -679,5 +679,5 @@ internal inline fn park<T: Any, direction>(
   claim identical(along(scratch, direction), room.with_item_at(rank, line[position]))
 
   (i, j) = (index_of<direction>(items.size, position), index_of<direction>(scratch.size, rank))
-  moves.swap_pair(edit items[i], edit scratch[j])
+  swaps.swap_pair(edit items[i], edit scratch[j])
 }

@@ -4,7 +4,7 @@
 part proofs/towers
 
 import ./fetching { chunk_size }
-import ./moves { note_swap }
+import ./swaps { note_swap }
 
 // Reversing goes over the items twice, so it's for slices that fit in the first-level cache.
 const longest_reversal = 1024
@@ -68,9 +68,9 @@ simd fn rotate_by_reversing<T: Any>(edit items: [T], middle: Size) {
   require middle <= items.size
   claim is_rotated(items, old items, middle)
 
-  moves.reverse_items(edit items[..middle])
-  moves.reverse_items(edit items[middle..])
-  moves.reverse_items(edit items)
+  swaps.reverse_items(edit items[..middle])
+  swaps.reverse_items(edit items[middle..])
+  swaps.reverse_items(edit items)
 }
 
 fn rotate_long<T: Any>(edit items: [T], middle: Size) {
@@ -100,12 +100,12 @@ fn rotate_past_few<T: Any>(edit items: [T], middle: Size) {
   } else if middle <= right_size {
     passed = right_size - right_size % middle
     proof whole_turns(right_size, middle)
-    moves.slide_down(edit items[..middle + passed], middle)
+    swaps.slide_down(edit items[..middle + passed], middle)
     if passed < right_size { rotate_by_reversing(edit items[passed..], middle) }
   } else {
     rest = middle % right_size
     proof whole_turns(middle, right_size)
-    moves.slide_up(edit items[rest..], right_size)
+    swaps.slide_up(edit items[rest..], right_size)
     if rest > 0 { rotate_by_reversing(edit items[..rest + right_size], rest) }
   }
 }
@@ -124,9 +124,9 @@ simd fn carry_few_up<T: Any>(edit items: [T], few: Size) {
     }
 
     end = start + few + chunk_size
-    moves.reverse_items(edit items[start..start + few])
-    moves.reverse_fetching(edit items, start + few, end, end)
-    moves.reverse_fetching(edit items, start, end, end + chunk_size / 2)
+    swaps.reverse_items(edit items[start..start + few])
+    swaps.reverse_fetching(edit items, start + few, end, end)
+    swaps.reverse_fetching(edit items, start, end, end + chunk_size / 2)
     start += chunk_size
   }
 
@@ -147,9 +147,9 @@ simd fn carry_few_down<T: Any>(edit items: [T], few: Size) {
     }
 
     start = end - few - chunk_size
-    moves.reverse_items(edit items[end - few..end])
-    moves.reverse_fetching(edit items, start, end - few, start - chunk_size / 2)
-    moves.reverse_fetching(edit items, start, end, start - chunk_size)
+    swaps.reverse_items(edit items[end - few..end])
+    swaps.reverse_fetching(edit items, start, end - few, start - chunk_size / 2)
+    swaps.reverse_fetching(edit items, start, end, start - chunk_size)
     end -= chunk_size
   }
 
@@ -253,7 +253,7 @@ inline fn follow_strip<T: Any>(
     proof strip_has_floor(towers, middle, items.size, start, width, depth)
     proof strip_has_floor(towers, middle, items.size, start, width, depth + 1)
     next = source_of(source, middle, items.size)
-    moves.exchange_at(edit items, at, source, width, next)
+    swaps.exchange_at(edit items, at, source, width, next)
     at = source
     source = next
     spec depth += 1

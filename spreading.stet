@@ -6,11 +6,11 @@
 part proofs/spreads
 
 import ./drags { are_ascending, are_inside, count_below, count_splits, fits, is_put_back }
-import ./moves
 import ./permuting { is_shuffle, leads_to, misplaced }
 import ./queues { along, backward, forward, index_of, park, stretch, swap_along }
 import ./rings { is_ring_size, rank_at }
 import ./rotation { further, is_rotated_within }
+import ./swaps
 
 internal fn put_back<T: Any>(edit items: [T], edit scratch: [T], rows: [Int], position: Size) {
   proved require fits(items.size, rows, position)
@@ -85,7 +85,7 @@ fn spread_block<T: Any, direction>(edit items: [T], edit scratch: [T], rows: [In
   spec selected = was[end - rows.size..end]
   can_park = rows.size <= scratch.size
   if can_park {
-    moves.exchange(
+    swaps.exchange(
       edit stretch<T, direction>(edit items, end - rows.size, end),
       edit stretch<T, direction>(edit scratch, 0, rows.size),
     )
@@ -129,7 +129,7 @@ inline fn retreat<T: Any, direction>(edit items: [T], end: Size, size: Size, gap
   }
 
   for at in end - gap..end {
-    invariant moves.is_exchanged(
+    invariant swaps.is_exchanged(
       along(items, direction),
       along(old items, direction),
       end - gap - size,

@@ -5,7 +5,6 @@ part proofs/sweeps
 
 import ./fetching { step_size }
 import ./joining { unlimited_height }
-import ./moves { note_swap }
 import ./permuting { is_shuffle, leads_to }
 import ./queues { Queue, State, along, backward, forward }
 import ./rings { is_ring_size }
@@ -15,6 +14,7 @@ import ./sides {
   are_answers, is_partition, is_separated, is_separation, keeps_sides, marks_side, side_of,
   tally_of_side,
 }
+import ./swaps { note_swap }
 import ./tallies {
   are_first, are_last, is_marked, is_swept, is_tally, opposite, swept_place, tally_of_row,
 }

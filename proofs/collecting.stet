@@ -23,7 +23,7 @@ proof fn exchange_swaps_pages<T: Exact>(
   other: Int,
 ) {
   require size > 0, 0 <= one < other < count, count * size <= was.size
-  require moves.is_exchanged(now, was, one * size, other * size, size)
+  require swaps.is_exchanged(now, was, one * size, other * size, size)
   claim identical(pages_of(now, size, count), swapped(pages_of(was, size, count), one, other))
   claim identical(now[count * size..], was[count * size..])
 

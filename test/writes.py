@@ -1,6 +1,6 @@
 #!/usr/bin/env python3
 # Counts every byte that the optimized package writes to the items and the scratch, by any route.
-# moves.tests only sees the swaps that call `note_swap`, and can only record a million or so.
+# swaps.tests only sees the swaps that call `note_swap`, and can only record a million or so.
 #
 # A limit is in swaps for each item, where a swap is two items' worth of bytes.
 import json

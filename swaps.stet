@@ -1,6 +1,6 @@
-// The ways that items are moved. Apart from the copies in `rotate_with`, every write to a caller's
-// items or scratch is a call of `swap_pair` or `swap_at`, so that the tests can count them. Swaps
-// work for any type of item, and can't lose or duplicate one.
+// The ways that items are swapped. Apart from the copies in `rotate_with`, every write to a
+// caller's items or scratch is a call of `swap_pair` or `swap_at`, so that the tests can count
+// them. Swaps work for any type of item, and can't lose or duplicate one.
 
 import ./fetching { Place, step_size }
 

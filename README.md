@@ -38,7 +38,7 @@ To work on part of a list, pass that part, as in `edit rows[10..20]`. Positions 
 Each call has a form that takes scratch: `group_with`, `partition_with`, `gather_with` and `rotate_with`. The scratch comes just before the test, or last if there's no test. The first three only swap with it, so it keeps its values, in some order. `rotate_with` overwrites it, and is only for plain items such as numbers, since a rotation by swaps gains nothing from scratch.
 
 ## Moving rows by number
-A *move* is the selected rows, counted from 0 and strictly ascending, and a position, which is a gap from 0 to the list's size. Both describe the list as it was before the drag. They're all that you keep for undo, and they serve for any number of parallel columns.
+A *move* is the selected rows, counted from 0 and strictly ascending, and a position, which is a gap from 0 to the list's size. Both describe the list as it was before the rows were gathered. They're all that you keep for undo, and they serve for any number of parallel columns.
 
 ```stet
 import local/grouping
@@ -208,11 +208,11 @@ For all calls:
 - That the test sees each item once, from the first to the last, that its failure is the one you get, and that the scratch keeps its values. These are compared with plain versions, as the results are, on every short list, on long and generated ones, and with many sizes of scratch (tests/). A script checks the results for ten million items.
 - That a grouped slice takes no swaps when your test fails, and gets no write by any other route. A C program runs the optimized code on read-only numbers and records, where any write would kill it (test/hosts.sh).
 - Rule 4, and the numbers of swaps under Speed. swaps.tests counts swaps, sweeping.tests counts blocks, and test/writes.py counts every byte that the optimized code writes, on up to five million items. That script is skipped without valgrind.
-- Where `gather_rows` leaves the items, and so the rest of rule 7. tests/drag.tests compares both directions and the marks with a plain version, on every move of up to 9 items and on long and generated ones, and test/large.stet compares `gather_rows` with `gather` on ten million.
+- Where `gather_rows` leaves the items, and so the rest of rule 7. tests/moves.tests compares both directions and the marks with a plain version, on every move of up to 9 items and on long and generated ones, and test/large.stet compares `gather_rows` with `gather` on ten million.
 - That `gather_recording` leaves the items as `gather` does, with the same span, that putting back restores them, and that it runs your test once for each item. tests/recording.tests checks those on every selection of up to 8 items and on long and generated ones, and that a bad position is refused before your test is run. test/large.stet compares it with `gather` on ten million, swaps.tests counts its swaps, and test/hosts.sh measures its stack and runs it on read-only items.
 - That a failed `gather_recording` has run your test at most once for each item, and what it leaves in the record if your test keeps state. tests/failed_recording.tests tries every failure on up to 5 items, and generated ones.
-- Which fault a refused move reports, and that moving rows keeps the scratch's values (tests/drag.tests).
-- Rule 8. The swaps and bytes are counted as for rule 4, test/hosts.sh makes the rest of the list unreadable, and test/large.stet times short drags and following.
+- Which fault a refused move reports, and that moving rows keeps the scratch's values (tests/moves.tests).
+- Rule 8. The swaps and bytes are counted as for rule 4, test/hosts.sh makes the rest of the list unreadable, and test/large.stet times short moves and following.
 - The stack that rule 6 gives for up to ten million items, which test/hosts.sh measures, and for records of a kilobyte on shorter lists. What further doublings add isn't checked.
 
 **Checked at run time:** a class outside `0..classes`, or a position outside the slice in `gather` or `rotate`, panics. A panic, including one in your test, may leave a class out of order, some of the items in the scratch, or new row numbers in a record. So if you need the slice or the record afterward, have your test fail instead.

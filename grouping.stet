@@ -7,8 +7,8 @@
 pub module
 
 import ./classes as by_class
-import ./drags { are_followed, are_inside, fits, is_put_back, span_start }
 import ./labels { classify }
+import ./moves { are_followed, are_inside, fits, is_put_back, span_start }
 import ./recording { are_selected, is_struck_out }
 import ./rotation
 import ./rows { ask }
@@ -200,7 +200,7 @@ spec fn is_gathering<T: Exact, E>(
 
 // Why a move was refused: `position_outside`, or else `row_outside`, `row_not_ascending` or
 // `mark_outside` with the entry that's at fault.
-pub type MoveError = drags.MoveError
+pub type MoveError = moves.MoveError
 
 // Like `gather`, for the items in these rows, which have to be strictly ascending. It doesn't read
 // or write beyond the position and the farthest of them on each side.
@@ -236,8 +236,8 @@ pub fn gather_rows_with<T: Any>(
 
   claim never allocates
 
-  drags.check_move(items.size, rows, position)
-  (start, end) = drags.reach(rows, position)
+  moves.check_move(items.size, rows, position)
+  (start, end) = moves.reach(rows, position)
 
   // The test sees the items in order, so it can count them.
   var row = start, found = 0, next = rows.first() else end
@@ -252,8 +252,8 @@ pub fn gather_rows_with<T: Any>(
     is_selected
   })
 
-  proof drags.span_is_inside(items.size, rows, position)
-  first = position - drags.selected_before(rows, position)
+  proof moves.span_is_inside(items.size, rows, position)
+  first = position - moves.selected_before(rows, position)
   Span { start: first, end: first + rows.size }
 }
 
@@ -294,7 +294,7 @@ pub fn put_back_with<T: Any>(edit items: [T], rows: [Int], position: Int, edit s
 
   claim never allocates
 
-  drags.check_move(items.size, rows, position)
+  moves.check_move(items.size, rows, position)
   spreading.put_back(edit items, edit scratch, rows, position)
 }
 
@@ -312,11 +312,11 @@ pub fn follow(edit marks: [Int], size: Int, rows: [Int], position: Int) fails Mo
 
   claim never allocates
 
-  drags.check_move(size, rows, position)
-  drags.check_marks(size, marks)
-  proof drags.span_is_inside(size, rows, position)
-  start = position - drags.selected_before(rows, position)
-  for edit mark in marks { mark = drags.row_after(rows, start, mark, proof_only(size)) }
+  moves.check_move(size, rows, position)
+  moves.check_marks(size, marks)
+  proof moves.span_is_inside(size, rows, position)
+  start = position - moves.selected_before(rows, position)
+  for edit mark in marks { mark = moves.row_after(rows, start, mark, proof_only(size)) }
 }
 
 // The reverse of `follow`, given the same move.
@@ -330,11 +330,11 @@ pub fn follow_back(edit marks: [Int], size: Int, rows: [Int], position: Int) fai
 
   claim never allocates
 
-  drags.check_move(size, rows, position)
-  drags.check_marks(size, marks)
-  proof drags.span_is_inside(size, rows, position)
-  start = position - drags.selected_before(rows, position)
-  for edit mark in marks { mark = drags.row_before(rows, start, mark, proof_only(size)) }
+  moves.check_move(size, rows, position)
+  moves.check_marks(size, marks)
+  proof moves.span_is_inside(size, rows, position)
+  start = position - moves.selected_before(rows, position)
+  for edit mark in marks { mark = moves.row_before(rows, start, mark, proof_only(size)) }
 }
 
 // More items were selected than the record has room for. `selected` counts them all.
@@ -412,7 +412,7 @@ pub fn gather_recording_with<T: Any, E>(
     identical(items, old items) and identical(scratch, old scratch)
   }
 
-  drags.check_move(items.size, [], position)
+  moves.check_move(items.size, [], position)
 
   // Recording as `gather` goes would save a pass, but items would have moved before a refusal.
   count = recording.record_rows(items, edit record, is_selected)

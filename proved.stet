@@ -3,8 +3,8 @@
 // A generic function is proved for the types and tests that it's given. The tests here answer from
 // a number's remainder, so some list makes them give any series of answers, and fail at any point.
 
-import ./drags
 import ./grouping
+import ./moves
 import ./stability
 
 pub data Refusal { number: Int }
@@ -163,7 +163,7 @@ pub fn failure_keeps_or_refuses_undo(
     every entry in 0..record.size { record[entry] == (old record)[entry] or record[entry] < 0 }
   }
 
-  claim if fails and drags.fits(items.size, record[kept.start..kept.end], kept_position) {
+  claim if fails and moves.fits(items.size, record[kept.start..kept.end], kept_position) {
     record[kept.start..kept.end] == (old record)[kept.start..kept.end]
   }
 
@@ -191,11 +191,11 @@ pub fn follow_there_and_back(edit marks: [Int], size: Int, rows: [Int], position
 
   grouping.follow(edit marks, size, rows, position)
   grouping.follow_back(edit marks, size, rows, position)
-  proof drags.span_is_inside(size, rows, position)
+  proof moves.span_is_inside(size, rows, position)
   prove every entry in 0..marks.size { marks[entry] == (old marks)[entry] } by {
-    drags.destinations_differ(
+    moves.destinations_differ(
       rows,
-      drags.span_start(rows, position),
+      moves.span_start(rows, position),
       marks[entry],
       (old marks)[entry],
     )

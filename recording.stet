@@ -1,6 +1,6 @@
 // Turns a caller's test into a move's rows, without moving any item.
 
-import ./drags { fits }
+import ./moves { fits }
 import ./rows { ask }
 import ./sides { accepted, are_answered, count_until_failure, front, side_of }
 

@@ -5,7 +5,7 @@
 
 part proofs/spreads
 
-import ./drags { are_ascending, are_inside, count_below, count_splits, fits, is_put_back }
+import ./moves { are_ascending, are_inside, count_below, count_splits, fits, is_put_back }
 import ./permuting { is_shuffle, leads_to, misplaced }
 import ./queues { along, backward, forward, index_of, park, stretch, swap_along }
 import ./rings { is_ring_size, rank_at }
@@ -16,9 +16,9 @@ internal fn put_back<T: Any>(edit items: [T], edit scratch: [T], rows: [Int], po
   proved require fits(items.size, rows, position)
   claim is_put_back(items, old items, rows, position)
 
-  proof drags.neighbors_are_enough(rows)
+  proof moves.neighbors_are_enough(rows)
   proof count_splits(rows, position)
-  left = drags.selected_before(rows, position)
+  left = moves.selected_before(rows, position)
   spread<T, forward>(edit items, edit scratch, rows[..left], position)
   spec halfway = items
   spread<T, backward>(edit items, edit scratch, rows[left..], items.size - position)

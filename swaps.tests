@@ -251,7 +251,7 @@ test "a short list of short runs takes one swap for each item between its settle
 }
 
 // Gathers the items of class 1 by their rows, or puts back the same move.
-fn drag_within(
+fn move_within(
   per_item: Size,
   start: Int,
   end: Int,
@@ -275,18 +275,18 @@ fn drag_within(
 }
 
 // Both directions have to stay in reach, and take at most this many swaps for each item there.
-fn check_drags(per_item: Size, before: [Item], position: Size, scratch_size: Size) {
+fn check_moves(per_item: Size, before: [Item], position: Size, scratch_size: Size) {
   (start, end) = reach(before, position)
   for is_undo in [false, true] {
     var items = copy before
-    drag_within(per_item, start, end, is_undo, edit items, position, scratch_size)
+    move_within(per_item, start, end, is_undo, edit items, position, scratch_size)
   }
 }
 
 test "rows that needn't move take no swaps, either way" {
   selected = each(0, 3, 20_000)
   before = runs([2, selected, 2], 2)
-  check_drags(0, before, 2 + each(0, selected / 3, selected), each(0, 2, selected))
+  check_moves(0, before, 2 + each(0, selected / 3, selected), each(0, 2, selected))
 }
 
 test "moving rows either way takes at most 4 swaps for each item in reach, and none beyond it" (
@@ -295,13 +295,13 @@ test "moving rows either way takes at most 4 swaps for each item in reach, and n
   scratch_size: u8,
 ) {
   before = runs(sizes.map(size => Size(size)), 2)
-  check_drags(4, before, before.size * place / 255, scratch_size)
+  check_moves(4, before, before.size * place / 255, scratch_size)
 }
 
 test "that holds for 16,000 rows, and for more if the scratch has room for them" {
   (selected, spacing) = (each(16_000, 18_000), each(2, 5))
   before = model.items_of(List.filled_by(spacing * selected, at => Int(at % spacing == 1)))
-  check_drags(4, before, each(0, before.size), if selected > 16_000 { selected } else { 0 })
+  check_moves(4, before, each(0, before.size), if selected > 16_000 { selected } else { 0 })
 }
 
 test "it holds for gaps that are just long enough to rotate past, or just too short" {
@@ -309,8 +309,8 @@ test "it holds for gaps that are just long enough to rotate past, or just too sh
   sizes = model.ids(60).flat_map(passed => [first_run + passed + offset, 1])
   before = runs(([0, first_run] + sizes).map(size => Size(size)), 2)
   var mirrored = model.items_of(before.reversed().map(item => item.class))
-  check_drags(4, before, before.size, each(0, 2000))
-  check_drags(4, mirrored, 0, 0)
+  check_moves(4, before, before.size, each(0, 2000))
+  check_moves(4, mirrored, 0, 0)
 }
 
 // Each level of putting back moves all of the long gap.
@@ -319,7 +319,7 @@ test "each doubling of the rows beyond that takes at most one more swap for each
   classes = List.filled_by(16_000 << doublings, at => Int(at % 1000 > 0)) + List.filled(60_000, 0)
   position = each(0, classes.size)
   before = model.items_of(if position == 0 { classes.reversed() } else { classes })
-  check_drags(4 + doublings, before, position, 0)
+  check_moves(4 + doublings, before, position, 0)
 }
 
 fn record_within(start: Int, end: Int, edit items: [Item], position: Size, scratch_size: Size) {

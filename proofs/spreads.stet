@@ -102,7 +102,7 @@ proof fn sides_are_put_back<T: Exact>(
   prove near == rows[..left]
   prove are_ascending(far)
   prove every row in 0..size {
-    is_from(now[row], was, drags.destination(rows, position - left, row))
+    is_from(now[row], was, moves.destination(rows, position - left, row))
   } by {
     at = size - 1 - row
     count_splits(rows, row)

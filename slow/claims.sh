@@ -49,7 +49,8 @@ fn rotate(edit keys: [Int], edit scratch: [Int]) -> Size {
   grouping.rotate_with(edit keys, moved_to, edit scratch)
 }
 
-fn drag(edit rows: [Row], selected: [Int], edit scratch: [Row]) -> Size fails grouping.MoveError {
+fn move_rows(edit rows: [Row], selected: [Int], edit scratch: [Row]) -> Size
+    fails grouping.MoveError {
   claim if succeeds { result <= rows.size } else { identical(rows, old rows) }
   claim never panics except ["deep recursion", grouping.gather_rows_with]
 
@@ -88,7 +89,7 @@ fn main() {
   Console.print("{partition(edit rows, edit spare_rows)}")
   Console.print("{gather(edit rows, edit spare_rows)}")
   Console.print("{rotate(edit keys, edit spare_keys)}")
-  Console.print("{drag(edit rows, keys, edit spare_rows)}")
+  Console.print("{move_rows(edit rows, keys, edit spare_rows)}")
   undo(edit rows, edit spare_keys, keys, edit spare_rows)
   Console.print("{record(edit rows, edit spare_keys, edit spare_rows)}")
 }

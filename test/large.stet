@@ -22,7 +22,7 @@ fn check(name: Str, stretch: [Int], low: Int, high: Int, belongs: fn(Int) -> Boo
 fn numbers() -> List<Int> { List.filled_by(size, number => number) }
 
 // The ticket's case 7.
-fn drag_a_few_places() {
+fn move_a_few_places() {
   var items = numbers()
   (rows, position) = ([5_000_000, 5_000_002, 5_000_006], 5_000_010)
   span = grouping.gather_rows(edit items, rows, position)
@@ -38,7 +38,7 @@ fn drag_a_few_places() {
     grouping.gather_rows(edit items, rows, position)
   }
 
-  if Clock.monotonic() - start > 5s { panic("short drags are slow") }
+  if Clock.monotonic() - start > 5s { panic("short moves are slow") }
   grouping.put_back(edit items, rows, position)
   check("put_back", items, 0, size, _ => true)
 }
@@ -57,7 +57,7 @@ fn follow_a_million_marks() {
 }
 
 fn main() {
-  drag_a_few_places()
+  move_a_few_places()
   follow_a_million_marks()
   rows = numbers().filter(n => class_of(n) == 0)
   for scratch_size in [0, 2000, size] {

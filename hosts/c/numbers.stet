@@ -22,7 +22,7 @@ export fn group_many(edit numbers: [Int], edit scratch: [Int]) {
 }
 
 // Gathers rows or puts them back, and returns false if the move is refused.
-export fn drag(
+export fn move(
   is_undo: Bool,
   edit numbers: [Int],
   rows: [Int],

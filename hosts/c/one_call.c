@@ -47,8 +47,8 @@ int main(int count, char **args) {
 #endif
   else if (!strcmp(call, "partition")) items_partition(items, scratch);
   else if (!strcmp(call, "gather")) items_gather(items, position, scratch);
-  else if (!strcmp(call, "gather_rows")) assert(items_drag(false, items, rows, position, scratch));
-  else if (!strcmp(call, "put_back")) assert(items_drag(true, items, rows, position, scratch));
+  else if (!strcmp(call, "gather_rows")) assert(items_move(false, items, rows, position, scratch));
+  else if (!strcmp(call, "put_back")) assert(items_move(true, items, rows, position, scratch));
   else if (!strcmp(call, "rotate")) items_rotate(items, position, scratch);
   else abort();
 }

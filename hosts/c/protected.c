@@ -46,9 +46,9 @@ static void grouped_arrays_are_not_written(size_t size, size_t scratch_size) {
       assert(items_record(gathered, (first + second) / 2, as_record(rows), scratch));
       assert(items_record(gathered, second, as_record(rows), scratch));
       for (int is_undo = 0; is_undo <= 1; is_undo++) {
-        assert(items_drag(is_undo, gathered, rows, first, scratch));
-        assert(items_drag(is_undo, gathered, rows, (first + second) / 2, scratch));
-        assert(items_drag(is_undo, gathered, rows, second, scratch));
+        assert(items_move(is_undo, gathered, rows, first, scratch));
+        assert(items_move(is_undo, gathered, rows, (first + second) / 2, scratch));
+        assert(items_move(is_undo, gathered, rows, second, scratch));
       }
     }
   }
@@ -89,7 +89,7 @@ static void hide(Slice slice, size_t start, size_t end) {
 }
 
 // As above, but the items beyond the reach can't be read, and the position may be at either end.
-static void drags_stay_within_reach(size_t pages, size_t spacing, size_t scratch_size) {
+static void moves_stay_within_reach(size_t pages, size_t spacing, size_t scratch_size) {
   size_t page = sysconf(_SC_PAGESIZE) / 8, start = 2 * page, end = pages * page;
   Slice all = zeros(end + 2 * page), scratch = zeros(scratch_size);
   for (size_t i = start; i < end; i += spacing) all.data[i] = item_of(1);
@@ -101,15 +101,15 @@ static void drags_stay_within_reach(size_t pages, size_t spacing, size_t scratch
 
   size_t positions[] = {start - 7, all.size / 2, end - 7};
   for (int p = 0; p < 3; p++) {
-    assert(items_drag(false, slice, rows, positions[p], scratch));
+    assert(items_move(false, slice, rows, positions[p], scratch));
     assert(class_of(all.data[p == 0 ? end - 1 : start]) == 0);
-    assert(items_drag(true, slice, rows, positions[p], scratch));
+    assert(items_move(true, slice, rows, positions[p], scratch));
     for (size_t i = 0; i < rows.size; i++) assert(class_of(slice.data[rows.data[i]]) == 1);
   }
 }
 
 // The ticket's case 7 starts or ends at the edge of a page, with the rest of the list hidden.
-static void short_drag_leaves_a_long_list_alone(bool is_at_start) {
+static void short_move_leaves_a_long_list_alone(bool is_at_start) {
   size_t page = sysconf(_SC_PAGESIZE) / 8, start = (5000000 / page + 1) * page;
   Slice all = zeros(10000000 + 2 * page), none = zeros(0);
   Slice slice = {all.data + start + (is_at_start ? 0 : page - 10) - 5000000, 10000000};
@@ -118,9 +118,9 @@ static void short_drag_leaves_a_long_list_alone(bool is_at_start) {
   hide(all, 0, start);
   hide(all, start + page, all.size);
 
-  assert(items_drag(false, slice, (items_IntSlice){rows, 3}, 5000010, none));
+  assert(items_move(false, slice, (items_IntSlice){rows, 3}, 5000010, none));
   for (int i = 0; i < 10; i++) assert(class_of(slice.data[5000000 + i]) == (i >= 7));
-  assert(items_drag(true, slice, (items_IntSlice){rows, 3}, 5000010, none));
+  assert(items_move(true, slice, (items_IntSlice){rows, 3}, 5000010, none));
   for (int i = 0; i < 3; i++) assert(class_of(slice.data[rows[i]]) == 1);
 }
 
@@ -143,9 +143,9 @@ int main(void) {
     // Sides of this length are swept as the test sees them.
     gather_stays_within_reach(200, 2, scratch_sizes[s]);
     gather_stays_within_reach(200, 777, scratch_sizes[s]);
-    drags_stay_within_reach(3, 100, scratch_sizes[s]);
-    drags_stay_within_reach(200, 2, scratch_sizes[s]);
-    drags_stay_within_reach(200, 777, scratch_sizes[s]);
+    moves_stay_within_reach(3, 100, scratch_sizes[s]);
+    moves_stay_within_reach(200, 2, scratch_sizes[s]);
+    moves_stay_within_reach(200, 777, scratch_sizes[s]);
     refused_recording_writes_no_item(200, scratch_sizes[s]);
     refused_recording_writes_no_item(100001, scratch_sizes[s]);
     bad_class_panics(3, 0, scratch_sizes[s]);
@@ -154,8 +154,8 @@ int main(void) {
     bad_class_panics(3, 19999, scratch_sizes[s]);
   }
 
-  short_drag_leaves_a_long_list_alone(true);
-  short_drag_leaves_a_long_list_alone(false);
+  short_move_leaves_a_long_list_alone(true);
+  short_move_leaves_a_long_list_alone(false);
 
   Slice four = zeros(4), none = zeros(0);
   assert(items_TRY(NULL, items_gather(four, 5, none)) != items_RETURNED);

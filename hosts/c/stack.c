@@ -31,9 +31,9 @@ static void rotate(Slice items, Slice scratch) { items_rotate(items, items.size 
 // These are found beforehand, so that `malloc` isn't measured.
 static items_IntSlice rows;
 
-static void drag_and_undo(Slice items, Slice scratch) {
-  assert(items_drag(false, items, rows, items.size / 3, scratch));
-  assert(items_drag(true, items, rows, items.size / 3, scratch));
+static void move_and_undo(Slice items, Slice scratch) {
+  assert(items_move(false, items, rows, items.size / 3, scratch));
+  assert(items_move(true, items, rows, items.size / 3, scratch));
 }
 
 static void record(Slice items, Slice scratch) {
@@ -94,7 +94,7 @@ int main(void) {
     check("partition", items_partition, 2, sizes[s], kb);
     check("gather to the start", gather_to_start, 2, sizes[s], kb);
     check("gather to the end", gather_to_end, 2, sizes[s], kb);
-    check("gather rows and put back", drag_and_undo, 2, sizes[s], kb);
+    check("gather rows and put back", move_and_undo, 2, sizes[s], kb);
     check("gather and record", record, 2, sizes[s], kb);
     check("rotate", rotate, 2, sizes[s], 1);
 #ifndef TASKS

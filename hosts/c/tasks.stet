@@ -23,7 +23,7 @@ export fn rotate(edit tasks: [Task], middle: Int, edit _scratch: [Task]) {
 }
 
 // Gathers rows or puts them back, and returns false if the move is refused.
-export fn drag(
+export fn move(
   is_undo: Bool,
   edit tasks: [Task],
   rows: [Int],

@@ -1,7 +1,7 @@
 // Works out what a move does to a list's row numbers, without the list. A move is the selected
-// rows and a position, both as they were before the drag.
+// rows and a position, both as they were before gathering.
 
-part proofs/drags
+part proofs/moves
 
 // What's wrong with a move, or with the marks to follow. An entry counts from 0.
 pub type MoveError =

@@ -1,6 +1,6 @@
 // Facts about counting a move's rows.
 
-part of drags
+part of moves
 
 // This compares every two rows, which saves the proofs an induction.
 pub spec fn are_ascending(rows: [Int]) -> Bool {

@@ -87,7 +87,7 @@ internal fn group_tree<T: Any, classes, block_size, E>(
   }
 
   var left = if block_size == paged {
-    group_block<T, classes, E>(edit items, edit scratch, known, class_of)
+    group_first_block<T, classes, E>(edit items, edit scratch, known, class_of)
   } else {
     sort_first<T, classes, block_size, E>(edit items, edit scratch, known, class_of)
   }
@@ -126,7 +126,7 @@ internal fn group_tree<T: Any, classes, block_size, E>(
 }
 
 // Groups a block at the start of `items`, given the classes of its first few.
-fn group_block<T: Any, classes, E>(
+fn group_first_block<T: Any, classes, E>(
   edit items: [T],
   edit scratch: [T],
   known: [u8],
@@ -210,7 +210,7 @@ inline fn group_by_pages<T: Any, classes, E>(
   proof stability.grouping_extends(items, old items, head_size, head, class_of)
   proof stability.grouping_keeps_classes(items, old items, head, class_of)
   proof stability.grouping_is_settled(items, old items, head, class_of)
-  bounds = pages.group_block<T, classes, E>(
+  bounds = pages.deal_block<T, classes, E>(
     edit items,
     edit scratch,
     page_size,

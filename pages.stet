@@ -82,7 +82,7 @@ pub spec fn can_deal(size: Int, scratch_size: Int, classes: Int, page_size: Int)
 
 // Groups all of `items`, given the bounds of its head, which is grouped already and is one page
 // long for each class.
-internal fn group_block<T: Any, classes, E>(
+internal fn deal_block<T: Any, classes, E>(
   edit items: [T],
   edit scratch: [T],
   page_size: PageSize,

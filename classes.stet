@@ -1,7 +1,8 @@
 // Groups a slice into any number of classes, a block at a time.
 
+import ./batches { batch_size }
 import ./joining { Bounds, unlimited_height }
-import ./labels { batch_size, classify }
+import ./labels { classify }
 import ./pages { PageSize, max_pages }
 import ./permuting
 import ./sorting

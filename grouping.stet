@@ -6,12 +6,12 @@
 
 pub module
 
+import ./batches { ask }
 import ./classes as by_class
 import ./labels { classify }
 import ./moves { are_followed, are_inside, fits, is_put_back, span_start }
 import ./recording { are_selected, is_struck_out }
 import ./rotation
-import ./rows { ask }
 import ./sides { accepted, are_answered, is_partition, is_separated, keeps_sides, rejected }
 import ./spreading
 import ./stability { is_grouping, is_in_order, keeps_classes }

@@ -4,12 +4,10 @@
 part proofs/prefixes
 
 import masks
+import ./batches { batch_size, bits_below, bits_of }
 import ./fetching { step_size }
 import ./joining { Bounds }
-import ./rows { bits_below, bits_of }
 import ./stability { are_bounds, are_labels, is_grouping, is_in_order, is_in_place, label }
-
-pub const batch_size = 64
 
 // A grouped prefix that's shorter than this is left to the first block, which saves a join.
 const shortest_prefix = 32
@@ -26,7 +24,7 @@ pub inline fn classify<T: Any, classes, E>(item: T, class_of: fn(T) -> Int fails
 }
 
 // Labels the batch that begins at `start`, and returns its size.
-pub inline fn read_batch<T: Any, classes, E>(
+pub inline fn read_labels<T: Any, classes, E>(
   items: [T],
   start: Size,
   edit labels: [u8],
@@ -106,7 +104,7 @@ pub simd fn grouped_prefix<T: Any, classes, E>(
       for step in 0..batch_size by step_size { fetching.fetch_after(items, start + step) }
     }
 
-    size = read_batch<T, classes, E>(items, start, edit labels[1..], class_of)
+    size = read_labels<T, classes, E>(items, start, edit labels[1..], class_of)
     prove every at in start..start + size { label(items[at], class_of) == labels[at - start + 1] }
     if masks.bitmask_x64(k => labels[k + 1] != current) == 0 {
       prove every k in 0..batch_size { labels[k + 1] == current }
@@ -150,7 +148,7 @@ inline fn count_in_order(labels: [u8; batch_size + 1], size: Size) -> Size {
 
   descents = masks.bitmask_x64(k => labels[k + 1] < labels[k])
   count = min(descents.trailing_zeros(), size)
-  proof rows.lowest_bit(descents)
+  proof batches.lowest_bit(descents)
   prove every k in 0..count { labels[k] <= labels[k + 1] } by { prove not has_bit(descents, k) }
   proof steps_ascend(labels, count)
   count

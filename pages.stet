@@ -11,9 +11,10 @@
 
 part proofs/dealing, proofs/collecting
 
+import ./batches { batch_size }
 import ./fetching { Place, step_size }
 import ./joining { Bounds, is_interleaved }
-import ./labels { batch_size, classify }
+import ./labels { classify }
 import ./permuting { is_shuffle, leads_to, misplaced, swapped }
 import ./sorting { count_below, count_in, sorted_place }
 import ./stability { are_bounds, is_grouping, keeps_classes, label, of_class }
@@ -230,7 +231,7 @@ simd fn Pages.deal<classes, ring_size, T: Any, E>(
     invariant @layout.has_moved(items, old items)
     invariant @layout.has_dealt(items, old items, class_of)
 
-    size = labels.read_batch<T, classes, E>(items, start, edit batch, class_of)
+    size = labels.read_labels<T, classes, E>(items, start, edit batch, class_of)
     proof unread_is_unmoved(@layout, items, old items)
     ring_start = if ring_size > 0 { ring_size + (start - head_size) % ring_size } else { 0 }
     for k in 0..size {

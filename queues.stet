@@ -1,6 +1,6 @@
 // Carries some of a slice's items along in a queue, while the others pass it:
 //
-//     | passed | queue | gap | row | unread
+//     | passed | queue | gap | batch | unread
 //
 // The gap holds passing items that haven't been moved yet. They wait until another carried item
 // turns up behind them, since if none does, they may already be where they belong.
@@ -9,28 +9,28 @@
 
 part proofs/carrying
 
+import ./batches { bits_of, is_one_run, ones_below, batch_size, run_starts, starts_run }
 import ./fetching { Place }
 import ./permuting { is_shuffle, leads_to, swapped }
 import ./rings { is_ring_size, rank_at }
 import ./rotation { further, is_rotated_within, shortest_slide }
-import ./rows { bits_of, is_one_run, ones_below, row_size, run_starts, starts_run }
 import ./swaps { note_swap }
 import ./tallies {
-  can_sweep, is_marked, is_swept, is_tally, marked_items, swept_place, tally_of_row,
+  can_sweep, is_marked, is_swept, is_tally, marked_items, swept_place, tally_of_batch,
 }
 
 pub const forward = 0
 pub const backward = 1
 
-// A row with more runs of carried items than this is faster to take an item at a time.
+// A batch with more runs of carried items than this is faster to take an item at a time.
 const most_runs = 4
 
 // A queue stays in order for as long as its gaps are long, by rotating past them. Otherwise an item
 // passes by swapping with the queue's first, which shuffles it. There are two ways to get the order
 // back then.
 // - The carried items are parked in the scratch, whose own values stand in for them in the queue.
-// - A ring of ranks records where each item in the queue belongs in it. The ring is a row longer
-//   than the queue can be, since a row's carried items get their ranks before its others pass.
+// - A ring of ranks records where each item in the queue belongs in it. The ring is a batch longer
+//   than the queue can be, since a batch's carried items get their ranks before its others pass.
 pub type Queue<direction> {
   pub readonly start: Size,
   pub readonly size: Size,
@@ -56,7 +56,7 @@ spec fn Queue.tracking<direction>(self) -> Order {
 
 // How many items the queue can track.
 pub spec fn Queue.room<direction>(self, scratch_size: Int, ring_size: Int) -> Int {
-  if @can_park { scratch_size } else { ring_size - row_size }
+  if @can_park { scratch_size } else { ring_size - batch_size }
 }
 
 // The items as they would be if the queue were put back in order, in its direction.
@@ -72,66 +72,66 @@ pub inline fn Queue.new<direction>(start: Size, can_park: Bool) -> Queue<directi
 
 pub inline fn Queue.end(self) -> Int { @start + @size }
 
-// Whether the queue can take in a row, if there's only room to track `capacity` items.
-pub inline fn Queue.has_room(self, row_start: Place, carried: u64, capacity: Size) -> Bool {
+// Whether the queue can take in a batch, if there's only room to track `capacity` items.
+pub inline fn Queue.has_room(self, batch_start: Place, carried: u64, capacity: Size) -> Bool {
   if carried == 0 or @size + carried.count_ones() <= capacity { return true }
 
-  gap = row_start + carried.trailing_zeros() - @end()
+  gap = batch_start + carried.trailing_zeros() - @end()
   @order is :kept and run_starts(carried).count_ones() == 1 and (gap == 0 or gap >= @size)
 }
 
-// Whether the row's carried items are all between the queue and the end of the slice.
-pub spec fn Queue.is_before<direction>(self, row_start: Int, carried: u64, size: Int) -> Bool {
-  every bit in 0..row_size {
-    not has_bit(carried, bit) or @start + @size <= row_start + bit < size
+// Whether the batch's carried items are all between the queue and the end of the slice.
+pub spec fn Queue.is_before<direction>(self, batch_start: Int, carried: u64, size: Int) -> Bool {
+  every bit in 0..batch_size {
+    not has_bit(carried, bit) or @start + @size <= batch_start + bit < size
   }
 }
 
 pub spec fn Queue.is_in_order<direction>(self) -> Bool { @order is :kept }
 
-// Whether the queue is in order, and the row's carried items can join it without any passing it.
-pub spec fn Queue.adjoins<direction>(self, row_start: Int, carried: u64) -> Bool {
+// Whether the queue is in order, and the batch's carried items can join it without any passing it.
+pub spec fn Queue.adjoins<direction>(self, batch_start: Int, carried: u64) -> Bool {
   @is_in_order()
     and is_one_run(carried)
-    and (carried == 0 or @size == 0 or row_start + carried.trailing_zeros() == @start + @size)
+    and (carried == 0 or @size == 0 or batch_start + carried.trailing_zeros() == @start + @size)
 }
 
-// Takes in the carried items of a row, and lets the items before the last of them pass.
-internal inline fn Queue.take_row<direction, T: Any>(
+// Takes in the carried items of a batch, and lets the items before the last of them pass.
+internal inline fn Queue.take_batch<direction, T: Any>(
   edit self,
   edit items: [T],
   edit scratch: [T],
   edit ranks: [u16],
-  row_start: Place,
+  batch_start: Place,
   carried: u64,
 ) {
   proved require @is_valid(items.size, scratch.size, ranks)
-  proved require @is_before(row_start, carried, items.size)
-  proved require @has_room(row_start, carried, @room(scratch.size, ranks.size))
+  proved require @is_before(batch_start, carried, items.size)
+  proved require @has_room(batch_start, carried, @room(scratch.size, ranks.size))
   claim @is_valid(items.size, scratch.size, ranks) and @can_park == old @can_park
   claim @state(items, scratch, ranks)
-    .has_taken((old self).state(old items, old scratch, old ranks), row_start, carried)
-  claim if succeeds and (old self).adjoins(row_start, carried) {
+    .has_taken((old self).state(old items, old scratch, old ranks), batch_start, carried)
+  claim if succeeds and (old self).adjoins(batch_start, carried) {
     @is_in_order() and note_swap never called
   }
 
-  proof rows.one_run_is_counted(carried)
+  proof batches.one_run_is_counted(carried)
   if run_starts(carried).count_ones() <= most_runs {
-    return @take_runs(edit items, edit scratch, edit ranks, row_start, carried)
+    return @take_runs(edit items, edit scratch, edit ranks, batch_start, carried)
   }
 
-  spec tally = tally_of_row(carried, row_start, items.size)
+  spec tally = tally_of_batch(carried, batch_start, items.size)
   spec was = @state(items, scratch, ranks)
-  proof row_is_spanned(was, row_start, carried)
-  @advance_to(edit items, edit scratch, edit ranks, row_start + carried.trailing_zeros())
+  proof batch_is_spanned(was, batch_start, carried)
+  @advance_to(edit items, edit scratch, edit ranks, batch_start + carried.trailing_zeros())
   @give_up_order(edit items, edit scratch, edit ranks)
   spec ready = @state(items, scratch, ranks)
   if @order is :parked {
-    @park_row(edit items, edit scratch, row_start, carried)
-    proof parked_row_is_swept(@state(items, scratch, ranks), ready, tally)
+    @park_batch(edit items, edit scratch, batch_start, carried)
+    proof parked_batch_is_swept(@state(items, scratch, ranks), ready, tally)
   } else {
-    @rank_row(edit items, edit ranks, row_start, carried)
-    proof ranked_row_is_swept(@state(items, scratch, ranks), ready, tally)
+    @rank_batch(edit items, edit ranks, batch_start, carried)
+    proof ranked_batch_is_swept(@state(items, scratch, ranks), ready, tally)
   }
 
   proof tallies.rotating_sweeps(ready.line(), was.line(), tally, was.start, was.size, ready.end())
@@ -147,68 +147,68 @@ internal inline fn Queue.take_row<direction, T: Any>(
   )
 }
 
-// Takes in a row one run at a time.
+// Takes in a batch one run at a time.
 inline fn Queue.take_runs<direction, T: Any>(
   edit self,
   edit items: [T],
   edit scratch: [T],
   edit ranks: [u16],
-  row_start: Place,
+  batch_start: Place,
   carried: u64,
 ) {
   proved require @is_valid(items.size, scratch.size, ranks)
-  proved require @is_before(row_start, carried, items.size)
-  proved require @has_room(row_start, carried, @room(scratch.size, ranks.size))
+  proved require @is_before(batch_start, carried, items.size)
+  proved require @has_room(batch_start, carried, @room(scratch.size, ranks.size))
   spec was = (old self).state(old items, old scratch, old ranks)
   claim @is_valid(items.size, scratch.size, ranks) and @can_park == old @can_park
-  claim @state(items, scratch, ranks).has_taken(was, row_start, carried)
-  claim if succeeds and (old self).adjoins(row_start, carried) {
+  claim @state(items, scratch, ranks).has_taken(was, batch_start, carried)
+  claim if succeeds and (old self).adjoins(batch_start, carried) {
     @is_in_order() and note_swap never called
   }
 
   starts = run_starts(carried)
   spec fits = @size + carried.count_ones() <= @room(scratch.size, ranks.size)
-  proof rows.one_run_is_counted(carried)
-  proof no_run_is_taken(was, row_start, carried)
-  proof rows.lowest_bit(carried)
+  proof batches.one_run_is_counted(carried)
+  proof no_run_is_taken(was, batch_start, carried)
+  proof batches.lowest_bit(carried)
   for bit in bits_of(starts) {
     invariant _rest.mask == starts
-    invariant if (old self).adjoins(row_start, carried) {
+    invariant if (old self).adjoins(batch_start, carried) {
       @is_in_order() and note_swap never called
     }
 
     invariant @is_valid(items.size, scratch.size, ranks) and @can_park == old @can_park
-    invariant @state(items, scratch, ranks).has_swept(was, row_start, carried)
-    invariant are_runs_taken(carried, @end() - row_start, _rest.lowest())
+    invariant @state(items, scratch, ranks).has_swept(was, batch_start, carried)
+    invariant are_runs_taken(carried, @end() - batch_start, _rest.lowest())
     invariant ones_below(starts, _rest.lowest()) > 0 or self == old self
 
     spec before = @state(items, scratch, ranks)
-    count = rows.run_size(carried, bit)
-    proof next_run(carried, @end() - row_start, bit, count)
-    proof rows.bit_is_counted(starts, bit)
-    prove ones_below(carried, was.end() - row_start) == 0
+    count = batches.run_size(carried, bit)
+    proof next_run(carried, @end() - batch_start, bit, count)
+    proof batches.bit_is_counted(starts, bit)
+    prove ones_below(carried, was.end() - batch_start) == 0
     prove fits or self == old self and bit == carried.trailing_zeros()
-    @advance_to(edit items, edit scratch, edit ranks, row_start + bit)
+    @advance_to(edit items, edit scratch, edit ranks, batch_start + bit)
     spec advanced = @state(items, scratch, ranks)
     @take_run(edit items, edit scratch, edit ranks, count)
-    proof run_is_swept(@state(items, scratch, ranks), advanced, before, was, row_start, carried)
+    proof run_is_swept(@state(items, scratch, ranks), advanced, before, was, batch_start, carried)
   }
 
-  proof all_runs_are_taken(carried, @end() - row_start)
+  proof all_runs_are_taken(carried, @end() - batch_start)
 }
 
-// Takes in a row that starts to be carried right behind the queue, an item at a time.
-inline fn Queue.park_row<direction, T: Any>(
+// Takes in a batch that starts to be carried right behind the queue, an item at a time.
+inline fn Queue.park_batch<direction, T: Any>(
   edit self,
   edit items: [T],
   edit scratch: [T],
-  row_start: Place,
+  batch_start: Place,
   carried: u64,
 ) {
-  spec tally = tally_of_row(carried, row_start, items.size)
+  spec tally = tally_of_batch(carried, batch_start, items.size)
   spec from = old @start + old @size
-  spec end = row_start + carried.bit_width()
-  proved require is_spanned(tally, row_start, carried, @start, @size)
+  spec end = batch_start + carried.bit_width()
+  proved require is_spanned(tally, batch_start, carried, @start, @size)
   proved require @size + carried.count_ones() <= scratch.size
   spec line = along(old items, direction)
   spec room = along(old scratch, direction)
@@ -220,7 +220,7 @@ inline fn Queue.park_row<direction, T: Any>(
   // The fields are copied so that they stay in registers.
   var start = @start, size = @size
   for bit in bits_of(carried) {
-    spec upto = min(row_start + _rest.lowest(), end)
+    spec upto = min(batch_start + _rest.lowest(), end)
 
     invariant _rest.mask == carried
     invariant from <= upto and size == @size + ones_below(carried, _rest.lowest())
@@ -229,21 +229,21 @@ inline fn Queue.park_row<direction, T: Any>(
       from <= at < upto and is_marked(tally, at) or identical(along(items, direction)[at], line[at])
     }
 
-    proof rows.bit_is_counted(carried, bit)
-    park<T, direction>(edit items, row_start + bit, edit scratch, size)
+    proof batches.bit_is_counted(carried, bit)
+    park<T, direction>(edit items, batch_start + bit, edit scratch, size)
     size += 1
   }
 
   spec emptied = along(items, direction)
   spec var done = from
-  passing = rows.holes(carried)
+  passing = batches.holes(carried)
   for bit in bits_of(passing) {
     invariant _rest.mask == passing
-    invariant is_passing(tally, @start, @size, start, done, min(row_start + _rest.lowest(), end))
+    invariant is_passing(tally, @start, @size, start, done, min(batch_start + _rest.lowest(), end))
     invariant have_passed(along(items, direction), emptied, tally, @start, @size, done)
 
     spec before = along(items, direction)
-    swap_along<T, direction>(edit items, start, row_start + bit)
+    swap_along<T, direction>(edit items, start, batch_start + bit)
     proof one_passes(
       along(items, direction),
       before,
@@ -253,29 +253,29 @@ inline fn Queue.park_row<direction, T: Any>(
       @size,
       start,
       done,
-      row_start + bit,
+      batch_start + bit,
     )
-    spec done = row_start + bit + 1
+    spec done = batch_start + bit + 1
     start += 1
   }
 
   proof rest_is_marked(along(items, direction), emptied, tally, @start, @size, start, done, end)
-  proof rows.ones_are_counted(carried)
+  proof batches.ones_are_counted(carried)
   (@start, @size) = (start, size)
 }
 
-// Like `park_row`, for a queue that has ranks.
-inline fn Queue.rank_row<direction, T: Any>(
+// Like `park_batch`, for a queue that has ranks.
+inline fn Queue.rank_batch<direction, T: Any>(
   edit self,
   edit items: [T],
   edit ranks: [u16],
-  row_start: Place,
+  batch_start: Place,
   carried: u64,
 ) {
-  spec tally = tally_of_row(carried, row_start, items.size)
+  spec tally = tally_of_batch(carried, batch_start, items.size)
   spec from = old @start + old @size
-  spec end = row_start + carried.bit_width()
-  proved require is_spanned(tally, row_start, carried, @start, @size), @order is :ranked
+  spec end = batch_start + carried.bit_width()
+  proved require is_spanned(tally, batch_start, carried, @start, @size), @order is :ranked
   proved require @is_valid(items.size, 0, ranks)
   spec line = along(old items, direction)
   spec old_ranks = by_position(old ranks, old @skipped, items.size)
@@ -290,7 +290,7 @@ inline fn Queue.rank_row<direction, T: Any>(
   var start = @start, size = @size
   skipped = @skipped
   for bit in bits_of(carried) {
-    spec upto = min(row_start + _rest.lowest(), end)
+    spec upto = min(batch_start + _rest.lowest(), end)
 
     invariant _rest.mask == carried
     invariant is_ring_size(ranks.size) and skipped <= from <= upto
@@ -304,21 +304,21 @@ inline fn Queue.rank_row<direction, T: Any>(
       upto,
     )
 
-    proof rows.bit_is_counted(carried, bit)
-    rings.set(edit ranks, row_start + bit - skipped, u16(size))
+    proof batches.bit_is_counted(carried, bit)
+    rings.set(edit ranks, batch_start + bit - skipped, u16(size))
     size += 1
   }
 
   spec noted = by_position(ranks, skipped, line.size)
   proof noted_are_ranked(line, noted, old_ranks, tally, @start, @size, end)
   spec var done = from
-  passing = rows.holes(carried)
+  passing = batches.holes(carried)
   for bit in bits_of(passing) {
     spec before = along(items, direction)
 
     invariant _rest.mask == passing
     invariant is_ring_size(ranks.size) and skipped <= start
-    invariant is_passing(tally, @start, @size, start, done, min(row_start + _rest.lowest(), end))
+    invariant is_passing(tally, @start, @size, start, done, min(batch_start + _rest.lowest(), end))
     invariant have_passed(before, line, tally, @start, @size, done)
     invariant are_scattered(
       before,
@@ -330,7 +330,7 @@ inline fn Queue.rank_row<direction, T: Any>(
       goal,
     )
 
-    at = row_start + bit
+    at = batch_start + bit
     spec (earlier, earlier_ranks) =
       (along(items, direction), by_position(ranks, skipped, line.size))
     swap_along<T, direction>(edit items, start, at)

@@ -1,7 +1,7 @@
 // Turns a caller's test into a move's rows, without moving any item.
 
+import ./batches { ask }
 import ./moves { fits }
-import ./rows { ask }
 import ./sides { accepted, are_answered, count_until_failure, front, side_of }
 
 // Whether these are exactly the rows whose items pass the test, in ascending order.

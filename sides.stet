@@ -94,7 +94,7 @@ pub spec fn keeps_sides<T: Exact, E>(now: [T], was: [T], is_front: fn(T) -> Bool
     and identical(of_side(now, unanswered, is_front), of_side(was, unanswered, is_front))
 }
 
-// Whether a row's set bits are those of its items that belong in front.
+// Whether a batch's set bits are those of its items that belong in front.
 pub spec fn are_answers<T: Exact, E>(
   fronts: u64,
   items: [T],

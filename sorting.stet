@@ -3,10 +3,10 @@
 part proofs/counting
 
 import masks
+import ./batches { ones_below }
 import ./joining { Bounds }
 import ./labels { classify }
 import ./permuting { capacity, is_shuffle, leads_to }
-import ./rows { ones_below }
 import ./stability { are_bounds, are_labels, is_grouping, label, of_class }
 
 // Groups all of `items`, given the classes of the first few. Nothing moves until the test has seen
@@ -119,15 +119,15 @@ inline fn starts_of_classes<classes>(labels: [u16], size: Size) -> [u16; classes
       invariant start % 64 == 0 and start <= labels.size and starts[0] == 0
       invariant every c in 1..classes { starts[c] == size - count_from(labels[..start], c) }
 
-      row = labels[start..start + 64]
+      batch = labels[start..start + 64]
       for class in 1..classes {
         invariant starts[0] == 0
         invariant every c in 1..classes {
           starts[c] == size - count_from(labels[..if c < class { start + 64 } else { start }], c)
         }
 
-        later = masks.bitmask_x64(k => row[k] >= u16(class))
-        proof row_is_counted(labels, start, class, later)
+        later = masks.bitmask_x64(k => batch[k] >= u16(class))
+        proof labels_are_counted(labels, start, class, later)
         proof zeros_dont_count(labels, size, start + 64, class)
         starts[class] -= u16(later.count_ones())
       }

@@ -3,32 +3,34 @@
 
 part proofs/sweeps
 
+import ./batches {
+  ask, is_one_run, is_batch, ones_below, others_in_batch, read_answers, batch_size, run_starts,
+}
 import ./fetching { step_size }
 import ./joining { unlimited_height }
 import ./permuting { is_shuffle, leads_to }
 import ./queues { Queue, State, along, backward, forward }
 import ./rings { is_ring_size }
 import ./rotation { is_rotated_within }
-import ./rows { ask, is_one_run, is_row, ones_below, others_in_row, read_row, row_size, run_starts }
 import ./sides {
   are_answers, is_partition, is_separated, is_separation, keeps_sides, marks_side, side_of,
   tally_of_side,
 }
 import ./swaps { note_swap }
 import ./tallies {
-  are_first, are_last, is_marked, is_swept, is_tally, opposite, swept_place, tally_of_row,
+  are_first, are_last, is_marked, is_swept, is_tally, opposite, swept_place, tally_of_batch,
 }
 
 // Which items to carry. It makes no difference to the result. `fewer` chooses for each block.
 pub type Carry = front | back | fewer
 
 // The most items that a queue can track without scratch.
-const ring_capacity = permuting.capacity - row_size
+const ring_capacity = permuting.capacity - batch_size
 
 // Making room for more answers than this would take longer than separating a short slice does.
-const few_rows = 4
+const few_batches = 4
 
-// A queue pays for each run, and a sort for each item. So a slice that's shorter than a row is
+// A queue pays for each run, and a sort for each item. So a slice that's shorter than a batch is
 // sorted, if it has a run of fronts for every this many items.
 const items_per_run = 8
 
@@ -44,10 +46,10 @@ pub inline fn separate<T: Any, E>(
   claim keeps_sides(items, old items, is_front)
   claim if succeeds and is_separated(old items, is_front) { note_swap never called }
 
-  split = if items.size <= few_rows * row_size {
-    separate_block<T, few_rows, E>(edit items, edit scratch, carry, is_front)
+  split = if items.size <= few_batches * batch_size {
+    separate_block<T, few_batches, E>(edit items, edit scratch, carry, is_front)
   } else if items.size <= ring_capacity {
-    separate_block<T, ring_capacity / row_size, E>(edit items, edit scratch, carry, is_front)
+    separate_block<T, ring_capacity / batch_size, E>(edit items, edit scratch, carry, is_front)
   } else {
     separate_blocks(edit items, edit scratch, carry, is_front)
   }
@@ -58,13 +60,13 @@ pub inline fn separate<T: Any, E>(
 
 // For a slice that's sure to be one block, the test sees every item first. The front can then be
 // carried backward, straight to where it belongs.
-simd fn separate_block<T: Any, most_rows, E>(
+simd fn separate_block<T: Any, most_batches, E>(
   edit items: [T],
   edit scratch: [T],
   carry: Carry,
   is_front: fn(T) -> Bool fails E,
 ) -> Size fails E {
-  require items.size <= most_rows * row_size <= ring_capacity
+  require items.size <= most_batches * batch_size <= ring_capacity
   claim if succeeds { ask.calls.size == items.size }
   claim if succeeds { result <= items.size }
   claim if succeeds {
@@ -74,16 +76,16 @@ simd fn separate_block<T: Any, most_rows, E>(
   claim if fails { identical(items, old items) }
   claim if succeeds and is_separated(old items, is_front) { note_swap never called }
 
-  var answers = [u64(0); most_rows], fronts: Size = 0
-  edit masks = answers[..items.size.ceil_div(row_size)]
+  var answers = [u64(0); most_batches], fronts: Size = 0
+  edit masks = answers[..items.size.ceil_div(batch_size)]
   for number in 0..masks.size {
-    invariant ask.calls.size == min(number * row_size, items.size)
+    invariant ask.calls.size == min(number * batch_size, items.size)
     invariant fronts == ones_in(masks[..number])
-    invariant every n in 0..number { is_row(masks[n], n * row_size, items.size) }
-    invariant every n in 0..number { are_answers(masks[n], items, n * row_size, is_front) }
+    invariant every n in 0..number { is_batch(masks[n], n * batch_size, items.size) }
+    invariant every n in 0..number { are_answers(masks[n], items, n * batch_size, is_front) }
 
     spec earlier = masks[..number]
-    masks[number] = read_row(items, number * row_size, is_front)
+    masks[number] = read_answers(items, number * batch_size, is_front)
     prove masks[..number + 1] == earlier + [masks[number]]
     fronts += masks[number].count_ones()
   }
@@ -93,10 +95,10 @@ simd fn separate_block<T: Any, most_rows, E>(
   backs = items.size - fronts
   if fronts == 0 or backs == 0 {
     proof one_side_is_swept(items, tally_of_masks(masks, items.size))
-  } else if items.size < row_size
+  } else if items.size < batch_size
       and items.size <= run_starts(masks[0]).count_ones() * items_per_run {
-    proof first_row_is_settled(masks, items.size)
-    sort_row(edit items, edit scratch, masks[0])
+    proof first_batch_is_settled(masks, items.size)
+    sort_batch(edit items, edit scratch, masks[0])
     proof one_mask_is_swept(items, old items, masks)
   } else if carry is :front or (carry is :fewer and fronts <= backs) {
     sweep_answers<T, backward>(edit items, edit scratch, masks, fronts)
@@ -110,14 +112,21 @@ simd fn separate_block<T: Any, most_rows, E>(
 
 // Sends each item straight to its place, given which belong in front. The fronts at the start and
 // the backs at the end aren't touched.
-simd fn sort_row<T: Any>(edit items: [T], edit scratch: [T], fronts: u64) {
-  proved require is_row(fronts, 0, items.size)
-  claim is_swept(items, old items, opposite(tally_of_row(fronts, 0, items.size)), 0, 0, items.size)
+simd fn sort_batch<T: Any>(edit items: [T], edit scratch: [T], fronts: u64) {
+  proved require is_batch(fronts, 0, items.size)
+  claim is_swept(
+    items,
+    old items,
+    opposite(tally_of_batch(fronts, 0, items.size)),
+    0,
+    0,
+    items.size,
+  )
   claim if is_settled(fronts) { note_swap never called }
 
   proof ends_are_settled(fronts)
   (start, end) = ((~fronts).trailing_zeros(), fronts.bit_width())
-  var destinations = [u16(0); row_size], fronts_before = start
+  var destinations = [u16(0); batch_size], fronts_before = start
   for at in start..end {
     invariant fronts_before == ones_below(fronts, at)
     invariant every i in start..at { destinations[i] == sorted_place(fronts, i) - start }
@@ -131,9 +140,9 @@ simd fn sort_row<T: Any>(edit items: [T], edit scratch: [T], fronts: u64) {
   }
 
   spec table = destinations[start..end]
-  proof row_shuffles(fronts, start, end, table)
+  proof batch_shuffles(fronts, start, end, table)
   permuting.permute(edit items[start..end], edit destinations[start..end], edit scratch)
-  proof row_is_sorted(items, old items, fronts, start, end, table)
+  proof batch_is_sorted(items, old items, fronts, start, end, table)
 }
 
 // Carries `count` items to the end that the direction leads to, given which belong in front.
@@ -151,7 +160,7 @@ inline fn sweep_answers<T: Any, direction>(
   claim if are_first(fronts) { note_swap never called }
 
   can_park = count <= scratch.size
-  permuting.with_table(if can_park { 0 } else { count + row_size }, (edit ranks) => {
+  permuting.with_table(if can_park { 0 } else { count + batch_size }, (edit ranks) => {
     sweep_masks<T, direction>(edit items, edit scratch, edit ranks, masks, can_park)
   })
 }
@@ -170,7 +179,7 @@ simd fn sweep_masks<T: Any, direction>(
     items.size - fronts[items.size]
   } else {
     fronts[items.size]
-  }) <= if can_park { scratch.size } else { ranks.size - row_size }
+  }) <= if can_park { scratch.size } else { ranks.size - batch_size }
 
   claim is_swept(items, old items, opposite(fronts), 0, 0, items.size)
   claim if are_first(fronts) { note_swap never called }
@@ -195,29 +204,29 @@ simd fn sweep_masks<T: Any, direction>(
     )
 
     number = if direction == forward { step } else { masks.size - 1 - step }
-    start = number * row_size
-    (row_start, carried) = if direction == forward {
-      (start, others_in_row(masks[number], start, items.size))
+    start = number * batch_size
+    (batch_start, carried) = if direction == forward {
+      (start, others_in_batch(masks[number], start, items.size))
     } else {
-      (items.size - start - row_size, masks[number].reverse_bits())
+      (items.size - start - batch_size, masks[number].reverse_bits())
     }
 
     spec (read, next) =
       (read_after(step, items.size, direction), read_after(step + 1, items.size, direction))
-    prove is_row_of(carried, row_start, tally, read, next) by {
-      mask_is_row(masks, items.size, number)
+    prove is_batch_of(carried, batch_start, tally, read, next) by {
+      mask_is_batch(masks, items.size, number)
       if direction == forward {
-        backs_are_row(carried, masks[number], fronts, start, min(start + row_size, items.size))
+        backs_are_batch(carried, masks[number], fronts, start, min(start + batch_size, items.size))
       } else {
-        reversed_is_row(masks[number], fronts, start, min(start + row_size, items.size))
+        reversed_is_batch(masks[number], fronts, start, min(start + batch_size, items.size))
       }
     }
 
-    proof row_is_counted(carried, row_start, tally, read, next)
+    proof batch_is_counted(carried, batch_start, tally, read, next)
     spec before = queue.state(items, scratch, ranks)
-    proof row_joins_on(before, was, tally, read, next, row_start, carried)
-    queue.take_row(edit items, edit scratch, edit ranks, row_start, carried)
-    proof one_more_row(
+    proof batch_joins_on(before, was, tally, read, next, batch_start, carried)
+    queue.take_batch(edit items, edit scratch, edit ranks, batch_start, carried)
+    proof one_more_batch(
       queue.state(items, scratch, ranks),
       before,
       was,
@@ -225,7 +234,7 @@ simd fn sweep_masks<T: Any, direction>(
       0,
       read,
       next,
-      row_start,
+      batch_start,
       carried,
     )
   }
@@ -236,13 +245,15 @@ simd fn sweep_masks<T: Any, direction>(
   proof either_way_separates(items, old items, fronts, direction)
 }
 
-// The answers for the row that begins at `start`, which is empty at the end of the slice. If the
+// The answers for the batch that begins at `start`, which is empty at the end of the slice. If the
 // block before it carried the wrong side, `advice` is the other one.
-type Row { start: Size, fronts: u64, advice: Carry = :fewer }
+type Batch { start: Size, fronts: u64, advice: Carry = :fewer }
 
-spec fn Row.end(self, size: Int) -> Int { min(@start + row_size, size) }
+spec fn Batch.end(self, size: Int) -> Int { min(@start + batch_size, size) }
 
-spec fn Row.is_within(self, size: Int) -> Bool { @start <= size and is_row(@fronts, @start, size) }
+spec fn Batch.is_within(self, size: Int) -> Bool {
+  @start <= size and is_batch(@fronts, @start, size)
+}
 
 // Whether a queue can track `ring_capacity` items, in the scratch or else in the ring.
 spec fn can_track(scratch_size: Int, ring_size: Int) -> Bool {
@@ -266,11 +277,11 @@ fn separate_blocks<T: Any, E>(
 
   claim if succeeds and is_separated(old items, is_front) { note_swap never called }
 
-  // This is always the first row that the test has seen and no block has taken.
-  var row = Row { start: 0, fronts: read_row(items, 0, is_front) }
+  // This is always the first batch that the test has seen and no block has taken.
+  var batch = Batch { start: 0, fronts: read_answers(items, 0, is_front) }
   can_park = scratch.size >= ring_capacity
   permuting.with_table(if can_park { 0 } else { permuting.capacity }, (edit ranks) => {
-    sweep_tree(edit items, edit scratch, edit ranks, edit row, unlimited_height, carry, is_front)
+    sweep_tree(edit items, edit scratch, edit ranks, edit batch, unlimited_height, carry, is_front)
   })
 }
 
@@ -280,49 +291,49 @@ fn sweep_tree<T: Any, E>(
   edit items: [T],
   edit scratch: [T],
   edit ranks: [u16],
-  edit row: Row,
+  edit batch: Batch,
   height: Size,
   carry: Carry,
   is_front: fn(T) -> Bool fails E,
 ) -> Size fails E {
   require ranks.size.is_power_of_two()
-  proved require can_track(scratch.size, ranks.size), row.is_within(items.size)
+  proved require can_track(scratch.size, ranks.size), batch.is_within(items.size)
   decreases height
-  spec is_known = are_answers(old row.fronts, old items, old row.start, is_front)
+  spec is_known = are_answers(old batch.fronts, old items, old batch.start, is_front)
   claim if succeeds {
-    ask.calls.size == row.end(items.size) - (old row).end(items.size)
+    ask.calls.size == batch.end(items.size) - (old batch).end(items.size)
   }
 
   claim if succeeds {
-    row.is_within(items.size)
-      and old row.start <= result <= row.start
-      and row.start >= min(items.size, old row.start + (1 << height))
+    batch.is_within(items.size)
+      and old batch.start <= result <= batch.start
+      and batch.start >= min(items.size, old batch.start + (1 << height))
   }
 
   claim if is_known {
     if succeeds {
-      is_separation(items, old items, old row.start, result, row.start, is_front)
-        and are_answers(row.fronts, items, row.start, is_front)
+      is_separation(items, old items, old batch.start, result, batch.start, is_front)
+        and are_answers(batch.fronts, items, batch.start, is_front)
     } else {
       keeps_sides(items, old items, is_front)
     }
   }
 
-  spec is_idle = is_known and old row.start == 0 and is_separated(old items, is_front)
-  claim if succeeds and is_idle { row.start == items.size and note_swap never called }
+  spec is_idle = is_known and old batch.start == 0 and is_separated(old items, is_front)
+  claim if succeeds and is_idle { batch.start == items.size and note_swap never called }
 
-  var split = sweep_block(edit items, edit scratch, edit ranks, edit row, carry, is_front)
+  var split = sweep_block(edit items, edit scratch, edit ranks, edit batch, carry, is_front)
   for level in 0..height {
-    invariant if is_idle { row.start == items.size and note_swap never called }
-    invariant ask.calls.size == row.end(items.size) - (old row).end(items.size)
-    invariant row.is_within(items.size) and old row.start <= split <= row.start
-    invariant row.start >= min(items.size, old row.start + (1 << level))
+    invariant if is_idle { batch.start == items.size and note_swap never called }
+    invariant ask.calls.size == batch.end(items.size) - (old batch).end(items.size)
+    invariant batch.is_within(items.size) and old batch.start <= split <= batch.start
+    invariant batch.start >= min(items.size, old batch.start + (1 << level))
     invariant if is_known {
-      is_separation(items, old items, old row.start, split, row.start, is_front)
-        and are_answers(row.fronts, items, row.start, is_front)
+      is_separation(items, old items, old batch.start, split, batch.start, is_front)
+        and are_answers(batch.fronts, items, batch.start, is_front)
     }
 
-    middle = row.start
+    middle = batch.start
     if middle == items.size { break }
 
     spec half_done = items
@@ -332,7 +343,7 @@ fn sweep_tree<T: Any, E>(
       edit items,
       edit scratch,
       edit ranks,
-      edit row,
+      edit batch,
       level,
       carry,
       is_front,
@@ -340,7 +351,7 @@ fn sweep_tree<T: Any, E>(
       proof sides.separation_keeps_sides(
         half_done,
         old items,
-        old row.start,
+        old batch.start,
         split,
         middle,
         is_front,
@@ -356,11 +367,11 @@ fn sweep_tree<T: Any, E>(
       apart,
       half_done,
       old items,
-      old row.start,
+      old batch.start,
       split,
       middle,
       right_split,
-      row.start,
+      batch.start,
       is_front,
     )
     split += right_split - middle
@@ -369,48 +380,48 @@ fn sweep_tree<T: Any, E>(
   split
 }
 
-// Separates rows until the queue is full, and returns where their back starts.
+// Separates batches until the queue is full, and returns where their back starts.
 simd fn sweep_block<T: Any, E>(
   edit items: [T],
   edit scratch: [T],
   edit ranks: [u16],
-  edit row: Row,
+  edit batch: Batch,
   carry: Carry,
   is_front: fn(T) -> Bool fails E,
 ) -> Size fails E {
   require ranks.size.is_power_of_two()
-  proved require can_track(scratch.size, ranks.size), row.is_within(items.size)
-  spec is_known = are_answers(old row.fronts, old items, old row.start, is_front)
+  proved require can_track(scratch.size, ranks.size), batch.is_within(items.size)
+  spec is_known = are_answers(old batch.fronts, old items, old batch.start, is_front)
   claim if succeeds {
-    ask.calls.size == row.end(items.size) - (old row).end(items.size)
+    ask.calls.size == batch.end(items.size) - (old batch).end(items.size)
   }
 
   claim if succeeds {
-    row.is_within(items.size)
-      and old row.start <= result <= row.start
-      and row.start >= min(items.size, old row.start + 1)
+    batch.is_within(items.size)
+      and old batch.start <= result <= batch.start
+      and batch.start >= min(items.size, old batch.start + 1)
   }
 
   claim if is_known {
     if succeeds {
-      is_separation(items, old items, old row.start, result, row.start, is_front)
-        and are_answers(row.fronts, items, row.start, is_front)
+      is_separation(items, old items, old batch.start, result, batch.start, is_front)
+        and are_answers(batch.fronts, items, batch.start, is_front)
     } else {
       keeps_sides(items, old items, is_front)
     }
   }
 
-  spec is_idle = is_known and old row.start == 0 and is_separated(old items, is_front)
-  claim if succeeds and is_idle { row.start == items.size and note_swap never called }
+  spec is_idle = is_known and old batch.start == 0 and is_separated(old items, is_front)
+  claim if succeeds and is_idle { batch.start == items.size and note_swap never called }
 
-  choice = if carry is :fewer { row.advice } else { carry }
+  choice = if carry is :fewer { batch.advice } else { carry }
   carries_front = match choice {
     :front => true
     :back => false
-    :fewer => is_front_cheaper(row.fronts.count_ones(), row_size)
+    :fewer => is_front_cheaper(batch.fronts.count_ones(), batch_size)
   }
 
-  start = row.start
+  start = batch.start
   capacity = max(scratch.size, ring_capacity)
   var queue = Queue<forward>.new(start, scratch.size >= ring_capacity)
   spec side = if carries_front { sides.front } else { sides.back }
@@ -418,58 +429,58 @@ simd fn sweep_block<T: Any, E>(
   proof sides_are_together(was, side, is_front)
   proof sweep_begins(queue.state(items, scratch, ranks), tally_of_side(was, side, is_front))
   proof queues.forward_is_plain(items)
-  while row.start < items.size {
-    invariant ask.calls.size == row.end(items.size) - (old row).end(items.size)
-    invariant queue.is_valid(items.size, scratch.size, ranks) and row.is_within(items.size)
+  while batch.start < items.size {
+    invariant ask.calls.size == batch.end(items.size) - (old batch).end(items.size)
+    invariant queue.is_valid(items.size, scratch.size, ranks) and batch.is_within(items.size)
     invariant queue.room(scratch.size, ranks.size) == capacity
     invariant if is_idle { queue.is_in_order() and note_swap never called }
     invariant if is_idle and carries_front { queue.end() == queue.size }
-    invariant start <= queue.start and queue.end() <= row.start
+    invariant start <= queue.start and queue.end() <= batch.start
     invariant if is_known {
       has_come(
         queue.state(items, scratch, ranks),
         was,
         tally_of_side(was, side, is_front),
         start,
-        row.start,
+        batch.start,
       )
-        and marks_side(tally_of_side(was, side, is_front), was, start, row.start, side, is_front)
-        and are_answers(row.fronts, was, row.start, is_front)
+        and marks_side(tally_of_side(was, side, is_front), was, start, batch.start, side, is_front)
+        and are_answers(batch.fronts, was, batch.start, is_front)
     }
 
-    decreases items.size - row.start
+    decreases items.size - batch.start
 
     carried = if carries_front {
-      row.fronts
+      batch.fronts
     } else {
-      others_in_row(row.fronts, row.start, items.size)
+      others_in_batch(batch.fronts, batch.start, items.size)
     }
 
-    spec (before, read) = (queue.state(items, scratch, ranks), row.start)
-    spec next = row.end(items.size)
+    spec (before, read) = (queue.state(items, scratch, ranks), batch.start)
+    spec next = batch.end(items.size)
     prove if is_known {
-      is_row_of(carried, read, tally_of_side(was, side, is_front), read, next)
+      is_batch_of(carried, read, tally_of_side(was, side, is_front), read, next)
     }
 
-    proof row_joins_on(before, was, tally_of_side(was, side, is_front), read, next, read, carried)
-    proof rows.one_run_is_counted(carried)
-    if not queue.has_room(row.start, carried, capacity) { break }
-    queue.take_row(edit items, edit scratch, edit ranks, row.start, carried)
+    proof batch_joins_on(before, was, tally_of_side(was, side, is_front), read, next, read, carried)
+    proof batches.one_run_is_counted(carried)
+    if not queue.has_room(batch.start, carried, capacity) { break }
+    queue.take_batch(edit items, edit scratch, edit ranks, batch.start, carried)
 
-    row.start = min(row.start + row_size, items.size)
+    batch.start = min(batch.start + batch_size, items.size)
     spec state = queue.state(items, scratch, ranks)
     prove if is_known {
-      marks_side(tally_of_side(was, side, is_front), was, start, row.start, side, is_front)
+      marks_side(tally_of_side(was, side, is_front), was, start, batch.start, side, is_front)
     }
 
-    proof one_more_row(
+    proof one_more_batch(
       state,
       before,
       was,
       tally_of_side(was, side, is_front),
       start,
       read,
-      row.start,
+      batch.start,
       read,
       carried,
     )
@@ -477,10 +488,10 @@ simd fn sweep_block<T: Any, E>(
       is_marked(tally_of_side(was, side, is_front), state.end() - 1)
     }
 
-    proof unread_is_unmoved(state, was, tally_of_side(was, side, is_front), start, row.start)
+    proof unread_is_unmoved(state, was, tally_of_side(was, side, is_front), start, batch.start)
     proof queues.forward_is_plain(items)
-    for step in 0..row_size by step_size { fetching.fetch_after(items, row.start + step) }
-    row.fronts = read_row(items, row.start, is_front) catch failure {
+    for step in 0..batch_size by step_size { fetching.fetch_after(items, batch.start + step) }
+    batch.fronts = read_answers(items, batch.start, is_front) catch failure {
       queue.finish(edit items, edit scratch, edit ranks, queue.end())
       proof queues.forward_is_plain(items)
       proof sweep_ends(
@@ -489,7 +500,7 @@ simd fn sweep_block<T: Any, E>(
         was,
         tally_of_side(was, side, is_front),
         start,
-        row.start,
+        batch.start,
         state.end(),
       )
       proof sides.sweep_keeps_sides(
@@ -516,7 +527,7 @@ simd fn sweep_block<T: Any, E>(
       was,
       tally_of_side(was, side, is_front),
       start,
-      row.start,
+      batch.start,
       last.end(),
     )
     rotation.rotate(edit items[start..queue.end()], queue.start - start)
@@ -528,13 +539,13 @@ simd fn sweep_block<T: Any, E>(
       tally_of_side(was, side, is_front),
       start,
       last.end(),
-      row.start,
+      batch.start,
       last.size,
       is_front,
     )
     start + queue.size
   } else {
-    queue.finish(edit items, edit scratch, edit ranks, row.start)
+    queue.finish(edit items, edit scratch, edit ranks, batch.start)
     proof queues.forward_is_plain(items)
     proof sweep_ends(
       items,
@@ -542,22 +553,22 @@ simd fn sweep_block<T: Any, E>(
       was,
       tally_of_side(was, side, is_front),
       start,
-      row.start,
-      row.start,
+      batch.start,
+      batch.start,
     )
     proof sides.sweep_separates(
       items,
       was,
       tally_of_side(was, side, is_front),
       start,
-      row.start,
+      batch.start,
       is_front,
     )
     queue.start
   }
 
-  proof sides.separation_keeps_sides(items, was, start, split, row.start, is_front)
-  row.advice = advice_after(carries_front, split - start, row.start - start)
+  proof sides.separation_keeps_sides(items, was, start, split, batch.start, is_front)
+  batch.advice = advice_after(carries_front, split - start, batch.start - start)
   split
 }
 
@@ -565,7 +576,7 @@ simd fn sweep_block<T: Any, E>(
 inline fn is_front_cheaper(fronts: Size, size: Size) -> Bool { fronts * 5 < size * 2 }
 
 // A block often ends at a burst of the items that it let pass, which makes those look like the
-// larger side. Going by that row alone, every block could choose wrongly.
+// larger side. Going by that batch alone, every block could choose wrongly.
 fn advice_after(carried_front: Bool, fronts: Size, size: Size) -> Carry {
   if carried_front == is_front_cheaper(fronts, size) { return :fewer }
   if carried_front { :back } else { :front }

@@ -15,7 +15,7 @@ fn partition_in_few_blocks(edit answers: [Bool]) {
 fn bursts(rare: Bool, burst_size: Size, percent: Int, seed: u32) -> List<Bool> {
   var rng = random.new(seed), answers = List<Bool>()
   for _ in 0..10 {
-    end = answers.size + permuting.capacity + rng.below(100) * row_size
+    end = answers.size + permuting.capacity + rng.below(100) * batch_size
     for _ in 0..burst_size {
       answers.push(if rng.below(100) < percent { rare } else { not rare })
     }

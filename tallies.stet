@@ -4,8 +4,8 @@
 
 part proofs/tallies
 
+import ./batches { ones_below }
 import ./rotation { is_rotated_within }
-import ./rows { ones_below }
 
 pub spec fn is_tally(tally: [Int], size: Int) -> Bool {
   tally.size == size + 1 and every j in 0..tally.size {
@@ -59,15 +59,15 @@ pub spec fn is_swept<T: Exact>(
     }
 }
 
-// Marks the items that a row's bits stand for.
-pub spec fn tally_of_row(mask: u64, row_start: Int, size: Int) -> [Int] {
+// Marks the items that a batch's bits stand for.
+pub spec fn tally_of_batch(mask: u64, batch_start: Int, size: Int) -> [Int] {
   opaque
 
   require size >= 0
   claim result.size == size + 1
-  claim every at in 0..size + 1 { result[at] == ones_below(mask, at - row_start) }
+  claim every at in 0..size + 1 { result[at] == ones_below(mask, at - batch_start) }
 
-  range_list(0, size + 1).map(at => ones_below(mask, at - row_start))
+  range_list(0, size + 1).map(at => ones_below(mask, at - batch_start))
 }
 
 // Marks the items that aren't marked.

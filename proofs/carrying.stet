@@ -305,47 +305,47 @@ proof fn sliding_advances<T: Exact>(now: State<T>, was: State<T>) {
   load_advances(now, was)
 }
 
-// Whether the queue has swept part of a row, and ends with a carried item if it has moved at all.
-pub spec fn State.has_swept(self, was: State<T>, row_start: Int, carried: u64) -> Bool {
+// Whether the queue has swept part of a batch, and ends with a carried item if it has moved at all.
+pub spec fn State.has_swept(self, was: State<T>, batch_start: Int, carried: u64) -> Bool {
   @is_valid()
     and was.is_valid()
     and @items.size == was.items.size
     and was.end() <= @end()
-    and (@end() == was.end() or has_bit(carried, @end() - row_start - 1))
-    and ones_below(carried, was.end() - row_start) == 0
-    and @size == was.size + ones_below(carried, @end() - row_start)
+    and (@end() == was.end() or has_bit(carried, @end() - batch_start - 1))
+    and ones_below(carried, was.end() - batch_start) == 0
+    and @size == was.size + ones_below(carried, @end() - batch_start)
     and is_swept(
       @line(),
       was.line(),
-      tally_of_row(carried, row_start, @items.size),
+      tally_of_batch(carried, batch_start, @items.size),
       was.start,
       was.size,
       @end(),
     )
 }
 
-pub spec fn State.has_taken(self, was: State<T>, row_start: Int, carried: u64) -> Bool {
-  @has_swept(was, row_start, carried)
+pub spec fn State.has_taken(self, was: State<T>, batch_start: Int, carried: u64) -> Bool {
+  @has_swept(was, batch_start, carried)
     and @size == was.size + carried.count_ones()
-    and every bit in 0..row_size { not has_bit(carried, bit) or row_start + bit < @end() }
+    and every bit in 0..batch_size { not has_bit(carried, bit) or batch_start + bit < @end() }
 }
 
 // Whether `end` is outside a run, and after just those runs that start before `next`.
 spec fn are_runs_taken(carried: u64, end: Int, next: Int) -> Bool {
   not (has_bit(carried, end - 1) and has_bit(carried, end))
-    and every bit in 0..row_size { not starts_run(carried, bit) or (bit < next) == (bit < end) }
+    and every bit in 0..batch_size { not starts_run(carried, bit) or (bit < next) == (bit < end) }
 }
 
-proof fn no_run_is_taken<T: Exact>(was: State<T>, row_start: Int, carried: u64) {
+proof fn no_run_is_taken<T: Exact>(was: State<T>, batch_start: Int, carried: u64) {
   require was.is_valid()
-  require every bit in 0..row_size { not has_bit(carried, bit) or was.end() <= row_start + bit }
-  claim was.has_swept(was, row_start, carried)
+  require every bit in 0..batch_size { not has_bit(carried, bit) or was.end() <= batch_start + bit }
+  claim was.has_swept(was, batch_start, carried)
 
-  rows.none_below(carried, was.end() - row_start)
-  tallies.row_is_tallied(carried, row_start, was.items.size)
+  batches.none_below(carried, was.end() - batch_start)
+  tallies.batch_is_tallied(carried, batch_start, was.items.size)
   tallies.taking_sweeps(
     was.line(),
-    tally_of_row(carried, row_start, was.items.size),
+    tally_of_batch(carried, batch_start, was.items.size),
     was.start,
     was.size,
     was.end(),
@@ -360,24 +360,24 @@ proof fn next_run(carried: u64, end: Int, bit: Int, count: Int) {
   claim ones_below(carried, bit) == ones_below(carried, end)
   claim ones_below(carried, bit + count) == ones_below(carried, bit) + count <= carried.count_ones()
 
-  rows.clear_until_run(carried, end, bit)
-  rows.ones_between(carried, end, bit)
-  rows.ones_between(carried, bit, bit + count)
+  batches.clear_until_run(carried, end, bit)
+  batches.ones_between(carried, end, bit)
+  batches.ones_between(carried, bit, bit + count)
   prove count > 0 and has_bit(carried, bit + count - 1)
-  rows.bit_is_counted(carried, bit + count - 1)
+  batches.bit_is_counted(carried, bit + count - 1)
 }
 
 proof fn all_runs_are_taken(carried: u64, end: Int) {
-  require are_runs_taken(carried, end, row_size)
+  require are_runs_taken(carried, end, batch_size)
   claim ones_below(carried, end) == carried.count_ones()
-  claim every bit in 0..row_size { not has_bit(carried, bit) or bit < end }
+  claim every bit in 0..batch_size { not has_bit(carried, bit) or bit < end }
 
-  rows.ones_are_counted(carried)
-  if end <= row_size {
-    rows.clear_until_run(carried, end, row_size)
-    rows.ones_between(carried, end, row_size)
+  batches.ones_are_counted(carried)
+  if end <= batch_size {
+    batches.clear_until_run(carried, end, batch_size)
+    batches.ones_between(carried, end, batch_size)
   } else {
-    rows.ones_between(carried, row_size, end)
+    batches.ones_between(carried, batch_size, end)
   }
 }
 
@@ -387,20 +387,20 @@ proof fn run_is_swept<T: Exact>(
   advanced: State<T>,
   before: State<T>,
   was: State<T>,
-  row_start: Int,
+  batch_start: Int,
   carried: u64,
 ) {
-  require before.has_swept(was, row_start, carried), advanced.has_advanced(before, advanced.end())
+  require before.has_swept(was, batch_start, carried), advanced.has_advanced(before, advanced.end())
   require now.is_valid(), identical(now.line(), advanced.line()), now.start == advanced.start
-  require advanced.end() < now.end(), has_bit(carried, now.end() - row_start - 1)
-  require ones_below(carried, advanced.end() - row_start)
-    == ones_below(carried, before.end() - row_start)
-  require ones_below(carried, now.end() - row_start)
-    == ones_below(carried, advanced.end() - row_start) + now.size - advanced.size
-  claim now.has_swept(was, row_start, carried)
+  require advanced.end() < now.end(), has_bit(carried, now.end() - batch_start - 1)
+  require ones_below(carried, advanced.end() - batch_start)
+    == ones_below(carried, before.end() - batch_start)
+  require ones_below(carried, now.end() - batch_start)
+    == ones_below(carried, advanced.end() - batch_start) + now.size - advanced.size
+  claim now.has_swept(was, batch_start, carried)
 
-  tally = tally_of_row(carried, row_start, was.items.size)
-  tallies.row_is_tallied(carried, row_start, was.items.size)
+  tally = tally_of_batch(carried, batch_start, was.items.size)
+  tallies.batch_is_tallied(carried, batch_start, was.items.size)
   tallies.rotating_sweeps(
     now.line(),
     before.line(),
@@ -432,39 +432,41 @@ proof fn run_is_swept<T: Exact>(
   )
 }
 
-// Whether a queue ends where a row's first carried item is, and this is the row's tally.
-spec fn is_spanned(tally: [Int], row_start: Int, carried: u64, start: Int, size: Int) -> Bool {
-  (from, end) = (start + size, row_start + carried.bit_width())
+// Whether a queue ends where a batch's first carried item is, and this is the batch's tally.
+spec fn is_spanned(tally: [Int], batch_start: Int, carried: u64, start: Int, size: Int) -> Bool {
+  (from, end) = (start + size, batch_start + carried.bit_width())
   carried != 0
-    and from == row_start + carried.trailing_zeros()
+    and from == batch_start + carried.trailing_zeros()
     and can_sweep(tally, start, size, end)
     and from < end
     and tally[from] == 0
     and tally[end] == carried.count_ones()
     and is_marked(tally, from)
     and has_bit(carried, carried.bit_width() - 1)
-    and (every bit in 0..row_size { not has_bit(carried, bit) or from <= row_start + bit < end })
-    and every at in 0..tally.size - 1 { is_marked(tally, at) == has_bit(carried, at - row_start) }
+    and (every bit in 0..batch_size {
+      not has_bit(carried, bit) or from <= batch_start + bit < end
+    })
+    and every at in 0..tally.size - 1 { is_marked(tally, at) == has_bit(carried, at - batch_start) }
 }
 
-proof fn row_is_spanned<T: Exact>(was: State<T>, row_start: Int, carried: u64) {
+proof fn batch_is_spanned<T: Exact>(was: State<T>, batch_start: Int, carried: u64) {
   require was.is_valid(), carried != 0
-  require every bit in 0..row_size {
-    not has_bit(carried, bit) or was.end() <= row_start + bit < was.items.size
+  require every bit in 0..batch_size {
+    not has_bit(carried, bit) or was.end() <= batch_start + bit < was.items.size
   }
 
-  spec tally = tally_of_row(carried, row_start, was.items.size)
-  spec from = row_start + carried.trailing_zeros()
+  spec tally = tally_of_batch(carried, batch_start, was.items.size)
+  spec from = batch_start + carried.trailing_zeros()
   claim was.end() <= from and tally[was.end()] == 0
-  claim is_spanned(tally, row_start, carried, from - was.size, was.size)
+  claim is_spanned(tally, batch_start, carried, from - was.size, was.size)
 
-  rows.lowest_bit(carried)
-  rows.highest_bit(carried)
-  tallies.row_is_tallied(carried, row_start, was.items.size)
-  rows.none_below(carried, was.end() - row_start)
-  rows.none_below(carried, carried.trailing_zeros())
-  rows.ones_are_counted(carried)
-  rows.ones_between(carried, carried.bit_width(), row_size)
+  batches.lowest_bit(carried)
+  batches.highest_bit(carried)
+  tallies.batch_is_tallied(carried, batch_start, was.items.size)
+  batches.none_below(carried, was.end() - batch_start)
+  batches.none_below(carried, carried.trailing_zeros())
+  batches.ones_are_counted(carried)
+  batches.ones_between(carried, carried.bit_width(), batch_size)
 }
 
 // Whether the marked items in `from..end` follow the first `size` in the scratch.
@@ -554,7 +556,7 @@ proof fn one_passes<T: Exact>(
   prove every at in start + size..next { is_marked(tally, at) or at - size - tally[at] < first }
 }
 
-proof fn loaded_row_is_swept<T: Exact>(now: State<T>, was: State<T>, tally: [Int]) {
+proof fn loaded_batch_is_swept<T: Exact>(now: State<T>, was: State<T>, tally: [Int]) {
   require now.is_valid(), was.is_valid()
   require have_passed(now.items, was.items, tally, was.start, was.size, now.end())
   require now.size == was.size + tally[now.end()]
@@ -575,17 +577,17 @@ proof fn loaded_row_is_swept<T: Exact>(now: State<T>, was: State<T>, tally: [Int
   }
 }
 
-proof fn parked_row_is_swept<T: Exact>(now: State<T>, was: State<T>, tally: [Int]) {
+proof fn parked_batch_is_swept<T: Exact>(now: State<T>, was: State<T>, tally: [Int]) {
   require now.is_valid(), was.is_valid(), now.is_parked, was.is_parked
   require have_passed(now.items, was.items, tally, was.start, was.size, now.end())
   require now.size == was.size + tally[now.end()]
   require are_parked(now.scratch, was.scratch, was.items, tally, was.size, was.end(), now.end())
   claim is_swept(now.line(), was.line(), tally, was.start, was.size, now.end())
 
-  loaded_row_is_swept(now, was, tally)
+  loaded_batch_is_swept(now, was, tally)
 }
 
-proof fn ranked_row_is_swept<T: Exact>(now: State<T>, was: State<T>, tally: [Int]) {
+proof fn ranked_batch_is_swept<T: Exact>(now: State<T>, was: State<T>, tally: [Int]) {
   require now.is_valid(), was.is_valid(), now.is_ranked, was.is_ranked
   require have_passed(now.items, was.items, tally, was.start, was.size, now.end())
   require now.size == was.size + tally[now.end()]
@@ -598,7 +600,7 @@ proof fn ranked_row_is_swept<T: Exact>(now: State<T>, was: State<T>, tally: [Int
   claim is_swept(now.line(), was.line(), tally, was.start, was.size, now.end())
 
   ranks_decide(now.items, now.ranks, now.start, load)
-  loaded_row_is_swept(now, was, tally)
+  loaded_batch_is_swept(now, was, tally)
 }
 
 // Whether the marked items up to `end` have been given the ranks that follow the queue's.

@@ -39,13 +39,13 @@ proof fn starts_ascend(labels: [u16], bounds: [Size]) {
   }
 }
 
-proof fn row_is_counted(labels: [u16], start: Int, class: Int, mask: u64) {
+proof fn labels_are_counted(labels: [u16], start: Int, class: Int, mask: u64) {
   require 0 <= start, start + 64 <= labels.size
   require every k in 0..64 { has_bit(mask, k) == (labels[start + k] >= class) }
   claim count_from(labels[..start + 64], class)
     == count_from(labels[..start], class) + mask.count_ones()
 
-  rows.ones_are_counted(mask)
+  batches.ones_are_counted(mask)
   bits_are_counted(labels, start, class, mask, 64)
 }
 

@@ -1,4 +1,4 @@
-// Why a queue that takes in one row after another separates them all.
+// Why a queue that takes in one batch after another separates them all.
 
 part of sweeping
 
@@ -21,25 +21,27 @@ proof fn sweep_begins<T: Exact>(state: State<T>, tally: [Int]) {
   tallies.taking_sweeps(state.items, tally, state.start, 0, state.start)
 }
 
-// Whether a row's bits are the marks in `read..next`.
-spec fn is_row_of(carried: u64, row_start: Int, tally: [Int], read: Int, next: Int) -> Bool {
+// Whether a batch's bits are the marks in `read..next`.
+spec fn is_batch_of(carried: u64, batch_start: Int, tally: [Int], read: Int, next: Int) -> Bool {
   is_tally(tally, tally.size - 1)
     and 0 <= read <= next < tally.size
-    and (every bit in 0..row_size { not has_bit(carried, bit) or read <= row_start + bit < next })
-    and every at in read..next { is_marked(tally, at) == has_bit(carried, at - row_start) }
+    and (every bit in 0..batch_size {
+      not has_bit(carried, bit) or read <= batch_start + bit < next
+    })
+    and every at in read..next { is_marked(tally, at) == has_bit(carried, at - batch_start) }
 }
 
-proof fn row_is_counted(carried: u64, row_start: Int, tally: [Int], read: Int, next: Int) {
-  require is_row_of(carried, row_start, tally, read, next)
+proof fn batch_is_counted(carried: u64, batch_start: Int, tally: [Int], read: Int, next: Int) {
+  require is_batch_of(carried, batch_start, tally, read, next)
   claim carried.count_ones() == tally[next] - tally[read]
 
-  tallies.row_is_tallied(carried, row_start, tally.size - 1)
-  tallies.tallies_agree(tally, tally_of_row(carried, row_start, tally.size - 1), read, next)
-  rows.none_below(carried, read - row_start)
-  rows.all_below(carried, next - row_start)
+  tallies.batch_is_tallied(carried, batch_start, tally.size - 1)
+  tallies.tallies_agree(tally, tally_of_batch(carried, batch_start, tally.size - 1), read, next)
+  batches.none_below(carried, read - batch_start)
+  batches.all_below(carried, next - batch_start)
 }
 
-proof fn one_more_row<T: Exact>(
+proof fn one_more_batch<T: Exact>(
   now: State<T>,
   before: State<T>,
   was: [T],
@@ -47,23 +49,31 @@ proof fn one_more_row<T: Exact>(
   from: Int,
   read: Int,
   next: Int,
-  row_start: Int,
+  batch_start: Int,
   carried: u64,
 ) {
-  require now.has_taken(before, row_start, carried)
+  require now.has_taken(before, batch_start, carried)
 
-  spec holds =
-    has_come(before, was, tally, from, read) and is_row_of(carried, row_start, tally, read, next)
+  spec holds = has_come(before, was, tally, from, read)
+    and is_batch_of(carried, batch_start, tally, read, next)
   claim if holds { has_come(now, was, tally, from, next) }
 
   if holds {
-    row = tally_of_row(carried, row_start, was.size)
-    tallies.row_is_tallied(carried, row_start, was.size)
+    batch = tally_of_batch(carried, batch_start, was.size)
+    tallies.batch_is_tallied(carried, batch_start, was.size)
     prove now.end() <= next
-    prove every at in before.end()..next { is_marked(row, at) == is_marked(tally, at) }
-    tallies.tallies_agree(row, tally, before.end(), next)
-    tallies.tally_of_run(row, now.end(), next, false)
-    tallies.swept_alike(now.line(), before.line(), row, tally, before.start, before.size, now.end())
+    prove every at in before.end()..next { is_marked(batch, at) == is_marked(tally, at) }
+    tallies.tallies_agree(batch, tally, before.end(), next)
+    tallies.tally_of_run(batch, now.end(), next, false)
+    tallies.swept_alike(
+      now.line(),
+      before.line(),
+      batch,
+      tally,
+      before.start,
+      before.size,
+      now.end(),
+    )
     tallies.sweeps_add_up(now.line(), before.line(), was, tally, from, 0, before.end(), now.end())
   }
 }
@@ -107,8 +117,8 @@ proof fn sweep_ends<T: Exact>(
 // Whether these are the masks of a slice of this size.
 spec fn are_masks(masks: [u64], size: Int) -> Bool {
   size >= 0
-    and masks.size == size.ceil_div(row_size)
-    and every number in 0..masks.size { is_row(masks[number], number * row_size, size) }
+    and masks.size == size.ceil_div(batch_size)
+    and every number in 0..masks.size { is_batch(masks[number], number * batch_size, size) }
 }
 
 // Marks the items whose bits are set.
@@ -118,46 +128,46 @@ spec fn tally_of_masks(masks: [u64], size: Int) -> [Int] {
   require are_masks(masks, size)
   claim is_tally(result, size) and result[0] == 0
   claim every at in 0..size {
-    is_marked(result, at) == has_bit(masks[at / row_size], at % row_size)
+    is_marked(result, at) == has_bit(masks[at / batch_size], at % batch_size)
   }
 
-  tallies.tally_of(range_list(0, size).map(at => has_bit(masks[at / row_size], at % row_size)))
+  tallies.tally_of(range_list(0, size).map(at => has_bit(masks[at / batch_size], at % batch_size)))
 }
 
 spec fn ones_in(masks: [u64]) -> Int { masks.sum(mask => mask.count_ones()) }
 
-proof fn mask_is_row(masks: [u64], size: Int, number: Int) {
+proof fn mask_is_batch(masks: [u64], size: Int, number: Int) {
   require are_masks(masks, size), 0 <= number < masks.size
 
-  spec start = number * row_size
-  claim is_row_of(
+  spec start = number * batch_size
+  claim is_batch_of(
     masks[number],
     start,
     tally_of_masks(masks, size),
     start,
-    min(start + row_size, size),
+    min(start + batch_size, size),
   )
 
-  prove every at in start..start + row_size {
-    at / row_size == number and at % row_size == at - start
+  prove every at in start..start + batch_size {
+    at / batch_size == number and at % batch_size == at - start
   }
 }
 
 proof fn masks_are_counted(masks: [u64], size: Int, count: Int) {
   require are_masks(masks, size), 0 <= count <= masks.size
   decreases count
-  claim ones_in(masks[..count]) == tally_of_masks(masks, size)[min(count * row_size, size)]
+  claim ones_in(masks[..count]) == tally_of_masks(masks, size)[min(count * batch_size, size)]
 
   if count > 0 {
-    start = (count - 1) * row_size
+    start = (count - 1) * batch_size
     masks_are_counted(masks, size, count - 1)
-    mask_is_row(masks, size, count - 1)
-    row_is_counted(
+    mask_is_batch(masks, size, count - 1)
+    batch_is_counted(
       masks[count - 1],
       start,
       tally_of_masks(masks, size),
       start,
-      min(start + row_size, size),
+      min(start + batch_size, size),
     )
     prove masks[..count] == masks[..count - 1] + [masks[count - 1]]
   }
@@ -168,12 +178,12 @@ spec fn carried_tally(fronts: [Int], direction: Int) -> [Int] {
   if direction == forward { opposite(fronts) } else { tallies.mirrored(fronts) }
 }
 
-// How far a queue has read once it has taken in this many rows.
+// How far a queue has read once it has taken in this many batches.
 spec fn read_after(steps: Int, size: Int, direction: Int) -> Int {
   if direction == forward {
-    min(steps * row_size, size)
+    min(steps * batch_size, size)
   } else {
-    max(0, size - (size.ceil_div(row_size) - steps) * row_size)
+    max(0, size - (size.ceil_div(batch_size) - steps) * batch_size)
   }
 }
 
@@ -189,25 +199,25 @@ proof fn carried_is_tally(fronts: [Int], direction: Int) {
   tallies.mirrored_is_tally(fronts)
 }
 
-proof fn backs_are_row(backs: u64, fronts: u64, tally: [Int], start: Int, next: Int) {
-  require is_row_of(fronts, start, tally, start, next), next <= start + row_size
-  require every bit in 0..row_size {
+proof fn backs_are_batch(backs: u64, fronts: u64, tally: [Int], start: Int, next: Int) {
+  require is_batch_of(fronts, start, tally, start, next), next <= start + batch_size
+  require every bit in 0..batch_size {
     has_bit(backs, bit) == (start + bit < next and not has_bit(fronts, bit))
   }
 
-  claim is_row_of(backs, start, opposite(tally), start, next)
+  claim is_batch_of(backs, start, opposite(tally), start, next)
 
   tallies.opposite_is_tally(tally)
 }
 
-proof fn reversed_is_row(fronts: u64, tally: [Int], start: Int, next: Int) {
-  require is_row_of(fronts, start, tally, start, next), next <= start + row_size
+proof fn reversed_is_batch(fronts: u64, tally: [Int], start: Int, next: Int) {
+  require is_batch_of(fronts, start, tally, start, next), next <= start + batch_size
 
   spec size = tally.size - 1
   spec reversed = fronts.reverse_bits()
-  claim is_row_of(
+  claim is_batch_of(
     reversed,
-    size - start - row_size,
+    size - start - batch_size,
     tallies.mirrored(tally),
     size - next,
     size - start,
@@ -255,9 +265,9 @@ spec fn sorted_place(fronts: u64, at: Int) -> Int {
 
 // Whether the items before `start` are all in front, and none from `end` on is.
 spec fn are_unsettled(fronts: u64, start: Int, end: Int) -> Bool {
-  0 <= start <= end <= row_size
+  0 <= start <= end <= batch_size
     and (every at in 0..start { has_bit(fronts, at) })
-    and every at in end..row_size { not has_bit(fronts, at) }
+    and every at in end..batch_size { not has_bit(fronts, at) }
 }
 
 proof fn ends_are_settled(fronts: u64) {
@@ -265,18 +275,18 @@ proof fn ends_are_settled(fronts: u64) {
   claim are_unsettled(fronts, start, fronts.bit_width()) and ones_below(fronts, start) == start
   claim fronts == 0 or has_bit(fronts, fronts.bit_width() - 1)
 
-  rows.lowest_bit(~fronts)
-  rows.highest_bit(fronts)
+  batches.lowest_bit(~fronts)
+  batches.highest_bit(fronts)
   prove every at in 0..64 { has_bit(~fronts, at) != has_bit(fronts, at) } by bits
   prove every at in 0..start { has_bit(fronts, at) }
   prove start == 0 or has_bit(fronts, start - 1)
-  rows.ones_between(fronts, 0, start)
+  batches.ones_between(fronts, 0, start)
 }
 
-proof fn row_places(fronts: u64, size: Int, start: Int, end: Int) {
+proof fn batch_places(fronts: u64, size: Int, start: Int, end: Int) {
   require are_unsettled(fronts, start, end), end <= size
 
-  spec backs = opposite(tally_of_row(fronts, 0, size))
+  spec backs = opposite(tally_of_batch(fronts, 0, size))
   claim is_tally(backs, size)
   claim every at in 0..size {
     sorted_place(fronts, at) == swept_place(backs, 0, 0, size, at)
@@ -290,19 +300,19 @@ proof fn row_places(fronts: u64, size: Int, start: Int, end: Int) {
     }
   }
 
-  tally = tally_of_row(fronts, 0, size)
-  tallies.row_is_tallied(fronts, 0, size)
+  tally = tally_of_batch(fronts, 0, size)
+  tallies.batch_is_tallied(fronts, 0, size)
   tallies.opposite_is_tally(tally)
-  rows.all_below(fronts, end)
-  rows.all_below(fronts, size)
-  rows.ones_between(fronts, 0, start)
+  batches.all_below(fronts, end)
+  batches.all_below(fronts, size)
+  batches.ones_between(fronts, 0, start)
   prove tally[0] == 0 and tally[start] == start and tally[end] == tally[size]
   prove every at in 0..size {
     ones_below(fronts, at) == tally[at] and has_bit(fronts, at) == is_marked(tally, at)
   }
 }
 
-proof fn row_shuffles(fronts: u64, start: Int, end: Int, destinations: [u16]) {
+proof fn batch_shuffles(fronts: u64, start: Int, end: Int, destinations: [u16]) {
   require are_unsettled(fronts, start, end), destinations.size == end - start
   require every at in 0..destinations.size {
     destinations[at] == sorted_place(fronts, start + at) - start
@@ -310,11 +320,11 @@ proof fn row_shuffles(fronts: u64, start: Int, end: Int, destinations: [u16]) {
 
   claim is_shuffle(destinations)
 
-  row_places(fronts, end, start, end)
-  tallies.places_differ(opposite(tally_of_row(fronts, 0, end)))
+  batch_places(fronts, end, start, end)
+  tallies.places_differ(opposite(tally_of_batch(fronts, 0, end)))
 }
 
-proof fn row_is_sorted<T: Exact>(
+proof fn batch_is_sorted<T: Exact>(
   now: [T],
   was: [T],
   fronts: u64,
@@ -330,10 +340,10 @@ proof fn row_is_sorted<T: Exact>(
 
   require every at in 0..was.size { start <= at < end or identical(now[at], was[at]) }
 
-  spec backs = opposite(tally_of_row(fronts, 0, was.size))
+  spec backs = opposite(tally_of_batch(fronts, 0, was.size))
   claim is_swept(now, was, backs, 0, 0, was.size)
 
-  row_places(fronts, was.size, start, end)
+  batch_places(fronts, was.size, start, end)
   unfold is_swept(now, was, backs, 0, 0, was.size)
   prove every at in start..end { identical(now[sorted_place(fronts, at)], was[at]) } by {
     prove identical(was[start..end][at - start], now[start..end][destinations[at - start]])
@@ -343,18 +353,18 @@ proof fn row_is_sorted<T: Exact>(
 proof fn one_mask_is_swept<T: Exact>(now: [T], was: [T], masks: [u64]) {
   require are_masks(masks, was.size), masks.size == 1
 
-  spec row = tally_of_row(masks[0], 0, was.size)
+  spec batch = tally_of_batch(masks[0], 0, was.size)
   spec fronts = tally_of_masks(masks, was.size)
 
-  require is_swept(now, was, opposite(row), 0, 0, was.size)
+  require is_swept(now, was, opposite(batch), 0, 0, was.size)
 
   claim is_swept(now, was, opposite(fronts), 0, 0, was.size)
 
-  mask_is_row(masks, was.size, 0)
-  tallies.row_is_tallied(masks[0], 0, was.size)
-  tallies.opposite_is_tally(row)
+  mask_is_batch(masks, was.size, 0)
+  tallies.batch_is_tallied(masks[0], 0, was.size)
+  tallies.opposite_is_tally(batch)
   tallies.opposite_is_tally(fronts)
-  tallies.swept_alike(now, was, opposite(row), opposite(fronts), 0, 0, was.size)
+  tallies.swept_alike(now, was, opposite(batch), opposite(fronts), 0, 0, was.size)
 }
 
 proof fn masks_separate<T: Exact, E>(
@@ -370,7 +380,7 @@ proof fn masks_separate<T: Exact, E>(
   require is_swept(now, was, opposite(fronts), 0, 0, was.size)
 
   spec holds = every number in 0..masks.size {
-    are_answers(masks[number], was, number * row_size, is_front)
+    are_answers(masks[number], was, number * batch_size, is_front)
   }
 
   claim if holds {
@@ -411,38 +421,38 @@ proof fn fronts_separate<T: Exact, E>(
   }
 }
 
-// If the carried items are together already, each row's join the queue without a gap.
-proof fn row_joins_on<T: Exact>(
+// If the carried items are together already, each batch's join the queue without a gap.
+proof fn batch_joins_on<T: Exact>(
   state: State<T>,
   was: [T],
   tally: [Int],
   read: Int,
   next: Int,
-  row_start: Int,
+  batch_start: Int,
   carried: u64,
 ) {
   claim if has_come(state, was, tally, 0, read)
-      and is_row_of(carried, row_start, tally, read, next)
+      and is_batch_of(carried, batch_start, tally, read, next)
       and (are_first(tally) or are_last(tally)) {
     is_one_run(carried)
-      and (carried == 0 or state.size == 0 or row_start + carried.trailing_zeros() == state.end())
+      and (carried == 0 or state.size == 0 or batch_start + carried.trailing_zeros() == state.end())
   }
 
   if has_come(state, was, tally, 0, read)
-      and is_row_of(carried, row_start, tally, read, next)
+      and is_batch_of(carried, batch_start, tally, read, next)
       and (are_first(tally) or are_last(tally)) {
     count = tally[was.size]
     start = if are_first(tally) { 0 } else { was.size - count }
     prove every at in 0..was.size + 1 { tally[at] == max(0, min(at - start, count)) }
-    prove every bit in 0..row_size {
-      has_bit(carried, bit) == (max(read, start) <= row_start + bit < min(next, start + count))
+    prove every bit in 0..batch_size {
+      has_bit(carried, bit) == (max(read, start) <= batch_start + bit < min(next, start + count))
     } by {
-      if read <= row_start + bit < next {
-        prove is_marked(tally, row_start + bit) == has_bit(carried, bit)
+      if read <= batch_start + bit < next {
+        prove is_marked(tally, batch_start + bit) == has_bit(carried, bit)
       }
     }
 
-    rows.lowest_bit(carried)
+    batches.lowest_bit(carried)
     prove carried == 0 or not has_bit(carried, carried.trailing_zeros() - 1)
   }
 }
@@ -456,7 +466,7 @@ proof fn masks_come_first<T: Exact, E>(items: [T], masks: [u64], is_front: fn(T)
 
   spec fronts = tally_of_masks(masks, items.size)
   spec holds = is_separated(items, is_front) and every number in 0..masks.size {
-    are_answers(masks[number], items, number * row_size, is_front)
+    are_answers(masks[number], items, number * batch_size, is_front)
   }
 
   claim if holds { are_first(fronts) }
@@ -472,7 +482,7 @@ proof fn masks_are_answers<T: Exact, E>(items: [T], masks: [u64], is_front: fn(T
 
   spec fronts = tally_of_masks(masks, items.size)
   spec holds = every number in 0..masks.size {
-    are_answers(masks[number], items, number * row_size, is_front)
+    are_answers(masks[number], items, number * batch_size, is_front)
   }
 
   claim if holds {
@@ -483,19 +493,19 @@ proof fn masks_are_answers<T: Exact, E>(items: [T], masks: [u64], is_front: fn(T
     prove every at in 0..items.size {
       side_of(items[at], is_front) == if is_marked(fronts, at) { sides.front } else { sides.back }
     } by {
-      prove are_answers(masks[at / row_size], items, at / row_size * row_size, is_front)
+      prove are_answers(masks[at / batch_size], items, at / batch_size * batch_size, is_front)
     }
   }
 }
 
-proof fn first_row_is_settled(masks: [u64], size: Int) {
+proof fn first_batch_is_settled(masks: [u64], size: Int) {
   require are_masks(masks, size), masks.size == 1
   claim if are_first(tally_of_masks(masks, size)) { is_settled(masks[0]) }
 
   fronts = tally_of_masks(masks, size)
-  mask_is_row(masks, size, 0)
+  mask_is_batch(masks, size, 0)
   if are_first(fronts) {
-    prove every at in 0..row_size { has_bit(masks[0], at) == (at < fronts[size]) } by {
+    prove every at in 0..batch_size { has_bit(masks[0], at) == (at < fronts[size]) } by {
       if at < size { prove is_marked(fronts, at) == has_bit(masks[0], at) }
     }
   }
@@ -503,7 +513,7 @@ proof fn first_row_is_settled(masks: [u64], size: Int) {
 
 // Whether no item in front comes after one of the back.
 spec fn is_settled(fronts: u64) -> Bool {
-  every j in 0..row_size {
+  every j in 0..batch_size {
     every i in 0..j { has_bit(fronts, i) or not has_bit(fronts, j) }
   }
 }

@@ -2,21 +2,21 @@
 
 part of tallies
 
-pub proof fn row_is_tallied(mask: u64, row_start: Int, size: Int) {
+pub proof fn batch_is_tallied(mask: u64, batch_start: Int, size: Int) {
   require size >= 0
 
-  spec tally = tally_of_row(mask, row_start, size)
+  spec tally = tally_of_batch(mask, batch_start, size)
   claim is_tally(tally, size)
-  claim every at in 0..size { is_marked(tally, at) == has_bit(mask, at - row_start) }
+  claim every at in 0..size { is_marked(tally, at) == has_bit(mask, at - batch_start) }
 
   prove every j in 0..size + 1 {
     every i in 0..j { 0 <= tally[j] - tally[i] <= j - i }
   } by {
-    rows.ones_between(mask, i - row_start, j - row_start)
+    batches.ones_between(mask, i - batch_start, j - batch_start)
   }
 
-  prove every at in 0..size { is_marked(tally, at) == has_bit(mask, at - row_start) } by {
-    rows.ones_between(mask, at - row_start, at + 1 - row_start)
+  prove every at in 0..size { is_marked(tally, at) == has_bit(mask, at - batch_start) } by {
+    batches.ones_between(mask, at - batch_start, at + 1 - batch_start)
   }
 }
 

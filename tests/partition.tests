@@ -51,7 +51,7 @@ test "partition agrees with the model on every list of up to 11 items" {
   }
 }
 
-test "partition agrees with the model around the ends of rows and blocks" {
+test "partition agrees with the model around the ends of batches and blocks" {
   size = each(63, 64, 65, 128, 192, 193, 256, 257, 4032, 4097, 8200, 16_320, 16_321, 40_000)
   check_partition(model.sample(each(Shape.all), size, 2), [0, 1, 64, 255, 256, 5000, size])
 }

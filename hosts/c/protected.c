@@ -55,7 +55,7 @@ static void grouped_arrays_are_not_written(size_t size, size_t scratch_size) {
 }
 
 // Only the stretch from the first selected item to the last is writable. Starting the slice 7
-// items in keeps the ends of that stretch from lining up with the package's rows.
+// items in keeps the ends of that stretch from lining up with the package's batches.
 static void gather_stays_within_reach(size_t pages, size_t spacing, size_t scratch_size) {
   // This many items of either kind fill whole pages.
   size_t page = sysconf(_SC_PAGESIZE) / 8, start = 2 * page, end = pages * page;

@@ -1,13 +1,14 @@
-// Runs a yes-or-no test on 64 items at a time, and keeps the answers as bits. Visiting the set bits
-// and then the clear ones takes no branch that depends on a single answer.
+// Runs a yes-or-no test on a batch of items at a time, and keeps the answers as bits. Visiting the
+// set bits and then the clear ones takes no branch that depends on a single answer.
 
 import ./sides { are_answers }
 
-pub const row_size = 64
+// A mask has one bit for each item of a batch.
+pub const batch_size = 64
 
 // Whether a mask has no bits beyond the end of a slice of this size.
-pub spec fn is_row(mask: u64, start: Int, size: Int) -> Bool {
-  every k in 0..row_size { not has_bit(mask, k) or start + k < size }
+pub spec fn is_batch(mask: u64, start: Int, size: Int) -> Bool {
+  every k in 0..batch_size { not has_bit(mask, k) or start + k < size }
 }
 
 // Every run of the test is a call of this, so that claims can count them.
@@ -15,29 +16,29 @@ pub inline fn ask<T: Any, E>(item: T, passes: fn(T) -> Bool fails E) -> Bool fai
   passes(item)
 }
 
-// Bit k is set if `items[start + k]` passes the test. The row may be cut short by the slice's end.
-pub inline fn read_row<T: Any, E>(items: [T], start: Size, passes: fn(T) -> Bool fails E) -> u64
+// Bit k is set if `items[start + k]` passes the test. The slice's end may cut the batch short.
+pub inline fn read_answers<T: Any, E>(items: [T], start: Size, passes: fn(T) -> Bool fails E) -> u64
     fails E {
   require start <= items.size
-  claim if succeeds { ask.calls.size == min(row_size, items.size - start) }
-  claim if succeeds { is_row(result, start, items.size) }
+  claim if succeeds { ask.calls.size == min(batch_size, items.size - start) }
+  claim if succeeds { is_batch(result, start, items.size) }
   claim if succeeds { are_answers(result, items, start, passes) }
 
   var mask: u64 = 0
   proof zero_has_no_bits()
-  if start + row_size <= items.size {
-    row = items[start..start + row_size]
-    for k in 0..row_size {
-      invariant is_row(mask, 0, k) and ask.calls.size == k
+  if start + batch_size <= items.size {
+    batch = items[start..start + batch_size]
+    for k in 0..batch_size {
+      invariant is_batch(mask, 0, k) and ask.calls.size == k
       invariant are_answers(mask, items[..start + k], start, passes)
 
-      has_passed = ask(row[k], passes)
+      has_passed = ask(batch[k], passes)
       proof set_bit_if(mask, k, has_passed)
       mask |= if has_passed { u64(1) << k } else { 0 }
     }
   } else {
     for k, item in items[start..] {
-      invariant is_row(mask, 0, k) and ask.calls.size == k
+      invariant is_batch(mask, 0, k) and ask.calls.size == k
       invariant are_answers(mask, items[..start + k], start, passes)
 
       has_passed = ask(item, passes)
@@ -50,18 +51,18 @@ pub inline fn read_row<T: Any, E>(items: [T], start: Size, passes: fn(T) -> Bool
   mask
 }
 
-// The items that didn't pass, in the row that begins at `start` in a slice of this size.
-pub inline fn others_in_row(passed: u64, start: Size, size: Size) -> u64 {
+// The items that didn't pass, in the batch that begins at `start` in a slice of this size.
+pub inline fn others_in_batch(passed: u64, start: Size, size: Size) -> u64 {
   require start <= size
-  claim every k in 0..row_size {
+  claim every k in 0..batch_size {
     has_bit(result, k) == (start + k < size and not has_bit(passed, k))
   } by bits
 
-  ~passed & if start + row_size <= size { u64.max_value() } else { bits_below(size - start) }
+  ~passed & if start + batch_size <= size { u64.max_value() } else { bits_below(size - start) }
 }
 
 pub inline fn bits_below(bit: Int) -> u64 {
-  require 0 <= bit < row_size
+  require 0 <= bit < batch_size
 
   (u64(1) << bit) - 1
 }
@@ -97,18 +98,18 @@ pub proof fn ones_between(mask: u64, start: Int, end: Int) {
 }
 
 pub proof fn none_below(mask: u64, end: Int) {
-  require every bit in 0..row_size { not has_bit(mask, bit) or bit >= end }
+  require every bit in 0..batch_size { not has_bit(mask, bit) or bit >= end }
   claim ones_below(mask, end) == 0
 
   if end > 0 { ones_between(mask, 0, end) }
 }
 
 pub proof fn all_below(mask: u64, end: Int) {
-  require every bit in 0..row_size { not has_bit(mask, bit) or bit < end }
+  require every bit in 0..batch_size { not has_bit(mask, bit) or bit < end }
   claim ones_below(mask, end) == mask.count_ones()
 
   ones_are_counted(mask)
-  ones_between(mask, min(end, row_size), max(end, row_size))
+  ones_between(mask, min(end, batch_size), max(end, batch_size))
 }
 
 // A set bit counts toward every later total.
@@ -139,7 +140,7 @@ pub inline fn run_starts(mask: u64) -> u64 {
 pub spec fn starts_run(mask: u64, k: Int) -> Bool { has_bit(mask, k) and not has_bit(mask, k - 1) }
 
 pub spec fn is_one_run(mask: u64) -> Bool {
-  every k in 0..row_size { not starts_run(mask, k) or k == mask.trailing_zeros() }
+  every k in 0..batch_size { not starts_run(mask, k) or k == mask.trailing_zeros() }
 }
 
 pub proof fn one_run_is_counted(mask: u64) {
@@ -155,10 +156,10 @@ pub proof fn one_run_is_counted(mask: u64) {
   }
 }
 
-// How many set bits there are in a row, from `bit` up.
+// How many set bits there are in a batch, from `bit` up.
 pub inline fn run_size(mask: u64, bit: Int) -> Size {
-  require 0 <= bit < row_size
-  claim bit + result <= row_size and not has_bit(mask, bit + result)
+  require 0 <= bit < batch_size
+  claim bit + result <= batch_size and not has_bit(mask, bit + result)
   claim every k in bit..bit + result { has_bit(mask, k) }
 
   spec clear = ~(mask >> bit)
@@ -220,7 +221,7 @@ pub Bits is Iterator {
         and ones_below(@mask, @lowest()) == ones_below(@mask, bit) + 1
         and every k in bit + 1..@lowest() { not has_bit(@mask, k) }
     } else {
-      @rest == old @rest and @lowest() == row_size
+      @rest == old @rest and @lowest() == batch_size
     }
 
     if @rest == 0 { return none }

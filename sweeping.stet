@@ -255,6 +255,11 @@ spec fn Batch.is_within(self, size: Int) -> Bool {
   @start <= size and is_batch(@fronts, @start, size)
 }
 
+// The batch's items that are on the carried side, in a slice of this size.
+inline fn Batch.carried(self, carries_front: Bool, size: Size) -> u64 {
+  if carries_front { @fronts } else { others_in_batch(@fronts, @start, size) }
+}
+
 // Whether a queue can track `ring_capacity` items, in the scratch or else in the ring.
 spec fn can_track(scratch_size: Int, ring_size: Int) -> Bool {
   is_ring_size(ring_size) and (scratch_size >= ring_capacity or ring_size == permuting.capacity)
@@ -414,20 +419,96 @@ simd fn sweep_block<T: Any, E>(
   spec is_idle = is_known and old batch.start == 0 and is_separated(old items, is_front)
   claim if succeeds and is_idle { batch.start == items.size and note_swap never called }
 
-  choice = if carry is :fewer { batch.advice } else { carry }
-  carries_front = match choice {
-    :front => true
-    :back => false
-    :fewer => is_front_cheaper(batch.fronts.count_ones(), batch_size)
+  start = batch.start
+  carries_front = should_carry_front(carry, batch)
+  spec (was, side) = (items, carried_side(carries_front))
+
+  var queue = Queue<forward>.new(start, scratch.size >= ring_capacity)
+  fill_queue(
+    edit queue,
+    edit items,
+    edit scratch,
+    edit ranks,
+    edit batch,
+    carries_front,
+    is_front,
+  ) catch failure {
+    // The queue's items may be shuffled or in the scratch, so they have to be put back in order.
+    spec stopped = queue.state(items, scratch, ranks)
+    queue.finish(edit items, edit scratch, edit ranks, queue.end())
+    proof stopping_keeps_sides(items, stopped, was, side, start, batch.start, is_front)
+    fail failure
   }
 
-  start = batch.start
+  spec filled = queue.state(items, scratch, ranks)
+  split = if carries_front {
+    // The fronts stop where they are, and then change places with the backs that passed them.
+    queue.finish(edit items, edit scratch, edit ranks, queue.end())
+    spec swept = items
+    rotation.rotate(edit items[start..queue.end()], queue.start - start)
+    proof carried_fronts_separate(items, swept, filled, was, start, batch.start, is_front)
+    start + queue.size
+  } else {
+    // The backs go on to the end of the block.
+    queue.finish(edit items, edit scratch, edit ranks, batch.start)
+    proof carried_backs_separate(items, filled, was, start, batch.start, is_front)
+    queue.start
+  }
+
+  proof sides.separation_keeps_sides(items, was, start, split, batch.start, is_front)
+  batch.advice = advice_after(carries_front, split - start, batch.start - start)
+  split
+}
+
+// Gives a new queue the carried items of one batch after another, until it has no room for the next
+// or the slice ends. The test is run on each batch as soon as the one before has been taken.
+//
+// It's inline so that the loop is built for the same vectors as `sweep_block`.
+inline fn fill_queue<T: Any, E>(
+  edit queue: Queue<forward>,
+  edit items: [T],
+  edit scratch: [T],
+  edit ranks: [u16],
+  edit batch: Batch,
+  carries_front: Bool,
+  is_front: fn(T) -> Bool fails E,
+) fails E {
+  proved require can_track(scratch.size, ranks.size), batch.is_within(items.size)
+  proved require queue == Queue<forward>.new(batch.start, scratch.size >= ring_capacity)
+  spec was = old items
+  spec start = old batch.start
+  spec side = carried_side(carries_front)
+  spec tally = tally_of_side(was, side, is_front)
+  spec is_known = are_answers(old batch.fronts, was, start, is_front)
+  spec is_idle = is_known and start == 0 and is_separated(was, is_front)
+
+  // The queue can be finished even if the test fails.
+  claim queue.is_valid(items.size, scratch.size, ranks)
+  claim start <= queue.start and queue.end() <= batch.start <= items.size
+
+  // This is `has_carried` written out, since the prover can't read that call in a claim here.
+  claim if is_known {
+    has_come(queue.state(items, scratch, ranks), was, tally, start, batch.start)
+      and marks_side(tally, was, start, batch.start, side, is_front)
+  }
+
+  claim if succeeds {
+    ask.calls.size == batch.end(items.size) - (old batch).end(items.size)
+  }
+
+  claim if succeeds {
+    batch.is_within(items.size) and batch.start >= min(items.size, start + 1)
+  }
+
+  claim if succeeds and is_known { are_answers(batch.fronts, was, batch.start, is_front) }
+  claim if succeeds and is_idle and carries_front { queue.end() == queue.size }
+  claim if succeeds and is_idle {
+    batch.start == items.size and queue.is_in_order() and note_swap never called
+  }
+
   capacity = max(scratch.size, ring_capacity)
-  var queue = Queue<forward>.new(start, scratch.size >= ring_capacity)
-  spec side = if carries_front { sides.front } else { sides.back }
-  spec was = items
   proof sides_are_together(was, side, is_front)
-  proof sweep_begins(queue.state(items, scratch, ranks), tally_of_side(was, side, is_front))
+  proof sweep_begins(queue.state(items, scratch, ranks), tally)
   proof queues.forward_is_plain(items)
   while batch.start < items.size {
     invariant ask.calls.size == batch.end(items.size) - (old batch).end(items.size)
@@ -437,139 +518,37 @@ simd fn sweep_block<T: Any, E>(
     invariant if is_idle and carries_front { queue.end() == queue.size }
     invariant start <= queue.start and queue.end() <= batch.start
     invariant if is_known {
-      has_come(
-        queue.state(items, scratch, ranks),
-        was,
-        tally_of_side(was, side, is_front),
-        start,
-        batch.start,
-      )
-        and marks_side(tally_of_side(was, side, is_front), was, start, batch.start, side, is_front)
+      has_carried(queue.state(items, scratch, ranks), was, side, start, batch.start, is_front)
         and are_answers(batch.fronts, was, batch.start, is_front)
     }
 
     decreases items.size - batch.start
 
-    carried = if carries_front {
-      batch.fronts
-    } else {
-      others_in_batch(batch.fronts, batch.start, items.size)
-    }
-
-    spec (before, read) = (queue.state(items, scratch, ranks), batch.start)
-    spec next = batch.end(items.size)
-    prove if is_known {
-      is_batch_of(carried, read, tally_of_side(was, side, is_front), read, next)
-    }
-
-    proof batch_joins_on(before, was, tally_of_side(was, side, is_front), read, next, read, carried)
+    carried = batch.carried(carries_front, items.size)
+    spec (before, taken) = (queue.state(items, scratch, ranks), batch)
+    proof separated_batch_joins_on(before, was, taken, carries_front, carried, is_front)
     proof batches.one_run_is_counted(carried)
     if not queue.has_room(batch.start, carried, capacity) { break }
+
     queue.take_batch(edit items, edit scratch, edit ranks, batch.start, carried)
+    spec state = queue.state(items, scratch, ranks)
+    proof batch_is_carried(state, before, was, start, taken, carries_front, carried, is_front)
+    proof queues.forward_is_plain(items)
 
     batch.start = min(batch.start + batch_size, items.size)
-    spec state = queue.state(items, scratch, ranks)
-    prove if is_known {
-      marks_side(tally_of_side(was, side, is_front), was, start, batch.start, side, is_front)
-    }
-
-    proof one_more_batch(
-      state,
-      before,
-      was,
-      tally_of_side(was, side, is_front),
-      start,
-      read,
-      batch.start,
-      read,
-      carried,
-    )
-    prove if is_idle and carries_front and state.end() > before.end() {
-      is_marked(tally_of_side(was, side, is_front), state.end() - 1)
-    }
-
-    proof unread_is_unmoved(state, was, tally_of_side(was, side, is_front), start, batch.start)
-    proof queues.forward_is_plain(items)
     for step in 0..batch_size by step_size { fetching.fetch_after(items, batch.start + step) }
-    batch.fronts = read_answers(items, batch.start, is_front) catch failure {
-      queue.finish(edit items, edit scratch, edit ranks, queue.end())
-      proof queues.forward_is_plain(items)
-      proof sweep_ends(
-        items,
-        state,
-        was,
-        tally_of_side(was, side, is_front),
-        start,
-        batch.start,
-        state.end(),
-      )
-      proof sides.sweep_keeps_sides(
-        items,
-        was,
-        tally_of_side(was, side, is_front),
-        start,
-        state.end(),
-        side,
-        is_front,
-      )
-      fail failure
-    }
+    batch.fronts = read_answers(items, batch.start, is_front)
   }
+}
 
-  spec last = queue.state(items, scratch, ranks)
-  split = if carries_front {
-    queue.finish(edit items, edit scratch, edit ranks, queue.end())
-    spec swept = items
-    proof queues.forward_is_plain(items)
-    proof sweep_ends(
-      items,
-      last,
-      was,
-      tally_of_side(was, side, is_front),
-      start,
-      batch.start,
-      last.end(),
-    )
-    rotation.rotate(edit items[start..queue.end()], queue.start - start)
-    prove is_rotated_within(items, swept, start, queue.start - start, queue.size)
-    proof fronts_separate(
-      items,
-      swept,
-      was,
-      tally_of_side(was, side, is_front),
-      start,
-      last.end(),
-      batch.start,
-      last.size,
-      is_front,
-    )
-    start + queue.size
-  } else {
-    queue.finish(edit items, edit scratch, edit ranks, batch.start)
-    proof queues.forward_is_plain(items)
-    proof sweep_ends(
-      items,
-      last,
-      was,
-      tally_of_side(was, side, is_front),
-      start,
-      batch.start,
-      batch.start,
-    )
-    proof sides.sweep_separates(
-      items,
-      was,
-      tally_of_side(was, side, is_front),
-      start,
-      batch.start,
-      is_front,
-    )
-    queue.start
+// Chooses the side that a block carries, given its first batch.
+inline fn should_carry_front(carry: Carry, first: Batch) -> Bool {
+  choice = if carry is :fewer { first.advice } else { carry }
+  match choice {
+    :front => true
+    :back => false
+    :fewer => is_front_cheaper(first.fronts.count_ones(), batch_size)
   }
-
-  proof sides.separation_keeps_sides(items, was, start, split, batch.start, is_front)
-  batch.advice = advice_after(carries_front, split - start, batch.start - start)
-  split
 }
 
 // Carrying the front takes one more rotation, so it has to be clearly fewer.

@@ -421,6 +421,182 @@ proof fn fronts_separate<T: Exact, E>(
   }
 }
 
+spec fn carried_side(carries_front: Bool) -> Int {
+  if carries_front { sides.front } else { sides.back }
+}
+
+// Whether the test has answered for all of `start..read`, and the queue holds that side's items.
+spec fn has_carried<T: Exact, E>(
+  state: State<T>,
+  was: [T],
+  side: Int,
+  start: Int,
+  read: Int,
+  is_front: fn(T) -> Bool fails E,
+) -> Bool {
+  tally = tally_of_side(was, side, is_front)
+  has_come(state, was, tally, start, read) and marks_side(tally, was, start, read, side, is_front)
+}
+
+// Whether these bits are those of the batch's items that are on the carried side.
+spec fn are_carried(carried: u64, batch: Batch, carries_front: Bool, size: Int) -> Bool {
+  batch.start <= size and every bit in 0..batch_size {
+    has_bit(carried, bit)
+      == (batch.start + bit < size and has_bit(batch.fronts, bit) == carries_front)
+  }
+}
+
+// In a slice that's separated already, a batch's carried items are right behind the queue.
+proof fn separated_batch_joins_on<T: Exact, E>(
+  state: State<T>,
+  was: [T],
+  batch: Batch,
+  carries_front: Bool,
+  carried: u64,
+  is_front: fn(T) -> Bool fails E,
+) {
+  require are_carried(carried, batch, carries_front, was.size)
+
+  spec side = carried_side(carries_front)
+  spec holds = has_carried(state, was, side, 0, batch.start, is_front)
+    and are_answers(batch.fronts, was, batch.start, is_front)
+    and is_separated(was, is_front)
+  claim if holds {
+    is_one_run(carried)
+      and (carried == 0 or state.size == 0 or batch.start + carried.trailing_zeros() == state.end())
+  }
+
+  if holds {
+    tally = tally_of_side(was, side, is_front)
+    (read, next) = (batch.start, batch.end(was.size))
+    sides_are_together(was, side, is_front)
+    prove is_batch_of(carried, read, tally, read, next)
+    batch_joins_on(state, was, tally, read, next, read, carried)
+  }
+}
+
+proof fn batch_is_carried<T: Exact, E>(
+  now: State<T>,
+  before: State<T>,
+  was: [T],
+  start: Int,
+  batch: Batch,
+  carries_front: Bool,
+  carried: u64,
+  is_front: fn(T) -> Bool fails E,
+) {
+  require are_carried(carried, batch, carries_front, was.size)
+  require now.has_taken(before, batch.start, carried)
+
+  spec side = carried_side(carries_front)
+  spec next = batch.end(was.size)
+  spec holds = has_carried(before, was, side, start, batch.start, is_front)
+    and are_answers(batch.fronts, was, batch.start, is_front)
+  claim if holds { has_carried(now, was, side, start, next, is_front) }
+  claim if holds {
+    every at in next..was.size { identical(now.items[at], was[at]) }
+  }
+
+  // If the slice is separated already, no back has passed the fronts.
+  claim if holds
+      and carries_front
+      and start == 0
+      and before.start == 0
+      and is_separated(was, is_front) {
+    now.start == 0
+  }
+
+  if holds {
+    (tally, read) = (tally_of_side(was, side, is_front), batch.start)
+    sides_are_together(was, side, is_front)
+    prove is_batch_of(carried, read, tally, read, next)
+    prove marks_side(tally, was, start, next, side, is_front)
+    one_more_batch(now, before, was, tally, start, read, next, read, carried)
+    prove if carries_front and now.end() > before.end() { is_marked(tally, now.end() - 1) }
+    unread_is_unmoved(now, was, tally, start, next)
+  }
+}
+
+// Whether a queue that went forward has been put back in order, so that it ends at `end`.
+spec fn is_finished<T: Exact>(now: [T], state: State<T>, end: Int) -> Bool {
+  state.is_valid()
+    and is_rotated_within(
+      along(now, forward),
+      state.line(),
+      state.start,
+      state.size,
+      end - state.end(),
+    )
+}
+
+proof fn stopping_keeps_sides<T: Exact, E>(
+  now: [T],
+  state: State<T>,
+  was: [T],
+  side: Int,
+  start: Int,
+  read: Int,
+  is_front: fn(T) -> Bool fails E,
+) {
+  require is_finished(now, state, state.end()), now.size == was.size
+  claim if has_carried(state, was, side, start, read, is_front) { keeps_sides(now, was, is_front) }
+
+  if has_carried(state, was, side, start, read, is_front) {
+    tally = tally_of_side(was, side, is_front)
+    queues.forward_is_plain(now)
+    sweep_ends(now, state, was, tally, start, read, state.end())
+    sides.sweep_keeps_sides(now, was, tally, start, state.end(), side, is_front)
+  }
+}
+
+proof fn carried_fronts_separate<T: Exact, E>(
+  now: [T],
+  swept: [T],
+  state: State<T>,
+  was: [T],
+  start: Int,
+  read: Int,
+  is_front: fn(T) -> Bool fails E,
+) {
+  require is_finished(swept, state, state.end()), now.size == was.size
+  require is_rotated_within(now, swept, start, state.start - start, state.size)
+
+  spec holds = has_carried(state, was, sides.front, start, read, is_front)
+  claim if holds {
+    is_separation(now, was, start, start + state.size, read, is_front)
+  }
+
+  if holds {
+    tally = tally_of_side(was, sides.front, is_front)
+    queues.forward_is_plain(swept)
+    sweep_ends(swept, state, was, tally, start, read, state.end())
+    fronts_separate(now, swept, was, tally, start, state.end(), read, state.size, is_front)
+  }
+}
+
+proof fn carried_backs_separate<T: Exact, E>(
+  now: [T],
+  state: State<T>,
+  was: [T],
+  start: Int,
+  read: Int,
+  is_front: fn(T) -> Bool fails E,
+) {
+  require is_finished(now, state, read), now.size == was.size
+
+  spec holds = has_carried(state, was, sides.back, start, read, is_front)
+  claim if holds {
+    is_separation(now, was, start, read - state.size, read, is_front)
+  }
+
+  if holds {
+    tally = tally_of_side(was, sides.back, is_front)
+    queues.forward_is_plain(now)
+    sweep_ends(now, state, was, tally, start, read, read)
+    sides.sweep_separates(now, was, tally, start, read, is_front)
+  }
+}
+
 // If the carried items are together already, each batch's join the queue without a gap.
 proof fn batch_joins_on<T: Exact>(
   state: State<T>,

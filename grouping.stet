@@ -39,8 +39,9 @@ pub fn group<T: Any, classes, E>(
 
   claim if succeeds and is_in_order(old items, class_of) { note_swap never called }
 
-  // The scratch is the empty slice before the first item.
-  group_with<T, classes, E>(edit items[0..], edit items[..0], class_of)
+  with_empty_scratch(edit items, (edit all, edit scratch) => {
+    group_with<T, classes, E>(edit all, edit scratch, class_of)
+  })
 }
 
 // Like `group`, but often faster with scratch. It never needs more than there are items. The
@@ -73,7 +74,9 @@ pub fn partition<T: Any, E>(edit items: [T], is_front: fn(T) -> Bool fails E) ->
   claim keeps_sides(items, old items, is_front)
   claim if succeeds and is_separated(old items, is_front) { note_swap never called }
 
-  partition_with(edit items[0..], edit items[..0], is_front)
+  with_empty_scratch(edit items, (edit all, edit scratch) => {
+    partition_with(edit all, edit scratch, is_front)
+  })
 }
 
 // Like `partition`, with scratch as for `group_with`.
@@ -113,7 +116,9 @@ pub fn gather<T: Any, E>(
   claim keeps_sides(items, old items, is_selected)
   claim if succeeds and is_gathered(old items, position, is_selected) { note_swap never called }
 
-  gather_with(edit items[0..], position, edit items[..0], is_selected)
+  with_empty_scratch(edit items, (edit all, edit scratch) => {
+    gather_with(edit all, position, edit scratch, is_selected)
+  })
 }
 
 // Like `gather`, with scratch as for `group_with`. With room for all the selected items, it takes
@@ -217,7 +222,9 @@ pub fn gather_rows<T: Any>(edit items: [T], rows: [Int], position: Int) -> ignor
 
   claim never allocates
 
-  gather_rows_with(edit items[0..], rows, position, edit items[..0])
+  with_empty_scratch(edit items, (edit all, edit scratch) => {
+    gather_rows_with(edit all, rows, position, edit scratch)
+  })
 }
 
 // Like `gather_rows`, with scratch as for `gather_with`.
@@ -279,7 +286,9 @@ pub fn put_back<T: Any>(edit items: [T], rows: [Int], position: Int) fails MoveE
 
   claim never allocates
 
-  put_back_with(edit items[0..], rows, position, edit items[..0])
+  with_empty_scratch(edit items, (edit all, edit scratch) => {
+    put_back_with(edit all, rows, position, edit scratch)
+  })
 }
 
 // Like `put_back`, with scratch as for `gather_with`.
@@ -380,7 +389,9 @@ pub fn gather_recording<T: Any, E>(
     identical(items, old items)
   }
 
-  gather_recording_with(edit items[0..], position, edit record, edit items[..0], is_selected)
+  with_empty_scratch(edit items, (edit all, edit scratch) => {
+    gather_recording_with(edit all, position, edit record, edit scratch, is_selected)
+  })
 }
 
 // Like `gather_recording`, with scratch as for `gather_with`.
@@ -443,4 +454,14 @@ pub fn rotate_with<T: Plain>(edit items: [T], middle: Int, edit scratch: [T]) ->
 
   rotation.rotate_by_copying(edit items, middle, edit scratch)
   items.size - middle
+}
+
+// Lends all the items and an empty scratch, which is the slice before the first item. An empty
+// array of our own wouldn't do, since we couldn't drop it if the items' type is `must finish`.
+inline fn with_empty_scratch<T: Any, R, E>(
+  edit items: [T],
+  work: fn(edit [T], edit [T]) -> R fails E,
+) -> R fails E {
+  // Slicing both at 0 shows the compiler that they don't overlap.
+  work(edit items[0..], edit items[..0])
 }

@@ -259,8 +259,7 @@ pub fn gather_rows_with<T: Any>(
     is_selected
   })
 
-  proof moves.span_is_inside(items.size, rows, position)
-  first = position - moves.selected_before(rows, position)
+  first = moves.find_span_start(rows, position, proof_only(items.size))
   Span { start: first, end: first + rows.size }
 }
 
@@ -323,8 +322,7 @@ pub fn follow(edit marks: [Int], size: Int, rows: [Int], position: Int) fails Mo
 
   moves.check_move(size, rows, position)
   moves.check_marks(size, marks)
-  proof moves.span_is_inside(size, rows, position)
-  start = position - moves.selected_before(rows, position)
+  start = moves.find_span_start(rows, position, proof_only(size))
   for edit mark in marks { mark = moves.row_after(rows, start, mark, proof_only(size)) }
 }
 
@@ -341,8 +339,7 @@ pub fn follow_back(edit marks: [Int], size: Int, rows: [Int], position: Int) fai
 
   moves.check_move(size, rows, position)
   moves.check_marks(size, marks)
-  proof moves.span_is_inside(size, rows, position)
-  start = position - moves.selected_before(rows, position)
+  start = moves.find_span_start(rows, position, proof_only(size))
   for edit mark in marks { mark = moves.row_before(rows, start, mark, proof_only(size)) }
 }
 
@@ -423,7 +420,7 @@ pub fn gather_recording_with<T: Any, E>(
     identical(items, old items) and identical(scratch, old scratch)
   }
 
-  moves.check_move(items.size, [], position)
+  moves.check_position(items.size, position)
 
   // Recording as `gather` goes would save a pass, but items would have moved before a refusal.
   count = recording.record_rows(items, edit record, is_selected)

@@ -67,11 +67,16 @@ pub spec fn are_followed(from: [Int], to: [Int], size: Int, rows: [Int], positio
     }
 }
 
+// Fails unless the position is a gap in a list of this size.
+pub inline fn check_position(size: Int, position: Int) fails MoveError {
+  if position < 0 or position > size { fail :position_outside }
+}
+
 // Fails with the move's first fault, unless it fits a list of this size.
 pub fn check_move(size: Int, rows: [Int], position: Int) fails MoveError {
   claim succeeds == fits(size, rows, position)
 
-  if position < 0 or position > size { fail :position_outside }
+  check_position(size, position)
   for entry, row in rows {
     if row < 0 or row >= size { fail :row_outside(entry) }
     if entry > 0 and row <= rows[entry - 1] { fail :row_not_ascending(entry) }
@@ -100,6 +105,15 @@ pub fn selected_before(rows: [Int], gap: Int) -> Size {
 
   proof if are_ascending(rows) { count_splits(rows, gap) }
   rows.partition_point(row => row < gap)
+}
+
+// Where the selected items start after gathering.
+internal inline fn find_span_start(rows: [Int], position: Int, size: ProofOnly<Int>) -> Int {
+  proved require fits(size, rows, position)
+  claim result == span_start(rows, position) and has_span(size, rows, result)
+
+  proof span_is_inside(size, rows, position)
+  position - selected_before(rows, position)
 }
 
 // Where the item in `row` is after gathering, if the span starts at `start`.

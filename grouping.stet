@@ -1,8 +1,17 @@
-// Partitions, gathers and rotates stretches of an array in place, while preserving order.
+// Rearranges the items of a slice in place, and keeps their order within each class.
 //
-// A caller's test runs exactly once for each item, from the first to the last. If it fails, the
-// call stops with that failure, and the items are all still there, with each class in order. A
-// slice that's already as it should be isn't written to, and nothing is allocated.
+// - `group`, `partition` and `gather` bring items together by a test, and `rotate` exchanges two
+//   neighboring stretches.
+// - `gather_rows` makes a move, which is some row numbers and a position. `put_back` undoes it, and
+//   `follow` and `follow_back` keep marks on their items. `gather_recording` gathers by a test and
+//   records the rows, so that it can be undone too.
+//
+// Each call that rearranges items has a `_with` form that takes scratch. Nothing is allocated, and
+// a slice that's already as it should be isn't written to.
+//
+// A call that succeeds has run the caller's test exactly once for each item, from the first to the
+// last, and one that fails has run it at most once. If the test fails, the call stops with that
+// failure, and the items are all still there, with each class in order.
 
 pub module
 
@@ -158,51 +167,6 @@ pub fn gather_with<T: Any, E>(
   Span { start, end: position + from_right }
 }
 
-// Moves the selected items to the end, and returns where they start.
-inline fn carry_to_end<T: Any, E>(
-  edit items: [T],
-  edit scratch: [T],
-  is_selected: fn(T) -> Bool fails E,
-) -> Size fails E {
-  claim if succeeds { ask.calls.size == items.size }
-  claim if succeeds {
-    result <= items.size
-      and identical(items[..result], rejected(old items, is_selected))
-      and identical(items[result..], accepted(old items, is_selected))
-  }
-
-  claim keeps_sides(items, old items, is_selected)
-  claim if succeeds and sides.comes_first(sides.back, old items, is_selected) {
-    note_swap never called
-  }
-
-  sweeping.separate(edit items, edit scratch, :back, item => not is_selected(item))
-}
-
-spec fn is_gathered<T: Exact, E>(
-  items: [T],
-  position: Int,
-  is_selected: fn(T) -> Bool fails E,
-) -> Bool {
-  0 <= position <= items.size
-    and sides.comes_first(sides.back, items[..position], is_selected)
-    and is_separated(items[position..], is_selected)
-}
-
-spec fn is_gathering<T: Exact, E>(
-  now: [T],
-  was: [T],
-  position: Int,
-  span: Span,
-  is_selected: fn(T) -> Bool fails E,
-) -> Bool {
-  now.size == was.size
-    and span.start <= position <= span.end <= now.size
-    and identical(now[..span.start], rejected(was[..position], is_selected))
-    and identical(now[span.start..span.end], accepted(was, is_selected))
-    and identical(now[span.end..], rejected(was[position..], is_selected))
-}
-
 // Why a move was refused: `position_outside`, or else `row_outside`, `row_not_ascending` or
 // `mark_outside` with the entry that's at fault.
 pub type MoveError = moves.MoveError
@@ -261,12 +225,6 @@ pub fn gather_rows_with<T: Any>(
 
   first = moves.find_span_start(rows, position, proof_only(items.size))
   Span { start: first, end: first + rows.size }
-}
-
-spec fn is_span_of(span: Span, size: Int, rows: [Int], position: Int) -> Bool {
-  span.start == span_start(rows, position)
-    and span.end == span.start + rows.size
-    and span.end <= size
 }
 
 // Undoes `gather_rows`, given the same move. The items in its span go to the rows, in order, and
@@ -453,6 +411,8 @@ pub fn rotate_with<T: Plain>(edit items: [T], middle: Int, edit scratch: [T]) ->
   items.size - middle
 }
 
+// The rest of this file is private: two helpers, and then the words that the claims above use.
+
 // Lends all the items and an empty scratch, which is the slice before the first item. An empty
 // array of our own wouldn't do, since we couldn't drop it if the items' type is `must finish`.
 inline fn with_empty_scratch<T: Any, R, E>(
@@ -461,4 +421,59 @@ inline fn with_empty_scratch<T: Any, R, E>(
 ) -> R fails E {
   // Slicing both at 0 shows the compiler that they don't overlap.
   work(edit items[0..], edit items[..0])
+}
+
+// Moves the selected items to the end, and returns where they start.
+inline fn carry_to_end<T: Any, E>(
+  edit items: [T],
+  edit scratch: [T],
+  is_selected: fn(T) -> Bool fails E,
+) -> Size fails E {
+  claim if succeeds { ask.calls.size == items.size }
+  claim if succeeds {
+    result <= items.size
+      and identical(items[..result], rejected(old items, is_selected))
+      and identical(items[result..], accepted(old items, is_selected))
+  }
+
+  claim keeps_sides(items, old items, is_selected)
+  claim if succeeds and sides.comes_first(sides.back, old items, is_selected) {
+    note_swap never called
+  }
+
+  sweeping.separate(edit items, edit scratch, :back, item => not is_selected(item))
+}
+
+// Whether the selected items are together at the position already.
+spec fn is_gathered<T: Exact, E>(
+  items: [T],
+  position: Int,
+  is_selected: fn(T) -> Bool fails E,
+) -> Bool {
+  0 <= position <= items.size
+    and sides.comes_first(sides.back, items[..position], is_selected)
+    and is_separated(items[position..], is_selected)
+}
+
+// Whether the span now has the selected items, and each side of it the others from that side of the
+// position, all in order.
+spec fn is_gathering<T: Exact, E>(
+  now: [T],
+  was: [T],
+  position: Int,
+  span: Span,
+  is_selected: fn(T) -> Bool fails E,
+) -> Bool {
+  now.size == was.size
+    and span.start <= position <= span.end <= now.size
+    and identical(now[..span.start], rejected(was[..position], is_selected))
+    and identical(now[span.start..span.end], accepted(was, is_selected))
+    and identical(now[span.end..], rejected(was[position..], is_selected))
+}
+
+// Whether this is the span that a move's rows fill after gathering, in a list of this size.
+spec fn is_span_of(span: Span, size: Int, rows: [Int], position: Int) -> Bool {
+  span.start == span_start(rows, position)
+    and span.end == span.start + rows.size
+    and span.end <= size
 }

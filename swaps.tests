@@ -4,7 +4,7 @@
 
 import ./classes as by_class
 import ./grouping
-import ./tests/model { GaveUp, Item, Shape }
+import ./tests/model { GaveUp, Item, Shape, is_selected, runs }
 
 spec fn swaps() -> Int { note_swap.calls.size }
 
@@ -28,20 +28,13 @@ fn partition_within(limit: Size, edit items: [Item], edit scratch: [Item]) {
 fn gather_within(limit: Size, edit items: [Item], position: Size, edit scratch: [Item]) {
   tested claim took_at_most(limit, items)
 
-  grouping.gather_with(edit items, position, edit scratch, item => item.class == 1)
+  grouping.gather_with(edit items, position, edit scratch, is_selected)
 }
 
 fn rotate_within(limit: Size, edit items: [Item], middle: Size) {
   tested claim took_at_most(limit, items)
 
   grouping.rotate(edit items, middle)
-}
-
-// A list of runs of the given sizes, whose classes count up from 0 and start again at `classes`.
-fn runs(sizes: [Size], classes: Size) -> List<Item> {
-  var all = List<Int>()
-  for number, size in sizes { all.grow_by(size, number % classes) }
-  model.items_of(all)
 }
 
 type RunSize = Int where 0 <= it <= 5000
@@ -159,8 +152,8 @@ test "a grouped list with a few items added takes under one swap for each item" 
 
 // The stretch from the position to the farthest selected item on each side.
 fn reach(items: [Item], position: Size) -> (Int, Int) {
-  first = items.find_where(item => item.class == 1) else position
-  last = items.find_last_where(item => item.class == 1) else -1
+  first = items.find_where(is_selected) else position
+  last = items.find_last_where(is_selected) else -1
   (min(first, position), max(last + 1, position))
 }
 
@@ -177,7 +170,7 @@ test "with room for the selection, gather takes at most 4 swaps for each item in
   place: u8,
 ) {
   before = runs(sizes.map(size => Size(size)), 2)
-  check_few_moves(before, before.size * place / 255, before.count(item => item.class == 1))
+  check_few_moves(before, before.size * place / 255, before.count(is_selected))
 }
 
 test "a queue that wraps around its ring of ranks takes no more swaps" {
@@ -218,7 +211,7 @@ fn gather_between(start: Int, end: Int, edit items: [Item], position: Size, edit
     is_within(left, start, end) and is_within(right, start, end)
   }
 
-  grouping.gather_with(edit items, position, edit scratch, item => item.class == 1)
+  grouping.gather_with(edit items, position, edit scratch, is_selected)
 }
 
 fn check_reach(before: [Item], position: Size) {
@@ -329,13 +322,7 @@ fn record_within(start: Int, end: Int, edit items: [Item], position: Size, scrat
   }
 
   var scratch = model.scratch_of(scratch_size), record = List.filled(items.size, -1)
-  grouping.gather_recording_with(
-    edit items,
-    position,
-    edit record,
-    edit scratch,
-    item => item.class == 1,
-  )
+  grouping.gather_recording_with(edit items, position, edit record, edit scratch, is_selected)
 }
 
 fn check_recording(before: [Item], position: Size, scratch_size: Size) {

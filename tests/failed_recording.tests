@@ -3,7 +3,7 @@
 import grouping {
   MoveError, RecordTooSmall, Span, follow, gather_recording, gather_recording_with, put_back,
 }
-import ./model { GaveUp, Item, Shape }
+import ./model { GaveUp, Item, Shape, SmallSize, is_selected }
 
 // Gathering the odd numbers of the first list at position 0 gives the second, and records the rows.
 const first_list = [7, 2, 9, 4, 3, 8, 6]
@@ -114,7 +114,7 @@ fn check_failure(before: [Item], position: Int, kept: [Int], fatal_id: Int, scra
     seen.push(item.id)
     if item.id == fatal_id { fail GaveUp { id: item.id } }
     selected += item.class
-    item.class == 1
+    is_selected(item)
   }) catch _ {
     expect record == List.filled_by(kept.size, at => if at < selected { -1 } else { kept[at] })
     expect seen == model.ids(seen.size)
@@ -140,15 +140,13 @@ test "every way to fail on up to 5 items, with every earlier move's rows in the 
   }
 }
 
-type SampleSize = Int where 0 <= it <= 3000
-
 test "generated failures leave earlier rows intact or refused" (
   shape: Shape,
   earlier_shape: Shape,
-  size: SampleSize,
-  position: SampleSize,
-  fatal_id: SampleSize,
-  scratch_size: SampleSize,
+  size: SmallSize,
+  position: SmallSize,
+  fatal_id: SmallSize,
+  scratch_size: SmallSize,
   seed: u32,
 ) {
   kept = model.selected_rows(model.sample(earlier_shape, size, 2, seed +% 1))

@@ -1,14 +1,10 @@
 import grouping { Span, gather, gather_with }
-import ./model { GaveUp, Item, Shape }
-
-fn is_selected(item: Item) -> Bool { item.class == 1 }
+import ./model { GaveUp, Item, Shape, is_selected }
 
 // Gathers a copy with each size of scratch, and checks the items, the span and the calls of the
 // test against a plain version.
 fn check_gather(before: [Item], position: Size, scratch_sizes: [Size]) {
-  left = before[..position].filter(item => not is_selected(item))
-  selected = before.filter(is_selected)
-  expected = left + selected + before[position..].filter(item => not is_selected(item))
+  (expected, expected_span) = model.gathered(before, position)
   for scratch_size in scratch_sizes {
     var items = copy before, scratch = model.scratch_of(scratch_size), seen = List<Int>()
     span = gather_with(edit items, position, edit scratch, item => {
@@ -17,7 +13,7 @@ fn check_gather(before: [Item], position: Size, scratch_sizes: [Size]) {
     })
 
     expect items == expected
-    expect span == Span { start: left.size, end: left.size + selected.size }
+    expect span == expected_span
     expect seen == model.ids(before.size)
     expect model.is_intact(scratch)
   }

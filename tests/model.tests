@@ -1,5 +1,6 @@
-// The plain version that the package is compared with, and inputs to compare them on.
+// The plain versions that the package is compared with, and inputs to compare them on.
 
+import grouping { Span }
 import random
 
 // The id is the item's first position, so no two items are equal.
@@ -10,6 +11,8 @@ pub fn items_of(classes: [Int]) -> List<Item> {
 }
 
 pub fn ids(size: Size) -> List<Int> { List.filled_by(size, id => id) }
+
+pub fn letters() -> List<u8> { copy "ABCDEFG".bytes }
 
 pub fn grouped(items: [Item], classes: Size) -> List<Item> {
   ids(classes).flat_map(class => items.filter(item => item.class == class))
@@ -24,6 +27,13 @@ pub fn nth_list(number: Int, size: Size, classes: Size) -> List<Item> {
   items_of(List.filled_by(size, digit => number / classes.pow(digit) % classes))
 }
 
+// A list of runs of the given sizes, whose classes count up from 0 and start again at `classes`.
+pub fn runs(sizes: [Size], classes: Size) -> List<Item> {
+  var all = List<Int>()
+  for number, size in sizes { all.grow_by(size, number % classes) }
+  items_of(all)
+}
+
 pub type Shape =
   | mixed
   | mostly_first
@@ -33,6 +43,9 @@ pub type Shape =
   | nearly_grouped
   | appended
   | grouped
+
+// A size or a position for a generated test that makes many calls on each list.
+pub type SmallSize = Int where 0 <= it <= 3000
 
 pub fn sample(shape: Shape, size: Size, classes: Size, seed: u32 = 1) -> List<Item> {
   var rng = random.new(seed), run_class = 0
@@ -74,7 +87,17 @@ pub fn keeps_each_class(before: [Item], after: [Item], classes: Size) -> Bool {
   after.size == before.size and grouped(after, classes) == grouped(before, classes)
 }
 
-// The rows of the items in class 1, which stands for the selected ones.
+// Class 1 stands for the selected items.
+pub fn is_selected(item: Item) -> Bool { item.class == 1 }
+
 pub fn selected_rows(items: [Item]) -> List<Int> {
-  ids(items.size).filter(row => items[row].class == 1)
+  ids(items.size).filter(row => is_selected(items[row]))
+}
+
+// The list after gathering its selected items at the position, and the span that they fill.
+pub fn gathered(items: [Item], position: Size) -> (List<Item>, Span) {
+  left = items[..position].filter(item => not is_selected(item))
+  selected = items.filter(is_selected)
+  right = items[position..].filter(item => not is_selected(item))
+  (left + selected + right, Span { start: left.size, end: left.size + selected.size })
 }

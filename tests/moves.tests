@@ -3,9 +3,7 @@
 import grouping {
   MoveError, Span, follow, follow_back, gather_rows, gather_rows_with, put_back, put_back_with,
 }
-import ./model { Item, Shape }
-
-fn letters() -> List<u8> { copy "ABCDEFG".bytes }
+import ./model { Item, Shape, SmallSize, letters }
 
 fn check_letters(rows: [Int], position: Int, expected: Str, start: Size, end: Size) {
   var items = letters()
@@ -159,14 +157,12 @@ test "a refusal says what's wrong, and which entry" {
 // whichever comes first, and whatever scratch each is offered.
 fn check_move(before: [Item], position: Size, scratch_sizes: [Size]) {
   rows = model.selected_rows(before)
-  left = before[..position].filter(item => item.class == 0)
-  right = before[position..].filter(item => item.class == 0)
-  gathered = left + rows.map(row => before[row]) + right
+  (gathered, expected_span) = model.gathered(before, position)
   for scratch_size in scratch_sizes {
     var items = copy before, scratch = model.scratch_of(scratch_size)
     span = gather_rows_with(edit items, rows, position, edit scratch)
     expect items == gathered
-    expect span == Span { start: left.size, end: left.size + rows.size }
+    expect span == expected_span
     expect model.is_intact(scratch)
 
     put_back_with(edit items, rows, position, edit scratch)
@@ -199,13 +195,11 @@ test "moves on long lists agree with the model" {
   check_move(before, each(0, 12_345, 40_000), [0, 17_000, 40_000])
 }
 
-type SampleSize = Int where 0 <= it <= 3000
-
 test "generated moves agree with the model" (
   shape: Shape,
-  left_size: SampleSize,
-  right_size: SampleSize,
-  scratch_size: SampleSize,
+  left_size: SmallSize,
+  right_size: SmallSize,
+  scratch_size: SmallSize,
   seed: u32,
 ) {
   check_move(model.sample(shape, left_size + right_size, 2, seed), left_size, [0, scratch_size])

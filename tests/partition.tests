@@ -77,9 +77,7 @@ type Runs = List<RunSize> where it.size <= 12
 type ScratchSize = Int where 0 <= it <= 5000
 
 test "partition agrees with the model on generated runs" (runs: Runs, scratch_size: ScratchSize) {
-  var classes = List<Int>()
-  for number, run_size in runs { classes.grow_by(run_size, number % 2) }
-  check_partition(model.items_of(classes), [0, scratch_size])
+  check_partition(model.runs(runs.map(size => Size(size)), 2), [0, scratch_size])
 }
 
 test "partition parks items in a scratch that has room for them" {

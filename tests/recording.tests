@@ -3,9 +3,7 @@ import grouping {
   MoveError, RecordTooSmall, Span, follow, gather, gather_recording, gather_recording_with,
   gather_rows, put_back,
 }
-import ./model { GaveUp, Item, Shape }
-
-fn letters() -> List<u8> { copy "ABCDEFG".bytes }
+import ./model { GaveUp, Item, Shape, SmallSize, is_selected, letters }
 
 fn blank_record(size: Size) -> List<Int> { List.filled(size, -1) }
 
@@ -128,8 +126,6 @@ test "a test that keeps state selects what it does in gather" {
   expect items == twins and record == [0, 2, 4, 6]
 }
 
-fn is_selected(item: Item) -> Bool { item.class == 1 }
-
 // Compares a recording gather with `gather`, and undoes it. The record has `spare` more entries
 // than it needs, and they all differ, so that any write to one shows.
 fn check_recording(before: [Item], position: Size, spare: Size, scratch_size: Size) {
@@ -192,14 +188,12 @@ test "long lists are gathered and recorded, or refused if the record is one entr
   check_refusal(before, position, before.count(is_selected) - 1, scratch_size)
 }
 
-type SampleSize = Int where 0 <= it <= 3000
-
 test "generated lists are gathered and recorded, or refused" (
   shape: Shape,
-  left_size: SampleSize,
-  right_size: SampleSize,
-  room: SampleSize,
-  scratch_size: SampleSize,
+  left_size: SmallSize,
+  right_size: SmallSize,
+  room: SmallSize,
+  scratch_size: SmallSize,
   seed: u32,
 ) {
   before = model.sample(shape, left_size + right_size, 2, seed)

@@ -1,6 +1,5 @@
 import grouping { rotate, rotate_with }
-
-fn numbers(size: Size) -> List<Int> { List.filled_by(size, i => i) }
+import ./model
 
 fn rotated_numbers(size: Size, middle: Size) -> List<Int> {
   List.filled_by(size, i => (i + middle) % size)
@@ -15,7 +14,7 @@ test "rotate exchanges two stretches of items that own memory" {
 test "rotate is right for every split of every size up to 150" {
   for size in 0..=150 {
     for middle in 0..=size {
-      var items = numbers(size)
+      var items = model.ids(size)
       expect rotate(edit items, middle) == size - middle
       expect items == rotated_numbers(size, middle)
     }
@@ -26,7 +25,7 @@ test "rotate_with gives the same result for every scratch size" {
   size = each(0, 1, 2, 9, 40, 150)
   for middle in 0..=size {
     for scratch_size in 0..=min(middle, size - middle) + 1 {
-      var items = numbers(size), scratch = List.filled(scratch_size, -1)
+      var items = model.ids(size), scratch = List.filled(scratch_size, -1)
       expect rotate_with(edit items, middle, edit scratch) == size - middle
       expect items == rotated_numbers(size, middle)
     }
@@ -35,7 +34,7 @@ test "rotate_with gives the same result for every scratch size" {
 
 fn check_rotate(left_size: Size, right_size: Size) {
   size = left_size + right_size
-  var items = numbers(size)
+  var items = model.ids(size)
   rotate(edit items, left_size)
   expect items == rotated_numbers(size, left_size)
 }
@@ -54,7 +53,7 @@ test "stretches rotate around the sizes where the method changes" {
 }
 
 test "rotate_with uses the scratch for a short side" {
-  var items = numbers(100), scratch = [-1, -1]
+  var items = model.ids(100), scratch = [-1, -1]
   rotate_with(edit items, each(2, 98), edit scratch)
   expect not scratch.has(-1)
 }

@@ -243,12 +243,14 @@ test "a short list of short runs takes one swap for each item between its settle
   check_reach(before, each(0, before.size))
 }
 
-// Gathers the items of class 1 by their rows, or puts back the same move.
+type Call = gather_rows | put_back | gather_recording
+
+// Makes one call for the move of the selected items to the position.
 fn move_within(
   per_item: Size,
   start: Int,
   end: Int,
-  is_undo: Bool,
+  call: Call,
   edit items: [Item],
   position: Size,
   scratch_size: Size,
@@ -260,19 +262,22 @@ fn move_within(
 
   var scratch = model.scratch_of(scratch_size)
   rows = model.selected_rows(items)
-  if is_undo {
-    grouping.put_back_with(edit items, rows, position, edit scratch)
-  } else {
-    grouping.gather_rows_with(edit items, rows, position, edit scratch)
+  match call {
+    :gather_rows => grouping.gather_rows_with(edit items, rows, position, edit scratch)
+    :put_back => grouping.put_back_with(edit items, rows, position, edit scratch)
+    :gather_recording => {
+      var record = List.filled(items.size, -1)
+      grouping.gather_recording_with(edit items, position, edit record, edit scratch, is_selected)
+    }
   }
 }
 
-// Both directions have to stay in reach, and take at most this many swaps for each item there.
+// Each of the calls has to stay in reach, and take at most this many swaps for each item there.
 fn check_moves(per_item: Size, before: [Item], position: Size, scratch_size: Size) {
   (start, end) = reach(before, position)
-  for is_undo in [false, true] {
+  for call in Call.all {
     var items = copy before
-    move_within(per_item, start, end, is_undo, edit items, position, scratch_size)
+    move_within(per_item, start, end, call, edit items, position, scratch_size)
   }
 }
 
@@ -313,35 +318,4 @@ test "each doubling of the rows beyond that takes at most one more swap for each
   position = each(0, classes.size)
   before = model.items_of(if position == 0 { classes.reversed() } else { classes })
   check_moves(4 + doublings, before, position, 0)
-}
-
-fn record_within(start: Int, end: Int, edit items: [Item], position: Size, scratch_size: Size) {
-  tested claim took_at_most(4 * (end - start), items)
-  tested claim before note_swap<Item>(left, right) {
-    is_within(left, start, end) and is_within(right, start, end)
-  }
-
-  var scratch = model.scratch_of(scratch_size), record = List.filled(items.size, -1)
-  grouping.gather_recording_with(edit items, position, edit record, edit scratch, is_selected)
-}
-
-fn check_recording(before: [Item], position: Size, scratch_size: Size) {
-  (start, end) = reach(before, position)
-  var items = copy before
-  record_within(start, end, edit items, position, scratch_size)
-}
-
-test "a recording gather takes at most 4 swaps for each item in reach, and none beyond it" (
-  sizes: ShortRuns,
-  place: u8,
-  scratch_size: u8,
-) {
-  before = runs(sizes.map(size => Size(size)), 2)
-  check_recording(before, before.size * place / 255, scratch_size)
-}
-
-test "it does so for 16,000 rows, and for more if the scratch has room for them" {
-  selected = each(16_000, 18_000)
-  before = model.items_of(List.filled_by(2 * selected, at => at % 2))
-  check_recording(before, each(0, before.size), if selected > 16_000 { selected } else { 0 })
 }

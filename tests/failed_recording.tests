@@ -1,9 +1,42 @@
-// What a recording gather leaves in the record when it fails, and what that does to an undo that
-// was kept there. A numbered case is one that the bug's ticket gave.
+// A recording gather that fails: which failure it reports, what it leaves in the record, and what
+// that does to an undo that was kept there.
 import grouping {
   MoveError, RecordTooSmall, Span, follow, gather_recording, gather_recording_with, put_back,
 }
-import ./model { GaveUp, Item, Shape, SmallSize, is_selected }
+import ./model { GaveUp, Item, Shape, SmallSize, is_selected, letters }
+
+test "case 5: a record that's too small is refused, with the room that it needs" {
+  var items = letters(), record = model.ids(each(2, 0))
+  expect gather_recording(edit items, 3, edit record, letter => {
+    letter is 'C'..='E'
+  }) fails RecordTooSmall { selected: 3 }
+
+  expect items == letters()
+}
+
+test "case 6: a position outside the list is refused before the test is run" {
+  position = each(8, -1, Int.min_value(), Int.max_value())
+  var items = letters(), record = model.ids(0), runs = 0
+  expect gather_recording(edit items, position, edit record, letter => {
+    runs += 1
+    letter is 'C'..='E'
+  }) fails MoveError.position_outside
+
+  expect items == letters() and runs == 0
+}
+
+test "a refusal says how much room is needed" {
+  expect "{RecordTooSmall { selected: 1 }}" == "the record needs room for 1 row"
+  expect "{RecordTooSmall { selected: 3 }}" == "the record needs room for 3 rows"
+}
+
+test "the test's own failure comes through, even if it's of one of the call's types" {
+  var items = letters(), record = model.ids(7)
+  expect gather_recording(edit items, 0, edit record, letter => {
+    if letter == 'D' { fail MoveError.mark_outside(9) }
+    true
+  }) fails MoveError.mark_outside(9)
+}
 
 // Gathering the odd numbers of the first list at position 0 gives the second, and records the rows.
 const first_list = [7, 2, 9, 4, 3, 8, 6]
@@ -105,25 +138,39 @@ test "case 6: a record that's one entry short for every tenth row of a million" 
 }
 
 // Offers a record that holds the rows of an earlier gather, with a test that gives up on the item
-// `fatal_id` if there is one. If the call fails, the record has to start with a -1 for each item
-// that the test selected, and the earlier rows have to be intact or refused.
-fn check_failure(before: [Item], position: Int, kept: [Int], fatal_id: Int, scratch_size: Size) {
+// `fatal_id` if there is one. If there's any reason to fail, the call has to report the first, and
+// leave the items and the scratch alone. The record then has to start with a -1 for each item that
+// the test selected, and the earlier rows have to be intact or refused.
+fn check_failure(before: [Item], position: Int, kept: [Int], fatal_id: Size, scratch_size: Size) {
+  fits = 0 <= position <= before.size
+  answered = if fits { min(fatal_id, before.size) } else { 0 }
+  selected = before[..answered].count(is_selected)
+
   var items = copy before, record = copy kept, scratch = model.scratch_of(scratch_size)
-  var seen = List<Int>(), selected = 0
+  var seen = List<Int>()
   _ = gather_recording_with(edit items, position, edit record, edit scratch, item => {
     seen.push(item.id)
     if item.id == fatal_id { fail GaveUp { id: item.id } }
-    selected += item.class
     is_selected(item)
-  }) catch _ {
+  }) catch failure {
+    if not fits {
+      expect failure is MoveError.position_outside
+      expect seen.is_empty()
+    } else if fatal_id < before.size {
+      expect failure is GaveUp { id } and id == fatal_id
+      expect seen == model.ids(fatal_id + 1)
+    } else {
+      expect failure is RecordTooSmall { selected: needed } and needed == selected
+      expect selected > kept.size and seen == model.ids(before.size)
+    }
+
     expect record == List.filled_by(kept.size, at => if at < selected { -1 } else { kept[at] })
-    expect seen == model.ids(seen.size)
     expect items == before and scratch == model.scratch_of(scratch_size)
     if record != kept { expect put_back(edit items, record, 0) fails :row_outside(0) }
     return
   }
 
-  expect 0 <= position <= before.size and fatal_id >= before.size and selected <= kept.size
+  expect fits and fatal_id >= before.size and selected <= kept.size
 }
 
 test "every way to fail on up to 5 items, with every earlier move's rows in the record" {
@@ -138,6 +185,46 @@ test "every way to fail on up to 5 items, with every earlier move's rows in the 
       }
     }
   }
+}
+
+test "every record that's too small is refused, for every selection of up to 8 items" {
+  for size in 0..=8 {
+    for number in 0..1 << size {
+      before = model.nth_list(number, size, 2)
+      for position in 0..=size {
+        for scratch_size in [0, 2, 8] {
+          for room in 0..before.count(is_selected) {
+            check_failure(before, position, model.ids(room), size, scratch_size)
+          }
+        }
+      }
+    }
+  }
+}
+
+test "a record that's one entry short for a long list is refused" {
+  set_time_limit(120s)
+  before = model.sample(each(Shape.all), 40_000, 2)
+  kept = model.ids(before.count(is_selected) - 1)
+  check_failure(before, each(0, 12_345, 40_000), kept, before.size, each(0, 17_000))
+}
+
+// With the smaller records, the test fails both before the room runs out and after.
+test "a test that fails stops a recording gather and changes no item, however small the record" {
+  kept = model.ids(each(0, 1000, 20_000))
+  check_failure(model.sample(:mixed, 20_000, 2), 500, kept, each(0, 700, 19_999), each(0, 17_000))
+}
+
+test "a generated record is refused exactly if it's too small" (
+  shape: Shape,
+  left_size: SmallSize,
+  right_size: SmallSize,
+  room: SmallSize,
+  scratch_size: SmallSize,
+  seed: u32,
+) {
+  before = model.sample(shape, left_size + right_size, 2, seed)
+  check_failure(before, left_size, model.ids(room), before.size, scratch_size)
 }
 
 test "generated failures leave earlier rows intact or refused" (

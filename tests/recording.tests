@@ -1,9 +1,8 @@
-// A gather that records its rows. A numbered case is one that the feature's ticket gave.
+// A recording gather that succeeds. Those that fail are in failed_recording.tests.
 import grouping {
-  MoveError, RecordTooSmall, Span, follow, gather, gather_recording, gather_recording_with,
-  gather_rows, put_back,
+  Span, follow, gather, gather_recording, gather_recording_with, gather_rows, put_back,
 }
-import ./model { GaveUp, Item, Shape, SmallSize, is_selected, letters }
+import ./model { Item, Shape, SmallSize, is_selected, letters }
 
 fn blank_record(size: Size) -> List<Int> { List.filled(size, -1) }
 
@@ -57,32 +56,11 @@ test "on part of a list, the span and the recorded rows count from the part's st
   expect numbers == [9, 8, 7, 2, 5, 4, 3, 1, 0]
 }
 
-fn is_in_middle(letter: u8) -> Bool { letter is 'C'..='E' }
-
 test "case 5: rows that needn't move are recorded too" {
   var items = letters(), record = blank_record(3)
-  expect gather_recording(edit items, 3, edit record, is_in_middle) == Span { start: 2, end: 5 }
+  span = gather_recording(edit items, 3, edit record, letter => letter is 'C'..='E')
+  expect span == Span { start: 2, end: 5 }
   expect items == letters() and record == [2, 3, 4]
-}
-
-test "case 5: a record that's too small is refused, with the room that it needs" {
-  var items = letters(), record = blank_record(each(2, 0))
-  expect gather_recording(edit items, 3, edit record, is_in_middle) fails RecordTooSmall {
-    selected: 3,
-  }
-
-  expect items == letters()
-}
-
-test "case 6: a position outside the list is refused before the test is run" {
-  position = each(8, -1, Int.min_value(), Int.max_value())
-  var items = letters(), record = blank_record(0), runs = 0
-  expect gather_recording(edit items, position, edit record, letter => {
-    runs += 1
-    is_in_middle(letter)
-  }) fails MoveError.position_outside
-
-  expect items == letters() and runs == 0
 }
 
 test "case 7: every tenth row of a million, with no scratch" {
@@ -94,19 +72,6 @@ test "case 7: every tenth row of a million, with no scratch" {
   expect record == List.filled_by(100_000, entry => entry * 10)
   put_back(edit items, record, position)
   expect items == model.ids(size)
-}
-
-test "a refusal says how much room is needed" {
-  expect "{RecordTooSmall { selected: 1 }}" == "the record needs room for 1 row"
-  expect "{RecordTooSmall { selected: 3 }}" == "the record needs room for 3 rows"
-}
-
-test "the test's own failure comes through, even if it's of one of the call's types" {
-  var items = letters(), record = blank_record(7)
-  expect gather_recording(edit items, 0, edit record, letter => {
-    if letter == 'D' { fail MoveError.mark_outside(9) }
-    true
-  }) fails MoveError.mark_outside(9)
 }
 
 test "a test that keeps state selects what it does in gather" {
@@ -150,29 +115,13 @@ fn check_recording(before: [Item], position: Size, spare: Size, scratch_size: Si
   expect items == before
 }
 
-// A record with too little room has to be refused, with the items and the scratch as they were.
-fn check_refusal(before: [Item], position: Size, room: Size, scratch_size: Size) {
-  var items = copy before, record = blank_record(room), scratch = model.scratch_of(scratch_size)
-  var seen = List<Int>()
-  expect gather_recording_with(edit items, position, edit record, edit scratch, item => {
-    seen.push(item.id)
-    is_selected(item)
-  }) fails RecordTooSmall { selected } and selected == before.count(is_selected)
-
-  expect seen == model.ids(before.size)
-  expect items == before and scratch == model.scratch_of(scratch_size)
-}
-
-test "every selection of up to 8 items, at every position, with every size of record" {
+test "every selection of up to 8 items is gathered and recorded, at every position" {
   for size in 0..=8 {
     for number in 0..1 << size {
       before = model.nth_list(number, size, 2)
       for position in 0..=size {
         for scratch_size in [0, 2, 8] {
           for spare in 0..=2 { check_recording(before, position, spare, scratch_size) }
-          for room in 0..before.count(is_selected) {
-            check_refusal(before, position, room, scratch_size)
-          }
         }
       }
     }
@@ -180,43 +129,21 @@ test "every selection of up to 8 items, at every position, with every size of re
 }
 
 // Many of these select more rows on one side than can be moved in one block.
-test "long lists are gathered and recorded, or refused if the record is one entry short" {
+test "long lists are gathered and recorded" {
   set_time_limit(120s)
   before = model.sample(each(Shape.all), 40_000, 2)
   (position, scratch_size) = (each(0, 12_345, 40_000), each(0, 17_000))
   check_recording(before, position, 1, scratch_size)
-  check_refusal(before, position, before.count(is_selected) - 1, scratch_size)
 }
 
-test "generated lists are gathered and recorded, or refused" (
+test "generated lists are gathered and recorded" (
   shape: Shape,
   left_size: SmallSize,
   right_size: SmallSize,
-  room: SmallSize,
+  spare: SmallSize,
   scratch_size: SmallSize,
   seed: u32,
 ) {
   before = model.sample(shape, left_size + right_size, 2, seed)
-  selected = before.count(is_selected)
-  if room >= selected {
-    check_recording(before, left_size, room - selected, scratch_size)
-  } else {
-    check_refusal(before, left_size, room, scratch_size)
-  }
-}
-
-// With the smaller records, the test fails both before the room runs out and after.
-test "a test that fails stops the call and changes no item, however small the record" {
-  before = model.sample(:mixed, 20_000, 2)
-  (last_id, scratch_size) = (each(0, 700, 19_999), each(0, 17_000))
-  var items = copy before, scratch = model.scratch_of(scratch_size), seen = List<Int>()
-  var record = blank_record(each(0, 1000, 20_000))
-  expect gather_recording_with(edit items, 500, edit record, edit scratch, item => {
-    seen.push(item.id)
-    if item.id == last_id { fail GaveUp { id: item.id } }
-    is_selected(item)
-  }) fails GaveUp { id } and id == last_id
-
-  expect seen == model.ids(last_id + 1)
-  expect items == before and scratch == model.scratch_of(scratch_size)
+  check_recording(before, left_size, spare, scratch_size)
 }

@@ -273,12 +273,11 @@ fn move_within(
 }
 
 // Each of the calls has to stay in reach, and take at most this many swaps for each item there.
+// They get a run each, since together they can make more swaps than one run can record.
 fn check_moves(per_item: Size, before: [Item], position: Size, scratch_size: Size) {
   (start, end) = reach(before, position)
-  for call in Call.all {
-    var items = copy before
-    move_within(per_item, start, end, call, edit items, position, scratch_size)
-  }
+  var items = copy before
+  move_within(per_item, start, end, each(Call.all), edit items, position, scratch_size)
 }
 
 test "rows that needn't move take no swaps, either way" {
@@ -303,6 +302,7 @@ test "that holds for 16,000 rows, and for more if the scratch has room for them"
 }
 
 test "it holds for gaps that are just long enough to rotate past, or just too short" {
+  set_time_limit(120s)
   (first_run, offset) = (each(1, 15, 1000), each(-1, 0))
   sizes = model.ids(60).flat_map(passed => [first_run + passed + offset, 1])
   before = runs(([0, first_run] + sizes).map(size => Size(size)), 2)

@@ -75,7 +75,7 @@ fn give_up_on_runs(first: Size, second: Size, last_id: Size, scratch_size: Size)
 }
 
 // The proofs of no swaps are only about calls that succeed.
-test "it takes none if the test fails, either" {
+test "what's grouped already takes no swaps even if the test fails" {
   (first, second) = (each(10, 20_000), each(100, 20_000))
   size = first + second
   give_up_on_runs(first, second, each(0, 70, size / 2, size - 1), each(0, 20_000))
@@ -103,24 +103,24 @@ test "a rotation takes one swap for each item, and none if a side is empty" (
   check_rotation_swaps(left, right)
 }
 
-test "so does a rotation past a few items" {
+test "a rotation past a few items takes about one swap for each item" {
   few = each(1, 2, 15, 16, 127)
   check_rotation_swaps(few, 3000)
   check_rotation_swaps(3000, few)
 }
 
-test "so does one whose sides differ by a few items" {
+test "a rotation whose sides differ by a few items takes about one swap for each item" {
   (side, few) = (each(512, 3000), each(1, 2, 15, 16))
   check_rotation_swaps(side, side + few)
   check_rotation_swaps(2 * side + few, side)
 }
 
-test "a block takes one swap for each item, and two more to join a grouped prefix" {
+test "grouping a block takes one swap for each item, and two more to join a grouped prefix" {
   var items = model.sample(each(Shape.all), 16_384, 4), scratch = model.scratch_of(each(0, 4096))
   group_within((1 + 2) * items.size, edit items, edit scratch)
 }
 
-test "a shuffled list takes one swap for each item, or three if it's dealt to pages" {
+test "grouping a shuffled list takes one swap for each item, or three if it's dealt to pages" {
   var short = model.sample(:mixed, 16_384, 4), long = model.sample(:mixed, 20_000, 4)
   var scratch = model.scratch_of(each(0, 256))
   group_within(short.size, edit short, edit scratch)
@@ -173,28 +173,28 @@ test "with room for the selection, gather takes at most 4 swaps for each item in
   check_few_moves(before, before.size * place / 255, before.count(is_selected))
 }
 
-test "a queue that wraps around its ring of ranks takes no more swaps" {
+test "gather keeps to 4 swaps for each item when its queue wraps around the ring of ranks" {
   check_few_moves(runs([64, 2528, 1405, 100], 2), 0, 2628)
 }
 
-test "up to 4,000 selected items take as few swaps with any scratch" {
+test "gather keeps to 4 swaps for each item with 4,000 selected, whatever the scratch" {
   spacing = each(2, 3, 25)
   before = model.items_of(List.filled_by(4000 * spacing, at => Int(at % spacing == 1)))
   check_few_moves(before, each(0, before.size / 3, before.size), each(0, 300))
 }
 
-test "so do up to 16,000, and more if the scratch has room for them" {
+test "gather keeps to 4 swaps for each item with 16,000 selected, or more that fit the scratch" {
   selected = each(16_000, 18_000)
   before = model.items_of(List.filled_by(2 * selected, at => at % 2))
   check_few_moves(before, each(0, before.size), if selected > 16_000 { selected } else { 0 })
 }
 
-test "a few long runs take about one swap for each item in reach, however long they are" {
+test "gathering a few runs takes about one swap for each item in reach, however long they are" {
   var items = runs([10, 9000, 9000, 9000, 18_000, 10], 2), scratch = model.scratch_of(0)
   gather_within(items.size * 5 / 4, edit items, items.size, edit scratch)
 }
 
-test "each doubling of the selection beyond that takes at most one more swap for each item" {
+test "each doubling of gather's selection beyond 16,000 adds at most one swap for each item" {
   doublings = each(1, 2)
   var items = model.items_of(List.filled_by(32_000 << doublings, at => at % 2))
   var scratch = model.scratch_of(0)
@@ -230,11 +230,11 @@ test "gather never swaps an item that's beyond its reach" (sizes: ShortRuns, pla
   check_reach(before, before.size * place / 255)
 }
 
-test "the ends are left alone even when nearly everything is selected" {
+test "gather leaves the ends alone even when nearly everything is selected" {
   check_reach(runs([3, 40, 1, 60, 1, 40, 3], 2), each(0..=148))
 }
 
-test "a short list of short runs takes one swap for each item between its settled ends" {
+test "partitioning a few short runs takes one swap for each item between the settled ends" {
   head = each(0, 1, 13)
   before = model.items_of(List.filled(head, 0) + [1, 1, 0].repeat(15) + List.filled(5, 1))
   var items = copy before, scratch = model.scratch_of(0)
@@ -280,13 +280,13 @@ fn check_moves(per_item: Size, before: [Item], position: Size, scratch_size: Siz
   move_within(per_item, start, end, each(Call.all), edit items, position, scratch_size)
 }
 
-test "rows that needn't move take no swaps, either way" {
+test "rows that needn't move take no swaps to gather, record or put back" {
   selected = each(0, 3, 20_000)
   before = runs([2, selected, 2], 2)
   check_moves(0, before, 2 + each(0, selected / 3, selected), each(0, 2, selected))
 }
 
-test "moving rows either way takes at most 4 swaps for each item in reach, and none beyond it" (
+test "a move takes at most 4 swaps for each item in reach, and none beyond it" (
   sizes: ShortRuns,
   place: u8,
   scratch_size: u8,
@@ -295,13 +295,13 @@ test "moving rows either way takes at most 4 swaps for each item in reach, and n
   check_moves(4, before, before.size * place / 255, scratch_size)
 }
 
-test "that holds for 16,000 rows, and for more if the scratch has room for them" {
+test "a move keeps to 4 swaps for each item with 16,000 rows, or more that fit the scratch" {
   (selected, spacing) = (each(16_000, 18_000), each(2, 5))
   before = model.items_of(List.filled_by(spacing * selected, at => Int(at % spacing == 1)))
   check_moves(4, before, each(0, before.size), if selected > 16_000 { selected } else { 0 })
 }
 
-test "it holds for gaps that are just long enough to rotate past, or just too short" {
+test "a move keeps to 4 swaps for each item when its gaps are barely or not quite rotated past" {
   set_time_limit(120s)
   (first_run, offset) = (each(1, 15, 1000), each(-1, 0))
   sizes = model.ids(60).flat_map(passed => [first_run + passed + offset, 1])
@@ -312,7 +312,7 @@ test "it holds for gaps that are just long enough to rotate past, or just too sh
 }
 
 // Each level of putting back moves all of the long gap.
-test "each doubling of the rows beyond that takes at most one more swap for each item" {
+test "each doubling of a move's rows beyond 16,000 adds at most one swap for each item" {
   doublings = each(1, 2)
   classes = List.filled_by(16_000 << doublings, at => Int(at % 1000 > 0)) + List.filled(60_000, 0)
   position = each(0, classes.size)

@@ -21,14 +21,14 @@ fn check(name: Str, stretch: [Int], low: Int, high: Int, belongs: fn(Int) -> Boo
 
 fn numbers() -> List<Int> { List.filled_by(size, number => number) }
 
-// The ticket's case 7.
+// Moving three rows a few places mustn't take longer because the list is long.
 fn move_a_few_places() {
   var items = numbers()
   (rows, position) = ([5_000_000, 5_000_002, 5_000_006], 5_000_010)
   span = grouping.gather_rows(edit items, rows, position)
-  if (span.start, span.end) != (5_000_007, 5_000_010) { panic("case 7 has a wrong span") }
+  if (span.start, span.end) != (5_000_007, 5_000_010) { panic("a short move has a wrong span") }
   if items[5_000_000..5_000_010].map(n => n - 5_000_000) != [1, 3, 4, 5, 7, 8, 9, 0, 2, 6] {
-    panic("case 7 has a wrong order")
+    panic("a short move has a wrong order")
   }
 
   // These would take minutes if each went over the whole list.

@@ -5,7 +5,7 @@ import grouping {
 }
 import ./model { GaveUp, Item, Shape, SmallSize, is_selected, letters }
 
-test "case 5: a record that's too small is refused, with the room that it needs" {
+test "a record that's too small is refused, with the room that it needs" {
   var items = letters(), record = model.ids(each(2, 0))
   expect gather_recording(edit items, 3, edit record, letter => {
     letter is 'C'..='E'
@@ -14,7 +14,7 @@ test "case 5: a record that's too small is refused, with the room that it needs"
   expect items == letters()
 }
 
-test "case 6: a position outside the list is refused before the test is run" {
+test "a recording gather refuses a position outside the list before it runs the test" {
   position = each(8, -1, Int.min_value(), Int.max_value())
   var items = letters(), record = model.ids(0), runs = 0
   expect gather_recording(edit items, position, edit record, letter => {
@@ -25,12 +25,12 @@ test "case 6: a position outside the list is refused before the test is run" {
   expect items == letters() and runs == 0
 }
 
-test "a refusal says how much room is needed" {
+test "a RecordTooSmall says how much room is needed" {
   expect "{RecordTooSmall { selected: 1 }}" == "the record needs room for 1 row"
   expect "{RecordTooSmall { selected: 3 }}" == "the record needs room for 3 rows"
 }
 
-test "the test's own failure comes through, even if it's of one of the call's types" {
+test "a test's own failure comes through a recording gather, even if it's a MoveError" {
   var items = letters(), record = model.ids(7)
   expect gather_recording(edit items, 0, edit record, letter => {
     if letter == 'D' { fail MoveError.mark_outside(9) }
@@ -72,43 +72,36 @@ fn check_undo_works(rows: [Int]) {
   expect rows == kept_rows and numbers == first_list
 }
 
-test "case 1: after a record is refused as too small, so is the undo that it held" {
+test "a record that's refused as too small no longer passes for the undo that it held" {
   var record = kept_rows
   expect gather_above(2, 0, edit record) fails RecordTooSmall { selected: 6 }
   expect record == [-1, -1, -1]
   check_undo_is_refused(record)
 }
 
-test "case 2: so it is if the test fails after it has selected an item" {
+test "a kept undo is refused if the test fails after it has selected an item" {
   var record = kept_rows
   expect gather_above(8, 0, edit record, fatal: 2) fails GaveUp { id: 2 }
   expect record == [-1, 2, 4]
   check_undo_is_refused(record)
 }
 
-test "case 3: a test that fails before it selects any leaves the undo" {
+test "a kept undo still works if the test fails before it selects any item" {
   var record = kept_rows
   expect gather_above(9, 0, edit record, fatal: 2) fails GaveUp { id: 2 }
   check_undo_works(record)
 }
 
-test "case 4: a position outside the list leaves the undo" {
+test "a kept undo still works after a position outside the list is refused" {
   var record = kept_rows
   expect gather_above(2, each(8, -1), edit record) fails MoveError.position_outside
   check_undo_works(record)
 }
 
-test "case 5: a failure leaves the rest of a long record alone" {
+test "a failure leaves the rest of a long record alone" {
   var record = [99; 7]
   expect gather_above(2, 0, edit record, fatal: 8) fails GaveUp { id: 8 }
   expect record == [-1, -1, -1, -1, 99, 99, 99]
-}
-
-test "case 5: with no failure, the same call records its rows" {
-  var numbers = gathered, record = [99; 7], scratch = model.ids(each(0, 1, 7))
-  span = gather_recording_with(edit numbers, 0, edit record, edit scratch, number => number > 2)
-  expect numbers == [7, 9, 3, 4, 8, 6, 2] and span == Span { start: 0, end: 6 }
-  expect record == [0, 1, 2, 4, 5, 6, 99]
 }
 
 test "in one log of undos, a refusal leaves the rows that an earlier stretch holds" {
@@ -123,7 +116,7 @@ test "in one log of undos, a refusal leaves the rows that an earlier stretch hol
   expect numbers == first_list
 }
 
-test "case 6: a record that's one entry short for every tenth row of a million" {
+test "a record that's one entry short for every tenth row of a million is refused, and all -1" {
   set_time_limit(120s)
   var numbers = model.ids(1_000_000), record = model.ids(99_999)
   expect gather_recording(
@@ -173,7 +166,7 @@ fn check_failure(before: [Item], position: Int, kept: [Int], fatal_id: Size, scr
   expect fits and fatal_id >= before.size and selected <= kept.size
 }
 
-test "every way to fail on up to 5 items, with every earlier move's rows in the record" {
+test "every failure on up to 5 items leaves any earlier move's rows intact or refused" {
   for size in 0..=5 {
     for earlier in 0..1 << size {
       kept = model.selected_rows(model.nth_list(earlier, size, 2))

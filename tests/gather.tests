@@ -25,7 +25,7 @@ test "selected letters come together at the position" {
   expect letters.utf8() == "acdBEGfh"
 }
 
-test "the form with no scratch also runs the test once for each item, in order" {
+test "gather with no scratch runs the test once for each item, in order" {
   var items = model.sample(each(Shape.all), each(0, 1, 100, 17_000), 2), seen = List<Int>()
   gather(edit items, each(0, items.size / 2, items.size), item => {
     seen.push(item.id)
@@ -76,14 +76,14 @@ fn check_failure(before: [Item], position: Size, scratch_size: Size, last_id: Si
   expect model.is_intact(scratch)
 }
 
-test "a test that fails leaves every item there, selected and unselected ones in order" {
+test "if gather's test fails, every item is there, with selected and unselected ones in order" {
   before = model.sample(each(Shape.all), 12_000, 2)
   check_failure(before, 6000, each(0, 12_000), each(0, 700, 5999, 6000, 11_999))
 }
 
 // A side of over 16,320 items is swept as the test sees it, so the failure finds a queue that's in
 // order, ranked or parked. If half of the items are selected, each side is two blocks.
-test "so does one that fails while a long side is being swept" {
+test "if gather's test fails while a long side is being swept, every item is there and in order" {
   set_time_limit(120s)
   before = model.sample(each(:mixed, :mostly_first, :mostly_last, :runs), 72_000, 2)
   last_id = each(0, 36_000) + each(0, 64, 9000, 35_999)

@@ -34,7 +34,7 @@ test "grouping by the last digit and then by the first sorts the numbers" {
   expect numbers == [11, 12, 13, 21, 22, 23]
 }
 
-test "the form with no scratch also runs the test once for each item, in order" {
+test "group with no scratch runs the test once for each item, in order" {
   var items = model.sample(each(Shape.all), each(0, 1, 100, 17_000), 3), seen = List<Int>()
   group<Item, 3>(edit items, item => {
     seen.push(item.id)
@@ -123,14 +123,14 @@ fn check_failure<classes>(before: [Item], scratch_size: Size, last_id: Size) {
   expect model.is_intact(scratch)
 }
 
-test "a test that fails leaves every item there, and each class in order" {
+test "if group's test fails, every item is there, and each class is in order" {
   size = each(9000, 18_000)
   before = model.sample(each(Shape.all), size, 3)
   check_failure<3>(before, each(0, 800, 9000), each(0, 1, 200, 700, 5000, size - 1))
 }
 
 // The second block starts at 262,144, and its head is 192 items long.
-test "so does one that fails in a later block, whether that's sorted or dealt to pages" {
+test "each class is kept if group's test fails in a later block, sorted or dealt to pages" {
   set_time_limit(120s)
   (size, last_id) = each(
     (270_000, 269_999),
@@ -143,14 +143,14 @@ test "so does one that fails in a later block, whether that's sorted or dealt to
 }
 
 // With 256 classes and no scratch, a block has 65,536 items.
-test "so does one that fails when some blocks have been joined and others are waiting" {
+test "each class is kept if group's test fails when some blocks are joined and others are waiting" {
   set_time_limit(120s)
   check_failure<256>(model.sample(:mixed, 220_000, 256), 0, each(140_000, 210_000))
 }
 
 type PagedSize = Int where 16_385 <= it <= 24_000
 
-test "so does one that fails anywhere in a block of pages" (
+test "each class is kept if group's test fails anywhere in a block of pages" (
   shape: Shape,
   size: PagedSize,
   place: u16,

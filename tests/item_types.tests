@@ -5,7 +5,7 @@ fn labels(size: Size) -> List<Text> {
   List.filled_by(size, n => "task number {n * n % 1009} of {n}")
 }
 
-test "items that own memory, with scratch that does too" {
+test "items that own memory are grouped and partitioned, with scratch that owns memory too" {
   before = labels(9000)
   var scratch = List.filled<Text>(each(0, 1000, 9000), "spare")
   var grouped = copy before, partitioned = copy before
@@ -16,7 +16,7 @@ test "items that own memory, with scratch that does too" {
   expect scratch.all(label => label == "spare")
 }
 
-test "items that borrow" {
+test "items that borrow are partitioned and grouped" {
   line: Text = "one three two seven six"
   var words: List<Str> = line.words().list(), scratch: List<Str> = ["", ""]
   expect grouping.partition_with(edit words, edit scratch, word => word.size > 3) == 2
@@ -27,7 +27,7 @@ test "items that borrow" {
 
 unique type Ticket { number: Int }
 
-test "items that can't be copied" {
+test "items that can't be copied are grouped, gathered and rotated" {
   var tickets = List.filled_by(6, number => Ticket { number })
   grouping.group<Ticket, 3>(edit tickets, ticket => ticket.number % 3)
   expect tickets.map(ticket => ticket.number) == [0, 3, 1, 4, 2, 5]
@@ -37,7 +37,7 @@ test "items that can't be copied" {
   expect tickets.map(ticket => ticket.number) == [4, 2, 5, 0, 1, 3]
 }
 
-test "rows of each of those kinds are gathered and put back" {
+test "items that own memory, borrow or can't be copied are gathered by row and put back" {
   (rows, position) = ([0, 2, 5], 4)
   var owned = labels(6), scratch = List.filled<Text>(each(0, 3), "spare")
   var words: List<Str> = "a b c d e f".words().list()
@@ -57,7 +57,7 @@ test "rows of each of those kinds are gathered and put back" {
   expect tickets.map(ticket => ticket.number) == [0, 1, 2, 3, 4, 5]
 }
 
-test "a gather records the rows of each of those kinds" {
+test "a gather records the rows of items that own memory, borrow or can't be copied" {
   var owned = labels(6), scratch = List.filled<Text>(each(0, 3), "spare")
   var words: List<Str> = "a b c d e f".words().list()
   var tickets = List.filled_by(6, number => Ticket { number })

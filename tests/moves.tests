@@ -1,4 +1,4 @@
-// Moving rows by number. A numbered case is one that the feature's ticket gave. Case 7 is in
+// Moving rows by number, undoing that, and following marks. A short move in a very long list is in
 // test/large.stet and hosts/c/protected.c.
 import grouping {
   MoveError, Span, follow, follow_back, gather_rows, gather_rows_with, put_back, put_back_with,
@@ -13,7 +13,7 @@ fn check_letters(rows: [Int], position: Int, expected: Str, start: Size, end: Si
   expect items == letters()
 }
 
-test "case 1: one move serves for parallel columns" {
+test "one move serves for parallel columns" {
   check_letters([0, 2, 6], 4, "BDACGEF", 2, 5)
 
   var column = [10, 20, 30, 40, 50, 60, 70]
@@ -23,7 +23,7 @@ test "case 1: one move serves for parallel columns" {
   expect column == [10, 20, 30, 40, 50, 60, 70]
 }
 
-test "case 2: marks follow their items, either way" {
+test "marks follow their items, either way" {
   var marks = [6, 0, 3, 3, 4, 1], every_row = [0, 1, 2, 3, 4, 5, 6]
   follow(edit marks, 7, [0, 2, 6], 4)
   expect marks == [4, 2, 1, 1, 5, 0]
@@ -46,12 +46,12 @@ test "two moves are undone in reverse order, and so are their marks" {
   expect items == letters() and marks == [1, 6]
 }
 
-test "case 3: rows go to either end" {
+test "rows are gathered at either end of the list" {
   check_letters([1, 3], 7, "ACEFGBD", 5, 7)
   check_letters([4, 6], 0, "EGABCDF", 0, 2)
 }
 
-test "case 3: putting back goes by place alone" {
+test "putting back goes by place alone" {
   var items = letters()
   put_back(edit items, [0, 3, 6], 2)
   expect items.utf8() == "BAECFGD"
@@ -70,7 +70,7 @@ test "an old move is applied by place if it still fits, and only refused if it d
   expect items.utf8() == "DXABGECF"
 }
 
-test "case 4: rows that are at the position stay there, and no rows give an empty span" {
+test "rows that are at the position stay there, and no rows give an empty span" {
   check_letters([2, 3, 4], each(2, 3, 5), "ABCDEFG", 2, 5)
   check_letters([], 3, "ABCDEFG", 3, 3)
 }
@@ -92,14 +92,14 @@ fn check_refusal(rows: [Int], position: Int, expected: MoveError) {
   expect marks == [0, 3, 7]
 }
 
-test "case 5: a bad move is refused" {
+test "a bad move is refused with its first fault" {
   check_refusal([1, 7], 0, :row_outside(1))
   check_refusal([3, -1], 0, :row_outside(1))
   check_refusal([1, 4, 4, 9], 0, :row_not_ascending(2))
   check_refusal([1, 7], 8, :position_outside)
 }
 
-test "so is one that's far out, descending, or has no rows" {
+test "a position or a row that's far outside the list is refused, and so are descending rows" {
   far = each(Int.min_value(), -1, 8, Int.max_value())
   check_refusal([], far, :position_outside)
   check_refusal([far], 7, :row_outside(0))
@@ -107,7 +107,7 @@ test "so is one that's far out, descending, or has no rows" {
   check_refusal([5, 2, far], 4, :row_not_ascending(1))
 }
 
-test "case 6: a mark outside the list is refused, and no mark changes" {
+test "a mark outside the list is refused, and no mark changes" {
   bad = each(7, -1, Int.min_value(), Int.max_value())
   var marks = [0, 6, bad, 9]
   expect follow(edit marks, 7, [0, 2, 6], 4) fails :mark_outside(2)
@@ -115,7 +115,7 @@ test "case 6: a mark outside the list is refused, and no mark changes" {
   expect marks == [0, 6, bad, 9]
 }
 
-test "case 8: every tenth row of a million, with no scratch" {
+test "every tenth row of a million is gathered, followed and put back, with no scratch" {
   set_time_limit(120s)
   (size, position) = (1_000_000, 500_000)
   rows = List.filled_by(size / 10, entry => entry * 10)
@@ -145,7 +145,7 @@ test "marks follow in the longest list that an Int can count" {
   expect marks == [0, 1, size - 2, size - 1]
 }
 
-test "a refusal says what's wrong, and which entry" {
+test "a MoveError says what's wrong, and which entry" {
   expect "{MoveError.position_outside}" == "the position is outside the list"
   expect "{MoveError.row_outside(1)}" == "row entry 1 is outside the list"
   expect "{MoveError.row_not_ascending(2)}" == "row entry 2 isn't above the row before"

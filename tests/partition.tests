@@ -35,7 +35,7 @@ test "partition's test may itself partition another list" {
   expect numbers == [12, 48, 60, 35, 71] and passed == 3
 }
 
-test "the form with no scratch also runs the test once for each item, in order" {
+test "partition with no scratch runs the test once for each item, in order" {
   var items = model.sample(each(Shape.all), each(0, 1, 100, 17_000), 2), seen = List<Int>()
   partition(edit items, item => {
     seen.push(item.id)
@@ -89,7 +89,7 @@ test "partition parks items in a scratch that has room for them" {
   expect scratch != model.scratch_of(size / 2)
 }
 
-test "a test that fails leaves every item there, and each side in order" {
+test "if partition's test fails, every item is there, and each side is in order" {
   size = each(12_000, 36_000)
   before = model.sample(each(Shape.all), size, 2)
   last_id = each(0, 63, 64, 700, 9000, size - 1)

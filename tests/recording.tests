@@ -6,7 +6,7 @@ import ./model { Item, Shape, SmallSize, is_selected, letters }
 
 fn blank_record(size: Size) -> List<Int> { List.filled(size, -1) }
 
-test "case 1: the recorded rows serve for following and putting back" {
+test "the recorded rows serve for following and putting back" {
   var items = letters(), record = blank_record(5), marks = [6]
   span = gather_recording(edit items, 4, edit record, letter => "ACG".bytes.has(letter))
   expect items.utf8() == "BDACGEF" and span == Span { start: 2, end: 5 }
@@ -18,7 +18,7 @@ test "case 1: the recorded rows serve for following and putting back" {
   expect items == letters()
 }
 
-test "case 2: they keep a second column in step" {
+test "the recorded rows keep a second column in step" {
   var numbers = [7, 2, 9, 4, 3, 8, 6], record = blank_record(3), column = letters()
   span = gather_recording(edit numbers, 0, edit record, number => number % 2 == 1)
   expect numbers == [7, 9, 3, 2, 4, 8, 6] and span == Span { start: 0, end: 3 }
@@ -28,7 +28,7 @@ test "case 2: they keep a second column in step" {
   expect column.utf8() == "ACEBDFG"
 }
 
-test "case 3: scratch makes no difference" {
+test "scratch makes no difference to a recording gather" {
   var items = letters(), record = blank_record(2), scratch = List.filled(each(0, 1, 7), u8('z'))
   span = gather_recording_with(edit items, 7, edit record, edit scratch, letter => {
     "BD".bytes.has(letter)
@@ -38,7 +38,14 @@ test "case 3: scratch makes no difference" {
   expect record == [1, 3]
 }
 
-test "case 4: selecting nothing needs no room, and records nothing" {
+test "the recorded rows replace what the record held, and the rest of it is left alone" {
+  var numbers = [7, 9, 3, 2, 4, 8, 6], record = [99; 7], scratch = model.ids(each(0, 1, 7))
+  span = gather_recording_with(edit numbers, 0, edit record, edit scratch, number => number > 2)
+  expect numbers == [7, 9, 3, 4, 8, 6, 2] and span == Span { start: 0, end: 6 }
+  expect record == [0, 1, 2, 4, 5, 6, 99]
+}
+
+test "selecting nothing needs no room, and records nothing" {
   var items = letters(), empty = List<u8>(), record = blank_record(1)
   expect gather_recording(edit items, 3, edit record[..0], _ => false) == Span { start: 3, end: 3 }
   expect items == letters()
@@ -56,14 +63,14 @@ test "on part of a list, the span and the recorded rows count from the part's st
   expect numbers == [9, 8, 7, 2, 5, 4, 3, 1, 0]
 }
 
-test "case 5: rows that needn't move are recorded too" {
+test "rows that needn't move are recorded too" {
   var items = letters(), record = blank_record(3)
   span = gather_recording(edit items, 3, edit record, letter => letter is 'C'..='E')
   expect span == Span { start: 2, end: 5 }
   expect items == letters() and record == [2, 3, 4]
 }
 
-test "case 7: every tenth row of a million, with no scratch" {
+test "every tenth row of a million is gathered, recorded and put back, with no scratch" {
   set_time_limit(120s)
   (size, position) = (1_000_000, 500_000)
   var items = model.ids(size), record = blank_record(100_000)
@@ -74,7 +81,7 @@ test "case 7: every tenth row of a million, with no scratch" {
   expect items == model.ids(size)
 }
 
-test "a test that keeps state selects what it does in gather" {
+test "a test that keeps state selects the same items in a recording gather as in gather" {
   var items = letters(), twins = letters(), record = blank_record(4)
   var is_chosen = false, is_twin_chosen = false
   position = each(0..=7)

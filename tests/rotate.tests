@@ -39,7 +39,7 @@ fn check_rotate(left_size: Size, right_size: Size) {
   expect items == rotated_numbers(size, left_size)
 }
 
-test "long stretches rotate" (left_size: u16, right_size: u16) {
+test "rotate is right for generated long stretches" (left_size: u16, right_size: u16) {
   check_rotate(left_size, right_size)
 }
 

@@ -108,7 +108,8 @@ static void moves_stay_within_reach(size_t pages, size_t spacing, size_t scratch
   }
 }
 
-// The ticket's case 7 starts or ends at the edge of a page, with the rest of the list hidden.
+// Moves three rows a few places in a list of ten million, and puts them back. That stretch starts
+// or ends at the edge of a page, and the other pages are hidden.
 static void short_move_leaves_a_long_list_alone(bool is_at_start) {
   size_t page = sysconf(_SC_PAGESIZE) / 8, start = (5000000 / page + 1) * page;
   Slice all = zeros(10000000 + 2 * page), none = zeros(0);

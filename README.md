@@ -1,7 +1,16 @@
 # grouping
-A Stet package that groups, partitions, gathers and rotates the items of a slice in place, and keeps them in order. It also moves rows, chosen by number or by a test, with undo and marks that follow. It uses scratch space if you offer some, and works with none.
+This Stet package pulls chosen items of a list together, in place, without disturbing their order or that of the rest. It's for programs such as a task queue that puts urgent work first, or a list editor whose user drags some rows to a new place and may then undo it. It allocates nothing. It uses scratch space if you offer some, and works with none.
 
-Add it with `stet add PATH_TO_THIS_FOLDER local/grouping`.
+## Getting started
+Create a program, and add the package to it.
+
+```sh
+stet new app tool empty
+cd app
+stet add PATH_TO_THIS_FOLDER local/grouping
+```
+
+Put this in src/main.stet, and run it with `stet run`. The comments show what it prints.
 
 ```stet
 import local/grouping
@@ -24,7 +33,10 @@ fn main() {
 }
 ```
 
-demo/main.stet is a longer example, with a task queue and a playlist. Build it with `stet build demo/main.stet -o tmp/demo`.
+demo/main.stet is a longer example, with a task queue and a playlist. Run it from this folder with `stet run demo/main.stet`.
+
+## Grouping, partitioning, gathering and rotating
+You choose items with a *test*, which is your own function. For `group` it gives each item's *class*, a number that counts from 0, and for the other calls it answers yes or no.
 
 | Call | What it does | Returns |
 |-|-|-|
@@ -36,6 +48,13 @@ demo/main.stet is a longer example, with a task queue and a playlist. Build it w
 To work on part of a list, pass that part, as in `edit rows[10..20]`. Positions then count from its start. Items can be of any type, including ones that own memory or can't be copied.
 
 Each call has a form that takes scratch: `group_with`, `partition_with`, `gather_with` and `rotate_with`. The scratch comes just before the test, or last if there's no test. The first three only swap with it, so it keeps its values, in some order. `rotate_with` overwrites it, and is only for plain items such as numbers, since a rotation by swaps gains nothing from scratch.
+
+## What you can rely on
+- **Order.** Items of one class keep their order, and the result is the same for every size of scratch.
+- **Your test.** A call that succeeds runs it exactly once for each item, from the first to the last, so it may count or keep state. A call that fails has run it at most once for each.
+- **Writes.** If the slice is already as it should be, so that no item has to move, nothing is written to it or to the scratch.
+- **Failures.** If your test fails, the call stops with that failure. All the items are still there and each class is in order, but the work is only partly done, and how much is done depends on the scratch.
+- **Panics.** A class outside `0..classes` panics, and so does a position outside the slice in `gather` or `rotate`. A panic, including one in your test, may leave a class out of order, some of the items in the scratch, or new row numbers in a recording gather's record. So if you need the slice or the record afterward, have your test fail instead.
 
 ## Moving rows by number
 A *move* is the selected rows, counted from 0 and strictly ascending, and a position, which is a gap from 0 to the list's size. Both describe the list as it was before the rows were gathered. They're all that you keep for undo, and they serve for any number of parallel columns.
@@ -73,9 +92,11 @@ fn main() {
 
 `gather_rows_with` and `put_back_with` take scratch last, which keeps its values, in some order.
 
+`gather_rows` and `put_back` undo each other exactly, in either order and with any scratch, and a mark that you follow either way stays on its item.
+
 **Only a move that doesn't fit the list is refused,** since a move can't show that the list has changed. Once rows have been inserted, removed or reordered, an old move that still fits is applied by place. So undo those changes first, or drop the move. Above, inserting X at the front before putting back would give D X A B G E C F, with no failure.
 
-A move that doesn't fit fails with a `MoveError`, which is its first fault. The checks come in this order, and an entry counts from 0.
+A move that doesn't fit fails with a `MoveError`, which is its first fault, and changes no item, no scratch and no mark. The checks come in this order, and an entry counts from 0.
 
 | Checked | Failure |
 |-|-|
@@ -84,7 +105,7 @@ A move that doesn't fit fails with a `MoveError`, which is its first fault. The 
 | Each mark, from first to last | `:mark_outside(entry)` |
 
 ## Recording a gather
-`gather_recording(edit items, position, edit record, is_selected)` leaves the items, and returns the span, as `gather` does. It also writes the selected rows at the start of the *record*, which is room for row numbers. They're ascending, and as they were before the call, so with the position they're a move. There are as many as the span is long, and the rest of the record is left alone.
+`gather_recording(edit items, position, edit record, is_selected)` leaves the items, and returns the span, as `gather` does. It also writes the selected rows at the start of the *record*, which is room for row numbers. They're ascending, and as they were before the call, so with the position they're a move, and putting that back restores the list. There are as many as the span is long, and the rest of the record is left alone.
 
 ```stet
 import local/grouping
@@ -113,7 +134,7 @@ fn main() {
 }
 ```
 
-`gather_recording_with` takes scratch just before the test, as `gather_with` does. The checks come in this order.
+`gather_recording_with` takes scratch just before the test, as `gather_with` does. The checks come in this order, so if your test fails on any item, that's the failure, however small the record.
 
 | Checked | Failure |
 |-|-|
@@ -125,21 +146,53 @@ After any of those, the items and the scratch are as they were. The record start
 
 Rows that you kept in the record are then either just as they were, or refused as a move, since -1 is outside any list. That tells you when an undo is gone, but doesn't save it. So if you need to keep an earlier undo, offer other room.
 
-## What you can rely on
-1. Items of one class keep their order, and the result is the same for every size of scratch.
-2. Your test runs exactly once for each item, from the first to the last, so it may count or keep state.
-3. If the slice is already as it should be, nothing is written to it or to the scratch.
-4. `gather` writes only between the position and the farthest selected item on each side. It takes at most 4 swaps for each item there, as long as 16,000 items or fewer are selected, or the scratch has room for them all. Otherwise each doubling of the selection beyond 16,000, or part of one, may add one more.
-5. If your test fails, the call stops with that failure. All the items are still there and each class is in order, but the work is only partly done, and how much is done depends on the scratch.
-6. Nothing is allocated. The tables that a call needs are on the stack. On up to ten million items, a call takes at most 40 KB of it with 3 classes, or to partition, gather or put back, and 100 KB with 256 classes. On 100 items that's 8 KB and 20 KB. Each further doubling of the slice adds about 0.3 KB, or 3 KB with 256 classes. Those figures are for numbers and small records. Items are held on the stack while they're swapped, so for larger ones allow another 80 times an item's size, in `rotate` too, or put them in a `Box`.
-7. `gather_rows` and `put_back` undo each other exactly, in either order and with any scratch, and a mark that you follow either way stays on its item.
-8. `gather_rows` and `put_back` keep rule 4's limits, and don't read beyond that stretch either, so their time doesn't grow with the rest of the list. If no item has to move, they write nothing.
-9. A refused move changes no item, no scratch and no mark.
-10. When `gather_recording` succeeds, the list and the span are exactly what `gather` gives with the same test, and putting back the recorded rows at the same position restores the list. It keeps rule 4's limits, and takes no more stack than rule 6 gives for a gather. If it fails, it changes no item and no scratch, and leaves no new row number in the record.
+## Limits
+**A gather's swaps.** A gather's *reach* is the stretch between the position and the farthest selected item on each side. `gather`, `gather_rows`, `gather_recording` and `put_back` write only within it. They take at most 4 swaps for each item there, as long as 16,000 items or fewer are selected, or the scratch has room for them all. Otherwise each doubling of the selection beyond 16,000, or part of one, may add one more. `gather_rows` and `put_back` don't read beyond their reach either, so their time doesn't grow with the rest of the list.
+
+**The stack.** Nothing is allocated, so the tables that a call needs are on the stack. It takes at most this much.
+
+| Call | 100 items | Up to ten million | Each further doubling adds |
+|-|-:|-:|-:|
+| Grouping in 3 classes, partitioning, any gather, or putting back | 8 KB | 40 KB | about 0.3 KB |
+| Grouping in 256 classes | 20 KB | 100 KB | about 3 KB |
+
+Those figures are for numbers and small records. Items are held on the stack while they're swapped, so for larger ones allow another 80 times an item's size, in `rotate` too, or put them in a `Box`.
+
+## What's proved and what's tested
+The results of grouping, partitioning, `gather`, rotating and putting back are proved, with the limits under "Where the proofs stop". **Where `gather_rows` and `gather_recording` leave the items is only tested:** their order, that none is lost, and that scratch makes no difference. So it's also only tested that `put_back` undoes those two calls, and that `follow` keeps a mark on its item.
+
+### Proved
+These hold for slices and scratch of any size, and for each call's `_with` form too. The claims are in grouping.stet, recording.stet and proved.stet, and the reasons for them are in proofs/.
+
+**Grouping, partitioning and `gather`.** Each class's boundaries enclose exactly its items, in the order that they had. The same goes for the two sides of `partition`, and for the selection of `gather` and the items on each side of it. A call that succeeds gives the same result with any scratch as with none, has run your test as many times as there are items, and has made no swaps if the slice was already as it should be. If your test fails, no item is lost or duplicated, and each class is in order.
+
+**Rotating.** `rotate` exchanges the two stretches, and returns where the first starts now. With no scratch, it makes no swaps if either is empty.
+
+**Moves.** A move or a mark is refused exactly when it doesn't fit the list, and then nothing changes. `gather_rows` returns the span that the selected rows should fill. `put_back` sends that span's items to the selected rows and the others to the remaining rows, each in order, whatever the scratch. `follow` takes marks the opposite way, and it and `follow_back` undo each other. A mark that's followed back is on the same item after `put_back`.
+
+**Recording.** `gather_recording` succeeds exactly when the position fits, your test fails on no item and the record has room. It then records exactly the selected rows, in ascending order, leaves the rest of the record alone, and returns that move's span. A bad position is reported as that, and a record that's too small with the number selected. Any failure changes no item and no scratch, and leaves just the -1s described above, so rows that were kept anywhere in the record are as they were, or no longer fit the list.
+
+**Ending.** Every call ends, and the package doesn't panic if you give it valid classes and positions. The exception is the few lines of `gather_rows_with` itself, which `gather_rows` and `gather_recording` run too. That those can't panic is only tested.
+
+**Allocation.** The compiler checks that the rotations and the calls that take a move don't allocate. It checks the same of `group`, `partition`, `gather` and `gather_recording` on Texts, with a test that doesn't, and of `gather_recording` on Ints, with a test that can fail.
+
+### Where the proofs stop
+- Where the items end up, and what's recorded, is only proved for a test that answers from the item alone, and can't panic. A test that keeps state is only tested.
+- The proofs are for the types, tests and numbers of classes that this repository's programs use. Those include numbers, Texts and records, and 2, 3, 4, 5, 8, 16 and 256 classes. What happens when a test fails, and the comparison of two scratches, are proved on Ints, for `group` in 3 classes. That calls end without a panic is only proved on Ints, for `group` in 3 and 256 classes.
+- Runs of your test and swaps are counted in the helpers that make them (`classify`, `ask` and `note_swap`). That nothing bypasses those is only tested.
+- Running out of stack isn't ruled out.
+
+### Only tested
+The tests in tests/ compare the calls with plain versions, on every short list and on long and generated ones, with many sizes of scratch, and test/large.stet checks the results for ten million items. They check that `gather_rows` and `gather_recording` give the same list and span as `gather`, and that putting back restores the list. They check that your test sees each item once, from the first to the last, or at most once if the call fails, and that its failure is the one that you get. They also check which fault a refused move reports, that a bad position is refused before your test is run, and that the scratch keeps its values.
+
+The limits on a gather's swaps and on the stack are only tested too, as are the numbers of swaps and blocks under Speed. swaps.tests and sweeping.tests count those, and test/writes.py counts every byte that the optimized code writes, on up to five million items. That script is skipped without valgrind. test/large.stet times short moves and following. test/hosts.sh measures the stack on up to ten million items, and on shorter lists for records of a kilobyte, but what further doublings add isn't checked.
+
+Finally, it's only tested that a grouped slice takes no swaps when your test fails, and gets no write by any other route. test/hosts.sh runs the optimized code on read-only numbers and records, where any write would kill it, and for a move it makes the list unreadable beyond the reach.
+
+### In your own program
+Adding the package doesn't prove it again for your types and tests. So `stet add` reports about 120 guards and 6 loops as unproved, and the guards stay in your program. If a claim of your own rests on a call, Stet does prove that call again, which takes a few minutes the first time (slow/claims.sh tries each call). For `group`, that only goes through if your test can't panic, as by overflowing. To claim that `gather_rows` or `gather_recording` never panics, add `grouping.gather_rows_with` to the `except` list.
 
 ## Speed
-`group` skips a prefix that's grouped already, groups the rest a block at a time, and joins neighboring blocks by rotation. Up to 16,384 items take a counting sort. A longer block is dealt out through a buffer of one page for each class, and with no scratch it holds up to 262,144 items. So `group` then takes O(n log n) swaps. On a shuffled list, that's about 3 for each item with 3 classes, and under one more for each doubling beyond a block. With 256 classes a block holds 65,536 items, and it's about 6, and 4 more. More scratch makes for longer blocks, and with n/1,024 items for each class, a slice of up to 2^32 items is one block. With 3 classes that stays at 3 swaps for each item. But the items that start in the buffer are still joined from small blocks, so with 256 classes each doubling adds about a quarter of a swap. `partition` and `gather` only count the items of one side toward a block. So with no scratch, `gather` takes O(n) when few items are selected, and `partition` does when either side is small: it has at most two blocks, and one more for each 8,000 items on the smaller side.
-
 These are nanoseconds for each item, on ten million shuffled Ints, on one core of a shared Xeon server, where times vary by a fifth or more. The plain version builds new lists. To time your own machine, run `stet build bench/main.stet -o tmp/bench` and then `tmp/bench 10000000`.
 
 | | Plain | No scratch | Scratch of n/8 | Scratch of n |
@@ -150,7 +203,9 @@ These are nanoseconds for each item, on ten million shuffled Ints, on one core o
 | `gather`, 0.1% selected | 8.9 | 1.2 | 1.6 | 1.2 |
 | `rotate` by 1 | 3.6 | 0.6 | 0.7 | 0.6 |
 
-Dragging three rows a few places takes about 0.1 microseconds in a list of any length, and so does putting them back. `gather_rows` runs `gather` on the stretch that the move reaches. `put_back` carries the rows back as a queue, 16,384 at a time or as many as the scratch holds, and splits a larger selection by rotation. Following takes a binary search for each mark, so a million marks with 100,000 selected rows take under 0.1 s.
+bench/load/main.stet times a busy caller's task queues and editor lists, of 100 to a million numbers or records.
+
+Moving three rows a few places takes about 0.1 microseconds in a list of any length, and so does putting them back. Following takes a binary search for each mark, so a million marks with 100,000 selected rows take under 0.1 s.
 
 `gather_recording` runs your test on the whole list, and then calls `gather_rows`. On ten million Ints, **allow up to 12 times as long as `gather`,** whatever is selected, with scratch or without. The gap is widest when nearly everything is selected and little has to move, where we've measured 6 to 9.4 times: `gather` then only reads the list, but every row still has to be recorded and checked. These are typical milliseconds for random numbers and a test that's one comparison, at the middle of the list. slow/recording_speed.stet checks the figure on your own machine.
 
@@ -165,54 +220,16 @@ Dragging three rows a few places takes about 0.1 microseconds in a list of any l
 | 97% | n | 39 | 92 | 2.4 |
 | All | Any | 6.7 | 51 | 8 |
 
-bench/load/main.stet times a busy caller's task queues and editor lists, of 100 to a million numbers or records.
+### How the work grows
+`group` skips a prefix that's grouped already, groups the rest a block at a time, and joins neighboring blocks by rotation. Up to 16,384 items take a counting sort, and a longer block is dealt out through a buffer of one page for each class. With no scratch, a block holds at most 262,144 items, so `group` takes O(n log n) swaps. These are the figures for a shuffled list.
 
-## What's proved and what's tested
-The claims are in grouping.stet, recording.stet and proved.stet, and the reasons for them are in proofs/.
+| Classes | Items in a block | Swaps for each item | Each doubling beyond a block adds |
+|-:|-:|-:|-:|
+| 3 | 262,144 | about 3 | under 1 |
+| 256 | 65,536 | about 6 | about 4 |
 
-**Proved,** for slices and scratch of any size, within the limits that follow. A call's `_with` form is included.
+More scratch makes for longer blocks, and with n/1,024 items for each class, a slice of up to 2^32 items is one block. With 3 classes that stays at 3 swaps for each item. But the items that start in the buffer are still joined from small blocks, so with 256 classes each doubling adds about a quarter of a swap.
 
-For `group`, `partition` and `gather`:
-- After `group`, each class's boundaries enclose exactly its items, in the order that they had. The same goes for the two sides of `partition`, and for the selection of `gather` and the items on each side of it.
-- Unless your test fails, the items and the result are the same with any scratch as with none.
-- If your test fails, no item is lost or duplicated, and each class is in order.
-- A call that succeeds has run your test as many times as there are items, and has made no swaps if the slice was already as it should be.
+`partition` and `gather` only count the items of one side toward a block. So with no scratch, `gather` takes O(n) when few items are selected, and `partition` does when either side is small: it has at most two blocks, and one more for each 8,000 items on the smaller side.
 
-For rotating:
-- `rotate` exchanges the two stretches, and returns where the first starts now. With no scratch, it makes no swaps if either is empty.
-
-For moving rows:
-- A move or a mark is refused exactly when it doesn't fit the list, and then nothing changes.
-- `gather_rows` returns the span that the selected rows should fill.
-- `put_back` sends that span's items to the selected rows and the others to the remaining rows, each in order, whatever the scratch.
-- `follow` takes marks on the selected rows to that span and the others to the remaining rows, each in order, and it and `follow_back` undo each other. A mark that's followed back is on the same item after `put_back`.
-- `gather_recording` succeeds exactly when the position fits, your test fails on no item and the record has room. It then records exactly the selected rows, in ascending order, leaves the rest of the record alone, and returns that move's span.
-- If `gather_recording` fails, it changes no item and no scratch. A bad position is reported as that, and a record that's too small with the number selected.
-- A failure leaves a -1 at the start of the record for each item that was selected by then, as far as it has room, and leaves the rest alone. So rows that were kept anywhere in it are as they were, or no longer fit the list.
-
-For all calls:
-- They end, and the package doesn't panic if you give it valid classes and positions. The exception is the few lines of `gather_rows_with` itself, which `gather_rows` and `gather_recording` run too. That those can't panic is only tested.
-
-**Where the proofs stop:**
-- Nothing is proved about the items after `gather_rows` or `gather_recording` succeeds: not their order, nor that none is lost, nor that scratch makes no difference. So it's only tested that `put_back` undoes those calls, and that `follow` keeps a mark on its item (rules 7 and 10).
-- Where the items end up, and what's recorded, is only proved for a test that answers from the item alone, and can't panic. A test that keeps state is only tested.
-- The proofs are for the types, tests and numbers of classes that this repository's programs use. Those include numbers, Texts and records, and 2, 3, 4, 5, 8, 16 and 256 classes. What happens when a test fails, and the comparison of two scratches, are proved on Ints, for `group` in 3 classes. That calls end without a panic is only proved on Ints, for `group` in 3 and 256 classes.
-- Runs of your test and swaps are counted in the helpers that make them (`classify`, `ask` and `note_swap`). That nothing bypasses those is only tested.
-- Running out of stack isn't ruled out.
-
-**In your own program,** adding the package doesn't prove it again for your types and tests. So `stet add` reports about 120 guards and 6 loops as unproved, and the guards stay in your program. If a claim of your own rests on a call, Stet does prove that call again, which takes a few minutes the first time (slow/claims.sh tries each call). For `group`, that only goes through if your test can't panic, as by overflowing. To claim that `gather_rows` or `gather_recording` never panics, add `grouping.gather_rows_with` to the `except` list.
-
-**Checked by the compiler:** the rotations and the calls that take a move don't allocate, and nor do `group`, `partition`, `gather` and `gather_recording` when they're given Texts and a test that doesn't. Nor does `gather_recording` on Ints with a test that can fail.
-
-**Only tested:**
-- That the test sees each item once, from the first to the last, that its failure is the one you get, and that the scratch keeps its values. These are compared with plain versions, as the results are, on every short list, on long and generated ones, and with many sizes of scratch (tests/). A script checks the results for ten million items.
-- That a grouped slice takes no swaps when your test fails, and gets no write by any other route. A C program runs the optimized code on read-only numbers and records, where any write would kill it (test/hosts.sh).
-- Rule 4, and the numbers of swaps under Speed. swaps.tests counts swaps, sweeping.tests counts blocks, and test/writes.py counts every byte that the optimized code writes, on up to five million items. That script is skipped without valgrind.
-- Where `gather_rows` leaves the items, and so the rest of rule 7. tests/moves.tests compares both directions and the marks with a plain version, on every move of up to 9 items and on long and generated ones, and test/large.stet compares `gather_rows` with `gather` on ten million.
-- That `gather_recording` leaves the items as `gather` does, with the same span, that putting back restores them, and that it runs your test once for each item. tests/recording.tests checks those on every selection of up to 8 items and on long and generated ones, and that a bad position is refused before your test is run. test/large.stet compares it with `gather` on ten million, swaps.tests counts its swaps, and test/hosts.sh measures its stack and runs it on read-only items.
-- That a failed `gather_recording` has run your test at most once for each item, and what it leaves in the record if your test keeps state. tests/failed_recording.tests tries every failure on up to 5 items, and generated ones.
-- Which fault a refused move reports, and that moving rows keeps the scratch's values (tests/moves.tests).
-- Rule 8. The swaps and bytes are counted as for rule 4, test/hosts.sh makes the rest of the list unreadable, and test/large.stet times short moves and following.
-- The stack that rule 6 gives for up to ten million items, which test/hosts.sh measures, and for records of a kilobyte on shorter lists. What further doublings add isn't checked.
-
-**Checked at run time:** a class outside `0..classes`, or a position outside the slice in `gather` or `rotate`, panics. A panic, including one in your test, may leave a class out of order, some of the items in the scratch, or new row numbers in a record. So if you need the slice or the record afterward, have your test fail instead.
+`gather_rows` runs `gather` on the move's reach. `put_back` carries the rows back as a queue, 16,384 at a time or as many as the scratch holds, and splits a larger selection by rotation.

@@ -470,6 +470,8 @@ proof fn separated_batch_joins_on<T: Exact, E>(
     tally = tally_of_side(was, side, is_front)
     (read, next) = (batch.start, batch.end(was.size))
     sides_are_together(was, side, is_front)
+
+    // The test's answers tie the batch's bits to the tally's marks.
     prove is_batch_of(carried, read, tally, read, next)
     batch_joins_on(state, was, tally, read, next, read, carried)
   }
@@ -509,6 +511,8 @@ proof fn batch_is_carried<T: Exact, E>(
   if holds {
     (tally, read) = (tally_of_side(was, side, is_front), batch.start)
     sides_are_together(was, side, is_front)
+
+    // The test's answers tie the batch's bits to the tally's marks.
     prove is_batch_of(carried, read, tally, read, next)
     prove marks_side(tally, was, start, next, side, is_front)
     one_more_batch(now, before, was, tally, start, read, next, read, carried)
@@ -543,6 +547,8 @@ proof fn stopping_keeps_sides<T: Exact, E>(
 
   if has_carried(state, was, side, start, read, is_front) {
     tally = tally_of_side(was, side, is_front)
+
+    // Finishing the queue completes its sweep.
     queues.forward_is_plain(now)
     sweep_ends(now, state, was, tally, start, read, state.end())
     sides.sweep_keeps_sides(now, was, tally, start, state.end(), side, is_front)
@@ -568,6 +574,8 @@ proof fn carried_fronts_separate<T: Exact, E>(
 
   if holds {
     tally = tally_of_side(was, sides.front, is_front)
+
+    // Finishing the queue completes its sweep.
     queues.forward_is_plain(swept)
     sweep_ends(swept, state, was, tally, start, read, state.end())
     fronts_separate(now, swept, was, tally, start, state.end(), read, state.size, is_front)
@@ -591,6 +599,8 @@ proof fn carried_backs_separate<T: Exact, E>(
 
   if holds {
     tally = tally_of_side(was, sides.back, is_front)
+
+    // Finishing the queue completes its sweep.
     queues.forward_is_plain(now)
     sweep_ends(now, state, was, tally, start, read, read)
     sides.sweep_separates(now, was, tally, start, read, is_front)
